@@ -1,0 +1,18 @@
+# Notes
+
+## Open questions about the spec
+- **Does a cursor follow its item to another list?** The spec only speaks of removals. Here it does,
+  as a handle does, so a playlist's "now playing" stays on its song wherever the song is moved.
+- **What if no survivor is left in a cursor's direction?** Here it waits at that end of the list, and
+  resumes at whatever arrives there, so a worker doesn't miss a job that's added after it caught up.
+- **Is a splice before the range's own first item "into its own range"?** Here it is, and so is one
+  after its last item. The same gap, named from outside the range, is allowed and changes nothing.
+
+## Rules that must always hold
+1. Every item is in exactly one list, once. No move, split, join or sort loses or repeats one.
+2. Walking a list backward gives the reverse of walking it forward.
+3. My handle finds my item wherever it's moved. Once the item is removed, the handle finds nothing,
+   and never some other item.
+4. A splice into its own range is refused. A refused request says why, and changes nothing.
+5. A cursor whose item is removed resumes at the next survivor in its direction, and skips nothing.
+6. A sort puts the items in order, and equal ones stay in the order they had.

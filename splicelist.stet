@@ -1,0 +1,3 @@
+// A family of doubly linked lists in one store.
+
+pub module
