@@ -1,0 +1,56 @@
+// Keeps values in numbered slots, and reuses a slot once its value is removed. The store has an
+// arena each for its items, its lists and its cursors.
+
+// The largest u32 is left out, so that an optional Index still takes four bytes.
+pub type Index = u32 where it < 0xffff_ffff
+
+// Names one value for good. The generation tells it from the slot's earlier and later values.
+pub data Key { index: Index, generation: u32 }
+
+// A slot that reaches this generation is retired, since starting again would revive old keys.
+const retired: u32 = 0xffff_ffff
+
+type Slot<T: Owned> { generation: u32, value: T? }
+
+pub type Arena<T: Owned> { slots: List<Slot<T>>, free: List<Index> }
+
+pub fn Arena.new() -> Arena<T> { Arena { slots: [], free: [] } }
+
+// Returns none if every Index is taken.
+pub fn Arena.add(edit self, take value: T) -> Key? {
+  if @free.pop() is some(index) {
+    @slots[index].value = value
+    return @key(index)
+  }
+
+  index = try Index.of(@slots.size)
+  @slots.push(Slot { generation: 0, value })
+  Key { index, generation: 0 }
+}
+
+pub fn Arena.has(self, key: Key) -> Bool {
+  @slots.get(key.index) is some(slot)
+    and slot.generation == key.generation
+    and slot.value is not none
+}
+
+pub fn Arena.get(self, key: Key) -> edit T? {
+  if @has(key) { try @slots[key.index].value } else { none }
+}
+
+// The key of a slot that's in use.
+pub fn Arena.key(self, index: Index) -> Key { Key { index, generation: @slots[index].generation } }
+
+// The value of a slot that's in use.
+pub fn Arena.at(self, index: Index) -> edit T {
+  @slots[index].value else panic("only a slot that's in use is looked up by its index")
+}
+
+// Empties a slot that's in use, and returns its value.
+pub fn Arena.remove(edit self, index: Index) -> T {
+  edit slot = @slots[index]
+  value = slot.value.take() else panic("only a slot that's in use is emptied")
+  slot.generation += 1
+  if slot.generation < retired { @free.push(index) }
+  value
+}

@@ -1,0 +1,25 @@
+test "a reused slot doesn't answer to its old key" {
+  var arena = Arena<Text>.new()
+  first = try arena.add("first")
+  expect arena.remove(first.index) == "first"
+
+  second = try arena.add("second")
+  expect second.index == first.index
+  expect arena.get(first) is none and arena.get(second) == "second"
+}
+
+test "a key that this arena never gave out finds nothing" {
+  var arena = Arena<Int>.new()
+  key = try arena.add(1)
+  _ = arena.remove(key.index)
+  expect not arena.has(Key { index: 7, generation: 0 })
+  expect not arena.has(Key { ..key, generation: key.generation + 1 })
+}
+
+test "a slot is retired when it runs out of generations" {
+  var arena = Arena<Int> { slots: [Slot { generation: retired - 1, value: none }], free: [0] }
+  last = try arena.add(1)
+  _ = arena.remove(last.index)
+  expect arena.add(2) == Key { index: 1, generation: 0 }
+  expect not arena.has(last)
+}
