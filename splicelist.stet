@@ -1,3 +1,143 @@
-// A family of doubly linked lists in one store.
+// A family of doubly linked lists in one store. Each item has a handle, which finds it wherever
+// it's moved, until it's removed.
 
 pub module
+
+import ./parts/arena { Arena, Index, Key }
+import ./parts/links { Links }
+
+// The handle of an item. Nothing ties a handle to one store, so use it only with the store that
+// gave it out, or with a copy of that store.
+pub type ItemId<T> { key: Key }
+
+// The handle of a list.
+pub type ListId<T> { key: Key }
+
+ItemId is Equal
+ListId is Equal
+
+// Where in a list something is to go.
+pub type Place<T> = before(ItemId<T>) | after(ItemId<T>) | front(ListId<T>) | back(ListId<T>)
+
+// Why a request was refused. A refused request changes nothing.
+pub type Refusal = no_such_item | no_such_list | full
+
+Refusal is Shown {
+  fn text(self) -> Text {
+    match self {
+      :no_such_item => "the item isn't in the store"
+      :no_such_list => "the list isn't in the store"
+      :full => "the store has run out of handles"
+    }
+  }
+}
+
+// All that the store keeps of a list is in its links, so the list's slot only says that it exists.
+type Present {}
+
+// Any number of lists of T. An item's index in `items` is also its node's number in `links`, and
+// the same goes for a list.
+pub type Store<T: Owned> { items: Arena<T>, lists: Arena<Present>, links: Links }
+
+// Makes a store with no lists.
+pub fn Store.new() -> Store<T> {
+  Store { items: Arena.new(), lists: Arena.new(), links: Links.new() }
+}
+
+// ## Lists
+
+// Adds an empty list.
+pub fn Store.new_list(edit self) -> ListId<T> fails Refusal {
+  key = @lists.add(Present {}) else fail :full
+  @links.add_list(key.index)
+  ListId { key }
+}
+
+// Removes a list with all its items, and returns their values in order.
+pub fn Store.remove_list(edit self, list: ListId<T>) -> List<T> fails Refusal {
+  index = @list_index(list)
+  var values = List<T>()
+  while @links.first(index) is some(node) { values.push(@remove_node(node)) }
+  _ = @lists.remove(index)
+  values
+}
+
+// Whether the list is still in the store.
+pub fn Store.has_list(self, list: ListId<T>) -> Bool { @lists.has(list.key) }
+
+// The number of items in a list.
+pub fn Store.size(self, list: ListId<T>) -> Size fails Refusal { @links.size(@list_index(list)) }
+
+// A list's first item, or none if it's empty.
+pub fn Store.first(self, list: ListId<T>) -> ItemId<T>? fails Refusal {
+  @item_id(try @links.first(@list_index(list)))
+}
+
+// A list's last item, or none if it's empty.
+pub fn Store.last(self, list: ListId<T>) -> ItemId<T>? fails Refusal {
+  @item_id(try @links.last(@list_index(list)))
+}
+
+// ## Items
+
+// Adds an item, and returns a handle that this store has never returned before.
+pub fn Store.insert(edit self, take value: T, place: Place<T>) -> ItemId<T> fails Refusal {
+  target = @link_place(place)
+  key = @items.add(value) else fail :full
+  @links.insert(key.index, target)
+  ItemId { key }
+}
+
+// Removes an item and returns its value, or returns none if it had already been removed.
+pub fn Store.remove(edit self, item: ItemId<T>) -> T? {
+  if @has(item) { @remove_node(item.key.index) } else { none }
+}
+
+fn Store.remove_node(edit self, node: Index) -> T {
+  @links.remove(node)
+  @items.remove(node)
+}
+
+// Whether the item is still in the store.
+pub fn Store.has(self, item: ItemId<T>) -> Bool { @items.has(item.key) }
+
+// An item's value, which you can change in place, or none if the item has been removed.
+pub fn Store.get(self, item: ItemId<T>) -> edit T? { @items.get(item.key) }
+
+// The list that an item is in now.
+pub fn Store.list_of(self, item: ItemId<T>) -> ListId<T> fails Refusal {
+  ListId { key: @lists.key(@links.list_of(@node(item))) }
+}
+
+// The item after this one, or none if it's the last in its list.
+pub fn Store.next(self, item: ItemId<T>) -> ItemId<T>? fails Refusal {
+  @item_id(try @links.next(@node(item)))
+}
+
+// The item before this one, or none if it's the first in its list.
+pub fn Store.previous(self, item: ItemId<T>) -> ItemId<T>? fails Refusal {
+  @item_id(try @links.previous(@node(item)))
+}
+
+// ## Between handles and the numbers that the links use
+
+fn Store.item_id(self, node: Index) -> ItemId<T> { ItemId { key: @items.key(node) } }
+
+fn Store.node(self, item: ItemId<T>) -> Index fails Refusal {
+  if not @has(item) { fail :no_such_item }
+  item.key.index
+}
+
+fn Store.list_index(self, list: ListId<T>) -> Index fails Refusal {
+  if not @has_list(list) { fail :no_such_list }
+  list.key.index
+}
+
+fn Store.link_place(self, place: Place<T>) -> links.Place fails Refusal {
+  match place {
+    :before(item) => :before(@node(item))
+    :after(item) => :after(@node(item))
+    :front(list) => :front(@list_index(list))
+    :back(list) => :back(@list_index(list))
+  }
+}
