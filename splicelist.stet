@@ -16,6 +16,9 @@ pub type ListId<T> { key: Key }
 ItemId is Equal
 ListId is Equal
 
+// :forward, from a list's front to its back, or :backward.
+pub type Direction = links.Direction
+
 // Where in a list something is to go.
 pub type Place<T> = before(ItemId<T>) | after(ItemId<T>) | front(ListId<T>) | back(ListId<T>)
 
@@ -64,6 +67,9 @@ pub fn Store.remove_list(edit self, list: ListId<T>) -> List<T> fails Refusal {
 
 // Whether the list is still in the store.
 pub fn Store.has_list(self, list: ListId<T>) -> Bool { @lists.has(list.key) }
+
+// All the lists in the store, in no particular order.
+pub fn Store.all_lists(self) -> List<ListId<T>> { @lists.keys().map(key => ListId<T> { key }) }
 
 // The number of items in a list.
 pub fn Store.size(self, list: ListId<T>) -> Size fails Refusal { @links.size(@list_index(list)) }
@@ -117,6 +123,41 @@ pub fn Store.next(self, item: ItemId<T>) -> ItemId<T>? fails Refusal {
 // The item before this one, or none if it's the first in its list.
 pub fn Store.previous(self, item: ItemId<T>) -> ItemId<T>? fails Refusal {
   @item_id(try @links.previous(@node(item)))
+}
+
+// ## Walking a list without changing it
+
+// The handles of a list's items, for a `for` loop.
+pub fn Store.items(self, list: ListId<T>, direction: Direction = :forward) -> Items<T>
+    fails Refusal {
+  Items { store: self, upcoming: @links.start(@list_index(list), direction), direction }
+}
+
+// The values of a list's items, for a `for` loop. They're borrowed, and not copied.
+pub fn Store.values(self, list: ListId<T>, direction: Direction = :forward) -> Values<T>
+    fails Refusal {
+  Values { items: @items(list, direction) }
+}
+
+// An iterator over the handles of a list's items.
+pub type Items<T: Owned> { store: read Store<T>, upcoming: Index?, direction: Direction }
+
+pub Items<T: Owned> is Iterator {
+  fn next(edit self) -> ItemId<T>? {
+    node = try @upcoming
+    @upcoming = @store.links.neighbor(node, @direction)
+    @store.item_id(node)
+  }
+}
+
+// An iterator over the values of a list's items.
+pub type Values<T: Owned> { items: Items<T> }
+
+pub Values<T: Owned> is Iterator {
+  fn next(edit self) -> read T? {
+    item = try @items.next()
+    @items.store.items.at(item.key.index)
+  }
 }
 
 // ## Between handles and the numbers that the links use

@@ -38,6 +38,16 @@ pub fn Arena.get(self, key: Key) -> edit T? {
   if @has(key) { try @slots[key.index].value } else { none }
 }
 
+// The keys of all the values, in the order of their slots.
+pub fn Arena.keys(self) -> List<Key> {
+  var keys = List<Key>()
+  for index, slot in @slots {
+    if slot.value is not none { keys.push(@key(Index(index))) }
+  }
+
+  keys
+}
+
 // The key of a slot that's in use.
 pub fn Arena.key(self, index: Index) -> Key { Key { index, generation: @slots[index].generation } }
 

@@ -3,6 +3,9 @@
 
 import ./arena { Index }
 
+// Forward is from a list's front to its back.
+pub type Direction = forward | backward
+
 // Where in a list something is to go.
 pub type Place = before(Index) | after(Index) | front(Index) | back(Index)
 
@@ -27,6 +30,15 @@ pub fn Links.first(self, list: Index) -> Index? { @lists[list].first }
 pub fn Links.last(self, list: Index) -> Index? { @lists[list].last }
 pub fn Links.next(self, node: Index) -> Index? { @nodes[node].next }
 pub fn Links.previous(self, node: Index) -> Index? { @nodes[node].previous }
+
+// The node that a walk in this direction starts with.
+pub fn Links.start(self, list: Index, direction: Direction) -> Index? {
+  if direction is :forward { @first(list) } else { @last(list) }
+}
+
+pub fn Links.neighbor(self, node: Index, direction: Direction) -> Index? {
+  if direction is :forward { @next(node) } else { @previous(node) }
+}
 
 pub fn Links.list_of(self, node: Index) -> Index {
   @list_of_tag[@nodes[node].tag else panic("only a linked node is asked for its list")]

@@ -58,3 +58,18 @@ test "handles can be the keys of a Map" {
   item = store.insert("a", :back(list))
   expect Map.of_pairs([(item, 1)]).get(item) == 1 and Set.of([list]).has(list)
 }
+
+test "a list is walked in either direction" {
+  var store = Store<Text>.new()
+  list = store.new_list()
+  expect store.items(list).count() == 0 and store.values(list, :backward).count() == 0
+
+  items = ["a", "b", "c"].map(name => store.insert(name, :back(list)))
+  expect store.items(list).list() == items
+  expect store.items(list, :backward).list() == items.reversed()
+
+  var seen = ""
+  for name in store.values(list) { seen.add(name) }
+  for name in store.values(list, :backward) { seen.add(name) }
+  expect seen == "abccba"
+}
