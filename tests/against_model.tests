@@ -1,0 +1,154 @@
+// Takes the same steps in a store and in the model, and compares all that a user can see of them
+// after each one. An item's value is its number in the model.
+
+import random
+import splicelist { ItemId, ListId, Place, Refusal, Store }
+import ./model { Model }
+
+// A step's numbers pick among all the handles that have been given out, even the removed ones.
+type Pick = u16
+
+type PickedPlace = before(Pick) | after(Pick) | front(Pick) | back(Pick)
+
+type Step = new_list | remove_list(Pick) | insert(PickedPlace) | remove(Pick)
+
+type Pair {
+  store: Store<Int>,
+  model: Model = Model {},
+  items: List<ItemId<Int>> = [],
+  lists: List<ListId<Int>> = [],
+}
+
+// Starts with two lists of three items, so that even a few steps have something to work on.
+fn Pair.new() -> Pair {
+  var pair = Pair { store: Store.new() }
+  for list in 0..2 {
+    pair.apply(:new_list)
+    for _ in 0..3 { pair.apply(:insert(:back(Pick(list)))) }
+  }
+
+  pair
+}
+
+fn Pair.item(self, pick: Pick) -> Int { Int(pick) % @items.size }
+fn Pair.list(self, pick: Pick) -> Int { Int(pick) % @lists.size }
+
+fn Pair.model_place(self, place: PickedPlace) -> model.Place {
+  match place {
+    :before(pick) => :before(@item(pick))
+    :after(pick) => :after(@item(pick))
+    :front(pick) => :front(@list(pick))
+    :back(pick) => :back(@list(pick))
+  }
+}
+
+fn Pair.store_place(self, place: PickedPlace) -> Place<Int> {
+  match @model_place(place) {
+    :before(item) => :before(@items[item])
+    :after(item) => :after(@items[item])
+    :front(list) => :front(@lists[list])
+    :back(list) => :back(@lists[list])
+  }
+}
+
+// Each of these two returns the values that the step gave back.
+fn Pair.apply_to_model(edit self, step: Step) -> List<Int> fails Refusal {
+  match step {
+    :new_list => @model.new_list()
+    :remove_list(list) => return @model.remove_list(@list(list))
+    :insert(place) => @model.insert(@model_place(place))
+    :remove(item) => return as_list(@model.remove(@item(item)))
+  }
+
+  []
+}
+
+fn Pair.apply_to_store(edit self, step: Step) -> List<Int> fails Refusal {
+  match step {
+    :new_list => @lists.push(@store.new_list())
+    :remove_list(list) => return @store.remove_list(@lists[@list(list)])
+    :insert(place) => @items.push(@store.insert(@items.size, @store_place(place)))
+    :remove(item) => return as_list(@store.remove(@items[@item(item)]))
+  }
+
+  []
+}
+
+fn as_list(value: Int?) -> List<Int> {
+  if value is some(number) { [number] } else { [] }
+}
+
+type Outcome = gave(List<Int>) | refused(Refusal)
+
+fn Pair.apply(edit self, step: Step) {
+  expected = Outcome.gave(@apply_to_model(step)) catch reason { Outcome.refused(reason) }
+  actual = Outcome.gave(@apply_to_store(step)) catch reason { Outcome.refused(reason) }
+  expect actual == expected
+  @compare_lists()
+  @compare_items()
+}
+
+fn Pair.compare_lists(self) {
+  expect Set.of(@store.all_lists()) == Set.of(@model.lists.keys().map(list => @lists[list]))
+  for number, list in @lists {
+    expect @store.has_list(list) == @model.lists.has(number)
+    values = @model.lists.get(number) else continue
+    handles = values.map(value => @items[value])
+    expect @store.items(list).list() == handles
+    expect @store.items(list, :backward).list() == handles.reversed()
+    expect @store.size(list) == values.size
+    expect @store.first(list) == handles.first() and @store.last(list) == handles.last()
+  }
+}
+
+fn Pair.compare_items(self) {
+  for number, item in @items {
+    spot = @model.find(number) else {
+      expect not @store.has(item) and @store.get(item) is none
+      continue
+    }
+
+    expect @store.get(item) == number and @store.list_of(item) == @lists[spot.list]
+  }
+}
+
+test "a store agrees with the model" (steps: List<Step>) {
+  var pair = Pair()
+  for step in steps { pair.apply(step) }
+}
+
+// Generated steps soon remove nearly everything. These runs keep enough alive to stay busy.
+test "a store agrees with the model over a long run" {
+  var rng = random.new(u64(each(0..20)))
+  var pair = Pair()
+  for _ in 0..400 { pair.apply(pair.random_step(edit rng)) }
+}
+
+fn Pair.random_step(self, edit rng: random.Rng) -> Step {
+  item = random_pick(edit rng, @model.lists.values().flat_map(items => items))
+  list = random_pick(edit rng, @model.lists.keys())
+  place = @random_place(edit rng)
+  match rng.below(24) {
+    0 => :new_list
+    1 => :remove_list(list)
+    2..=6 => :remove(item)
+    else => :insert(place)
+  }
+}
+
+fn Pair.random_place(self, edit rng: random.Rng) -> PickedPlace {
+  item = random_pick(edit rng, @model.lists.values().flat_map(items => items))
+  list = random_pick(edit rng, @model.lists.keys())
+  match rng.below(4) {
+    0 => :before(item)
+    1 => :after(item)
+    2 => :front(list)
+    else => :back(list)
+  }
+}
+
+// Usually one of the live numbers, and now and then any number.
+fn random_pick(edit rng: random.Rng, live: [Int]) -> Pick {
+  if live.is_empty() or rng.below(20) == 0 { return Pick(rng.below(256)) }
+  Pick(live[rng.below(live.size)])
+}
