@@ -5,6 +5,7 @@ pub module
 
 import ./parts/arena { Arena, Index, Key }
 import ./parts/links { Links }
+import ./parts/refusal
 
 // The handle of an item. Nothing ties a handle to one store, so use it only with the store that
 // gave it out, or with a copy of that store.
@@ -23,17 +24,7 @@ pub type Direction = links.Direction
 pub type Place<T> = before(ItemId<T>) | after(ItemId<T>) | front(ListId<T>) | back(ListId<T>)
 
 // Why a request was refused. A refused request changes nothing.
-pub type Refusal = no_such_item | no_such_list | full
-
-Refusal is Shown {
-  fn text(self) -> Text {
-    match self {
-      :no_such_item => "the item isn't in the store"
-      :no_such_list => "the list isn't in the store"
-      :full => "the store has run out of handles"
-    }
-  }
-}
+pub type Refusal = refusal.Refusal
 
 // All that the store keeps of a list is in its links, so the list's slot only says that it exists.
 type Present {}
@@ -123,6 +114,16 @@ pub fn Store.next(self, item: ItemId<T>) -> ItemId<T>? fails Refusal {
 // The item before this one, or none if it's the first in its list.
 pub fn Store.previous(self, item: ItemId<T>) -> ItemId<T>? fails Refusal {
   @item_id(try @links.previous(@node(item)))
+}
+
+// ## Moving items
+
+// Moves the items from `first` to `last`, with both included, to a place in any list. The place
+// can't be named by one of those items. It takes time in proportion to their number.
+pub fn Store.splice(edit self, first: ItemId<T>, last: ItemId<T>, place: Place<T>) fails Refusal {
+  if not @has(first) { fail :no_such_first }
+  if not @has(last) { fail :no_such_last }
+  _ = @links.splice(first.key.index, last.key.index, @link_place(place))
 }
 
 // ## Walking a list without changing it

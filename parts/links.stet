@@ -2,6 +2,7 @@
 // them, and keeps the values.
 
 import ./arena { Index }
+import ./refusal { Refusal }
 
 // Forward is from a list's front to its back.
 pub type Direction = forward | backward
@@ -18,6 +19,9 @@ type Header { tag: Index, first: Index? = none, last: Index? = none, size: Size 
 
 // The space between two neighbors in a list. At an end of the list, one of them is none.
 data Gap { list: Index, previous: Index?, next: Index? }
+
+// Some neighboring nodes of a list, from `first` to `last` with both included.
+data Range { list: Index, first: Index, last: Index, size: Size }
 
 pub type Links { nodes: List<Node>, lists: List<Header>, list_of_tag: List<Index> }
 
@@ -81,6 +85,56 @@ pub fn Links.remove(edit self, node: Index) {
   @connect(list, @previous(node), @next(node))
   @nodes[node] = Node {}
   @lists[list].size -= 1
+}
+
+// ## Moving ranges
+
+// Returns false if the range was at that place already.
+pub fn Links.splice(edit self, first: Index, last: Index, place: Place) -> Bool fails Refusal {
+  range = @checked_range(first, last, place)
+  gap = @gap(place)
+  if gap.next == first or gap.previous == last { return false }
+  @move(range, gap)
+  true
+}
+
+// Walks from `first` to `last`, and fails unless they make a range that can be moved to `place`.
+fn Links.checked_range(self, first: Index, last: Index, place: Place) -> Range fails Refusal {
+  list = @list_of(first)
+  if @list_of(last) != list { fail :range_spans_lists }
+
+  var node = first, size: Size = 1, holds_place = place.is_beside(first)
+  while node != last {
+    node = @next(node) else fail :range_is_backward
+    size += 1
+    if place.is_beside(node) { holds_place = true }
+  }
+
+  // This waits for the walk to end, since a backward range doesn't hold the nodes that it passed.
+  if holds_place { fail :place_in_range }
+  Range { list, first, last, size }
+}
+
+fn Place.is_beside(self, node: Index) -> Bool { self == :before(node) or self == :after(node) }
+
+// Moves a range to a gap that's neither inside it nor at its edge.
+fn Links.move(edit self, range: Range, gap: Gap) {
+  if gap.list != range.list { @retag(range, @lists[gap.list].tag) }
+  @connect(range.list, @previous(range.first), @next(range.last))
+  @lists[range.list].size -= range.size
+  @connect(gap.list, gap.previous, range.first)
+  @connect(gap.list, range.last, gap.next)
+  @lists[gap.list].size += range.size
+}
+
+fn Links.retag(edit self, range: Range, tag: Index) {
+  var node = range.first
+  for _ in 1..range.size {
+    @nodes[node].tag = tag
+    node = @next(node) else panic("a range has as many nodes as its size")
+  }
+
+  @nodes[node].tag = tag
 }
 
 // Makes two nodes neighbors. None stands for the list's end on that side.

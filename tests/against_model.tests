@@ -10,7 +10,12 @@ type Pick = u16
 
 type PickedPlace = before(Pick) | after(Pick) | front(Pick) | back(Pick)
 
-type Step = new_list | remove_list(Pick) | insert(PickedPlace) | remove(Pick)
+type Step =
+  | new_list
+  | remove_list(Pick)
+  | insert(PickedPlace)
+  | remove(Pick)
+  | splice(Pick, Pick, PickedPlace)
 
 type Pair {
   store: Store<Int>,
@@ -58,6 +63,7 @@ fn Pair.apply_to_model(edit self, step: Step) -> List<Int> fails Refusal {
     :remove_list(list) => return @model.remove_list(@list(list))
     :insert(place) => @model.insert(@model_place(place))
     :remove(item) => return as_list(@model.remove(@item(item)))
+    :splice(first, last, place) => @model.splice(@item(first), @item(last), @model_place(place))
   }
 
   []
@@ -69,6 +75,9 @@ fn Pair.apply_to_store(edit self, step: Step) -> List<Int> fails Refusal {
     :remove_list(list) => return @store.remove_list(@lists[@list(list)])
     :insert(place) => @items.push(@store.insert(@items.size, @store_place(place)))
     :remove(item) => return as_list(@store.remove(@items[@item(item)]))
+    :splice(first, last, place) => {
+      @store.splice(@items[@item(first)], @items[@item(last)], @store_place(place))
+    }
   }
 
   []
@@ -117,6 +126,23 @@ test "a store agrees with the model" (steps: List<Step>) {
   for step in steps { pair.apply(step) }
 }
 
+test "every splice among a few items agrees with the model" {
+  var pair = Pair()
+  pair.apply(:insert(:back(0)))
+  pair.apply(:new_list)
+  for first in 0..7 {
+    for last in 0..7 {
+      for at in 0..7 {
+        pick = Pick(at)
+        for place in [PickedPlace.before(pick), :after(pick), :front(pick), :back(pick)] {
+          var trial = copy pair
+          trial.apply(:splice(Pick(first), Pick(last), place))
+        }
+      }
+    }
+  }
+}
+
 // Generated steps soon remove nearly everything. These runs keep enough alive to stay busy.
 test "a store agrees with the model over a long run" {
   var rng = random.new(u64(each(0..20)))
@@ -128,12 +154,19 @@ fn Pair.random_step(self, edit rng: random.Rng) -> Step {
   item = random_pick(edit rng, @model.lists.values().flat_map(items => items))
   list = random_pick(edit rng, @model.lists.keys())
   place = @random_place(edit rng)
-  match rng.below(24) {
+  match rng.below(34) {
     0 => :new_list
     1 => :remove_list(list)
     2..=6 => :remove(item)
+    7..=16 => :splice(item, @random_companion(edit rng, item), place)
     else => :insert(place)
   }
+}
+
+// Usually an item of the same list.
+fn Pair.random_companion(self, edit rng: random.Rng, pick: Pick) -> Pick {
+  spot = @model.find(@item(pick)) else return pick
+  random_pick(edit rng, @model.lists[spot.list])
 }
 
 fn Pair.random_place(self, edit rng: random.Rng) -> PickedPlace {

@@ -57,3 +57,19 @@ pub fn Model.remove(edit self, item: Int) -> Int? {
   spot = try @find(item)
   @lists[spot.list].remove(spot.at)
 }
+
+pub fn Model.splice(edit self, first: Int, last: Int, place: Place) {
+  start = @find(first) else fail Refusal.no_such_first
+  end = @find(last) else fail Refusal.no_such_last
+  _ = @spot_for(place)
+  if start.list != end.list { fail Refusal.range_spans_lists }
+  if end.at < start.at { fail Refusal.range_is_backward }
+
+  range = copy @items_of(start.list)[start.at..end.at + 1]
+  if range.any(item => place == :before(item) or place == :after(item)) {
+    fail Refusal.place_in_range
+  }
+
+  @lists[start.list].remove_range(start.at, end.at + 1)
+  @put(range, @spot_for(place))
+}

@@ -1,0 +1,25 @@
+// Why a request was refused. A refused request changes nothing.
+pub type Refusal =
+  | no_such_item
+  | no_such_list
+  | no_such_first
+  | no_such_last
+  | range_spans_lists
+  | range_is_backward
+  | place_in_range
+  | full
+
+pub Refusal is Shown {
+  fn text(self) -> Text {
+    match self {
+      :no_such_item => "the item isn't in the store"
+      :no_such_list => "the list isn't in the store"
+      :no_such_first => "the range's first item isn't in the store"
+      :no_such_last => "the range's last item isn't in the store"
+      :range_spans_lists => "the range's first and last items are in different lists"
+      :range_is_backward => "the range's last item comes before its first"
+      :place_in_range => "a range can't be moved next to one of its own items"
+      :full => "the store has run out of handles"
+    }
+  }
+}

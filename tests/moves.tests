@@ -1,0 +1,69 @@
+import splicelist { Refusal, Store }
+import ./letters { add_list, item, spelled }
+
+test "a range moves to another list, and keeps its handles" {
+  var store = Store<Char>.new()
+  source = add_list(edit store, "abcde")
+  target = add_list(edit store, "xy")
+  c = item(store, 'c')
+
+  store.splice(item(store, 'b'), item(store, 'd'), :before(item(store, 'y')))
+  expect spelled(store, source) == "ae" and spelled(store, target) == "xbcdy"
+  expect store.get(c) == 'c' and store.list_of(c) == target
+}
+
+test "a range moves within its list" {
+  var store = Store<Char>.new()
+  list = add_list(edit store, "abcde")
+  (b, c) = (item(store, 'b'), item(store, 'c'))
+
+  store.splice(b, c, :back(list))
+  expect spelled(store, list) == "adebc"
+  store.splice(b, c, :after(item(store, 'a')))
+  expect spelled(store, list) == "abcde"
+}
+
+test "a range may be moved to where it already is" {
+  var store = Store<Char>.new()
+  list = add_list(edit store, "abc")
+  (a, b, c) = (item(store, 'a'), item(store, 'b'), item(store, 'c'))
+
+  store.splice(b, b, :after(a))
+  store.splice(b, b, :before(c))
+  store.splice(a, c, :front(list))
+  store.splice(a, c, :back(list))
+  expect spelled(store, list) == "abc"
+}
+
+test "a splice into its own range is refused, and changes nothing" {
+  var store = Store<Char>.new()
+  list = add_list(edit store, "abcde")
+  inside = item(store, each('b', 'c', 'd'))
+
+  expect store.splice(
+    item(store, 'b'),
+    item(store, 'd'),
+    each(:before(inside), :after(inside)),
+  ) fails :place_in_range
+  expect spelled(store, list) == "abcde"
+}
+
+test "a splice that makes no sense says why" {
+  var store = Store<Char>.new()
+  list = add_list(edit store, "abcg")
+  other = add_list(edit store, "x")
+  gone_list = add_list(edit store, "")
+  (a, b, c) = (item(store, 'a'), item(store, 'b'), item(store, 'c'))
+  gone = item(store, 'g')
+  _ = store.remove(gone)
+  _ = store.remove_list(gone_list)
+
+  expect store.splice(gone, b, :back(other)) fails :no_such_first
+  expect store.splice(a, gone, :back(other)) fails :no_such_last
+  expect store.splice(a, b, :before(gone)) fails :no_such_item
+  expect store.splice(a, b, :back(gone_list)) fails :no_such_list
+  expect store.splice(a, item(store, 'x'), :back(other)) fails :range_spans_lists
+  expect store.splice(b, a, :before(c)) fails :range_is_backward
+  expect spelled(store, list) == "abc" and spelled(store, other) == "x"
+  expect "{Refusal.range_is_backward}" == "the range's last item comes before its first"
+}
