@@ -126,6 +126,23 @@ pub fn Store.splice(edit self, first: ItemId<T>, last: ItemId<T>, place: Place<T
   _ = @links.splice(first.key.index, last.key.index, @link_place(place))
 }
 
+// Cuts a list in two, and returns a new list with all that came after the place. It takes time in
+// proportion to the shorter part.
+pub fn Store.split(edit self, place: Place<T>) -> ListId<T> fails Refusal {
+  cut = @link_place(place)
+  rest = @new_list()
+  @links.split(cut, rest.key.index)
+  rest
+}
+
+// Moves all the items of `other` to the back of `list`, and leaves `other` empty. It takes time in
+// proportion to the shorter list.
+pub fn Store.join(edit self, list: ListId<T>, other: ListId<T>) fails Refusal {
+  (target, source) = (@list_index(list), @list_index(other))
+  if target == source { fail :same_list }
+  @links.join(target, source)
+}
+
 // ## Walking a list without changing it
 
 // The handles of a list's items, for a `for` loop.

@@ -117,6 +117,51 @@ fn Links.checked_range(self, first: Index, last: Index, place: Place) -> Range f
 
 fn Place.is_beside(self, node: Index) -> Bool { self == :before(node) or self == :after(node) }
 
+// Moves the nodes after a place to the empty list `rest`. Only the shorter side is retagged: if
+// that's the front, then it's the one that moves, and the two lists swap their nodes.
+pub fn Links.split(edit self, place: Place, rest: Index) {
+  require @size(rest) == 0
+
+  gap = @gap(place)
+  var left = gap.previous, right = gap.next, shorter: Size = 0
+  while left is some(left_node) and right is some(right_node) {
+    (left, right) = (@previous(left_node), @next(right_node))
+    shorter += 1
+  }
+
+  if right is none {
+    @move_any(gap.list, gap.next, @last(gap.list), shorter, :back(rest))
+  } else {
+    @move_any(gap.list, @first(gap.list), gap.previous, shorter, :back(rest))
+    @swap_nodes(gap.list, rest)
+  }
+}
+
+// Moves all of `other` to the back of `list`. As in a split, only the shorter one is retagged.
+pub fn Links.join(edit self, list: Index, other: Index) {
+  require list != other
+
+  if @size(other) <= @size(list) {
+    @move_any(other, @first(other), @last(other), @size(other), :back(list))
+  } else {
+    @move_any(list, @first(list), @last(list), @size(list), :front(other))
+    @swap_nodes(list, other)
+  }
+}
+
+// Moves some nodes to another list. If there aren't any, then `first` or `last` is none.
+fn Links.move_any(edit self, list: Index, first: Index?, last: Index?, size: Size, place: Place) {
+  if first is some(first_node) and last is some(last_node) {
+    @move(Range { list, first: first_node, last: last_node, size }, @gap(place))
+  }
+}
+
+fn Links.swap_nodes(edit self, a: Index, b: Index) {
+  @lists.swap(a, b)
+  @list_of_tag[@lists[a].tag] = a
+  @list_of_tag[@lists[b].tag] = b
+}
+
 // Moves a range to a gap that's neither inside it nor at its edge.
 fn Links.move(edit self, range: Range, gap: Gap) {
   if gap.list != range.list { @retag(range, @lists[gap.list].tag) }

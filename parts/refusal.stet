@@ -7,6 +7,7 @@ pub type Refusal =
   | range_spans_lists
   | range_is_backward
   | place_in_range
+  | same_list
   | full
 
 pub Refusal is Shown {
@@ -19,6 +20,7 @@ pub Refusal is Shown {
       :range_spans_lists => "the range's first and last items are in different lists"
       :range_is_backward => "the range's last item comes before its first"
       :place_in_range => "a range can't be moved next to one of its own items"
+      :same_list => "a list can't be joined to itself"
       :full => "the store has run out of handles"
     }
   }

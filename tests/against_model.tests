@@ -16,6 +16,8 @@ type Step =
   | insert(PickedPlace)
   | remove(Pick)
   | splice(Pick, Pick, PickedPlace)
+  | split(PickedPlace)
+  | join(Pick, Pick)
 
 type Pair {
   store: Store<Int>,
@@ -64,6 +66,8 @@ fn Pair.apply_to_model(edit self, step: Step) -> List<Int> fails Refusal {
     :insert(place) => @model.insert(@model_place(place))
     :remove(item) => return as_list(@model.remove(@item(item)))
     :splice(first, last, place) => @model.splice(@item(first), @item(last), @model_place(place))
+    :split(place) => @model.split(@model_place(place))
+    :join(list, other) => @model.join(@list(list), @list(other))
   }
 
   []
@@ -78,6 +82,8 @@ fn Pair.apply_to_store(edit self, step: Step) -> List<Int> fails Refusal {
     :splice(first, last, place) => {
       @store.splice(@items[@item(first)], @items[@item(last)], @store_place(place))
     }
+    :split(place) => @lists.push(@store.split(@store_place(place)))
+    :join(list, other) => @store.join(@lists[@list(list)], @lists[@list(other)])
   }
 
   []
@@ -154,11 +160,13 @@ fn Pair.random_step(self, edit rng: random.Rng) -> Step {
   item = random_pick(edit rng, @model.lists.values().flat_map(items => items))
   list = random_pick(edit rng, @model.lists.keys())
   place = @random_place(edit rng)
-  match rng.below(34) {
+  match rng.below(40) {
     0 => :new_list
     1 => :remove_list(list)
     2..=6 => :remove(item)
     7..=16 => :splice(item, @random_companion(edit rng, item), place)
+    17 => :split(place)
+    18..=22 => :join(list, random_pick(edit rng, @model.lists.keys()))
     else => :insert(place)
   }
 }

@@ -73,3 +73,18 @@ pub fn Model.splice(edit self, first: Int, last: Int, place: Place) {
   @lists[start.list].remove_range(start.at, end.at + 1)
   @put(range, @spot_for(place))
 }
+
+pub fn Model.split(edit self, place: Place) {
+  spot = @spot_for(place)
+  rest = @lists[spot.list].split_off(spot.at)
+  @new_list()
+  @lists[@lists_made - 1] = rest
+}
+
+pub fn Model.join(edit self, list: Int, other: Int) {
+  end = @spot_for(:back(list))
+  items = @items_of(other)
+  if list == other { fail Refusal.same_list }
+  @lists[other] = []
+  @put(items, end)
+}

@@ -67,3 +67,34 @@ test "a splice that makes no sense says why" {
   expect spelled(store, list) == "abc" and spelled(store, other) == "x"
   expect "{Refusal.range_is_backward}" == "the range's last item comes before its first"
 }
+
+test "a list is split at any place, and joined again" {
+  var store = Store<Char>.new()
+  list = add_list(edit store, "abcde")
+  at = each(0..5)
+  first_of_rest = item(store, Char("abcde"[at]))
+
+  rest = store.split(:before(first_of_rest))
+  expect spelled(store, list) == "abcde"[..at] and spelled(store, rest) == "abcde"[at..]
+  expect store.list_of(first_of_rest) == rest
+
+  store.join(list, rest)
+  expect spelled(store, list) == "abcde" and spelled(store, rest) == ""
+  expect store.list_of(first_of_rest) == list
+}
+
+test "a split at either end leaves one list empty" {
+  var store = Store<Char>.new()
+  list = add_list(edit store, "ab")
+  nothing = store.split(:back(list))
+  expect spelled(store, list) == "ab" and spelled(store, nothing) == ""
+  everything = store.split(:front(list))
+  expect spelled(store, list) == "" and spelled(store, everything) == "ab"
+}
+
+test "a list can't be joined to itself" {
+  var store = Store<Char>.new()
+  list = add_list(edit store, "ab")
+  expect store.join(list, list) fails :same_list
+  expect spelled(store, list) == "ab"
+}
