@@ -143,6 +143,15 @@ pub fn Store.join(edit self, list: ListId<T>, other: ListId<T>) fails Refusal {
   @links.join(target, source)
 }
 
+// Merge sorts a list by relinking it, so no value moves and no handle changes. `before(a, b)` says
+// whether a belongs before b. Compare with `<` or `>`, and equal items keep their order. If
+// `before` fails, the list stays as it was.
+pub fn Store.sort<T: Owned, E>(edit self, list: ListId<T>, before: fn(T, T) -> Bool fails E)
+    fails Refusal | E {
+  index = @list_index(list)
+  @links.sort(index, (a, b) => before(@items.at(a), @items.at(b)))
+}
+
 // ## Walking a list without changing it
 
 // The handles of a list's items, for a `for` loop.

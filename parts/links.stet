@@ -2,6 +2,7 @@
 // them, and keeps the values.
 
 import ./arena { Index }
+import ./merge_sort
 import ./refusal { Refusal }
 
 // Forward is from a list's front to its back.
@@ -180,6 +181,36 @@ fn Links.retag(edit self, range: Range, tag: Index) {
   }
 
   @nodes[node].tag = tag
+}
+
+// ## Sorting
+
+// The links only change once the order is known, so they're left alone if `before` fails.
+pub fn Links.sort<E>(edit self, list: Index, before: fn(Index, Index) -> Bool fails E) fails E {
+  var nodes = @nodes_of(list)
+  merge_sort.sort(edit nodes, before)
+  @relink(list, nodes)
+}
+
+fn Links.nodes_of(self, list: Index) -> List<Index> {
+  var nodes = List<Index>(), upcoming = @first(list)
+  while upcoming is some(node) {
+    nodes.push(node)
+    upcoming = @next(node)
+  }
+
+  nodes
+}
+
+// Links a list's nodes in another order.
+fn Links.relink(edit self, list: Index, nodes: [Index]) {
+  var previous: Index? = none
+  for node in nodes {
+    @connect(list, previous, node)
+    previous = node
+  }
+
+  @connect(list, previous, none)
 }
 
 // Makes two nodes neighbors. None stands for the list's end on that side.

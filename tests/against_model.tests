@@ -18,6 +18,7 @@ type Step =
   | splice(Pick, Pick, PickedPlace)
   | split(PickedPlace)
   | join(Pick, Pick)
+  | sort(Pick)
 
 type Pair {
   store: Store<Int>,
@@ -68,6 +69,7 @@ fn Pair.apply_to_model(edit self, step: Step) -> List<Int> fails Refusal {
     :splice(first, last, place) => @model.splice(@item(first), @item(last), @model_place(place))
     :split(place) => @model.split(@model_place(place))
     :join(list, other) => @model.join(@list(list), @list(other))
+    :sort(list) => @model.sort(@list(list), rank)
   }
 
   []
@@ -84,10 +86,14 @@ fn Pair.apply_to_store(edit self, step: Step) -> List<Int> fails Refusal {
     }
     :split(place) => @lists.push(@store.split(@store_place(place)))
     :join(list, other) => @store.join(@lists[@list(list)], @lists[@list(other)])
+    :sort(list) => @store.sort(@lists[@list(list)], (a, b) => rank(a) < rank(b))
   }
 
   []
 }
+
+// What a sort goes by. There are many ties, so an unstable sort would show.
+fn rank(value: Int) -> Int { value * 2 % 3 }
 
 fn as_list(value: Int?) -> List<Int> {
   if value is some(number) { [number] } else { [] }
@@ -160,13 +166,14 @@ fn Pair.random_step(self, edit rng: random.Rng) -> Step {
   item = random_pick(edit rng, @model.lists.values().flat_map(items => items))
   list = random_pick(edit rng, @model.lists.keys())
   place = @random_place(edit rng)
-  match rng.below(40) {
+  match rng.below(42) {
     0 => :new_list
     1 => :remove_list(list)
     2..=6 => :remove(item)
     7..=16 => :splice(item, @random_companion(edit rng, item), place)
     17 => :split(place)
     18..=22 => :join(list, random_pick(edit rng, @model.lists.keys()))
+    23 | 24 => :sort(list)
     else => :insert(place)
   }
 }

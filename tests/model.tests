@@ -88,3 +88,7 @@ pub fn Model.join(edit self, list: Int, other: Int) {
   @lists[other] = []
   @put(items, end)
 }
+
+pub fn Model.sort(edit self, list: Int, key: fn(Int) -> Int) {
+  @lists[list] = @items_of(list).sorted_by(item => key(item))
+}

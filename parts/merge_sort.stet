@@ -1,0 +1,51 @@
+// A stable merge sort of node numbers.
+//
+// Merging along the links themselves would need no memory, but each step would wait for the last
+// one's cache miss, and a comparison that failed would leave the list in pieces.
+
+import ./arena { Index }
+
+pub fn sort<E>(edit nodes: [Index], before: fn(Index, Index) -> Bool fails E) fails E {
+  var scratch = copy nodes
+  sort_using(edit nodes, edit scratch, before)
+}
+
+// The two slices start with the same numbers. They trade roles at each level, which saves copying
+// each merge's result back.
+fn sort_using<E>(
+  edit nodes: [Index],
+  edit scratch: [Index],
+  before: fn(Index, Index) -> Bool fails E,
+) fails E {
+  require scratch.size == nodes.size
+
+  if nodes.size < 2 { return }
+  middle = nodes.size / 2
+  sort_using(edit scratch[..middle], edit nodes[..middle], before)
+  sort_using(edit scratch[middle..], edit nodes[middle..], before)
+  merge(scratch[..middle], scratch[middle..], edit nodes, before)
+}
+
+fn merge<E>(
+  left: [Index],
+  right: [Index],
+  edit merged: [Index],
+  before: fn(Index, Index) -> Bool fails E,
+) fails E {
+  require merged.size == left.size + right.size
+
+  var i: Size = 0, j: Size = 0
+  while i < left.size and j < right.size {
+    // A tie goes to the left, which is what makes the sort stable.
+    if before(right[j], left[i]) {
+      merged[i + j] = right[j]
+      j += 1
+    } else {
+      merged[i + j] = left[i]
+      i += 1
+    }
+  }
+
+  merged[i + j..left.size + j].copy_from(left[i..])
+  merged[left.size + j..].copy_from(right[j..])
+}
