@@ -4,6 +4,7 @@
 pub module
 
 import ./parts/arena { Arena, Index, Key }
+import ./parts/cursors { Cursors }
 import ./parts/links { Links }
 import ./parts/refusal
 
@@ -14,8 +15,12 @@ pub type ItemId<T> { key: Key }
 // The handle of a list.
 pub type ListId<T> { key: Key }
 
+// The handle of a cursor.
+pub type CursorId<T> { key: Key }
+
 ItemId is Equal
 ListId is Equal
+CursorId is Equal
 
 // :forward, from a list's front to its back, or :backward.
 pub type Direction = links.Direction
@@ -31,11 +36,11 @@ type Present {}
 
 // Any number of lists of T. An item's index in `items` is also its node's number in `links`, and
 // the same goes for a list.
-pub type Store<T: Owned> { items: Arena<T>, lists: Arena<Present>, links: Links }
+pub type Store<T: Owned> { items: Arena<T>, lists: Arena<Present>, links: Links, cursors: Cursors }
 
 // Makes a store with no lists.
 pub fn Store.new() -> Store<T> {
-  Store { items: Arena.new(), lists: Arena.new(), links: Links.new() }
+  Store { items: Arena.new(), lists: Arena.new(), links: Links.new(), cursors: Cursors.new() }
 }
 
 // ## Lists
@@ -52,6 +57,7 @@ pub fn Store.remove_list(edit self, list: ListId<T>) -> List<T> fails Refusal {
   index = @list_index(list)
   var values = List<T>()
   while @links.first(index) is some(node) { values.push(@remove_node(node)) }
+  @cursors.leave_list(index)
   _ = @lists.remove(index)
   values
 }
@@ -91,6 +97,7 @@ pub fn Store.remove(edit self, item: ItemId<T>) -> T? {
 }
 
 fn Store.remove_node(edit self, node: Index) -> T {
+  @cursors.leave_node(node, @links)
   @links.remove(node)
   @items.remove(node)
 }
@@ -187,6 +194,35 @@ pub Values<T: Owned> is Iterator {
   }
 }
 
+// ## Walking a list while it changes
+
+// Registers a cursor, whose first step will be to the list's first item in that direction. It stays
+// in the store until it's closed.
+pub fn Store.open_cursor(edit self, list: ListId<T>, direction: Direction = :forward) -> CursorId<T>
+    fails Refusal {
+  CursorId { key: @cursors.add(@list_index(list), direction) else fail :full }
+}
+
+// Frees a cursor. Returns false if it had already been closed.
+pub fn Store.close_cursor(edit self, cursor: CursorId<T>) -> Bool {
+  if not @cursors.has(cursor.key) { return false }
+  @cursors.remove(cursor.key.index)
+  true
+}
+
+// Moves a cursor to the next item in its direction and returns that, or none at the list's end. If
+// the cursor's item was removed, the next one is the nearest survivor. If it was moved, even to
+// another list, the cursor went with it.
+pub fn Store.step(edit self, cursor: CursorId<T>) -> ItemId<T>? fails Refusal {
+  @item_id(try @cursors.step(@cursor_index(cursor), @links))
+}
+
+// The item that a cursor is on. It's none before the first step, past the list's end, and from when
+// the item is removed until the next step.
+pub fn Store.current(self, cursor: CursorId<T>) -> ItemId<T>? fails Refusal {
+  @item_id(try @cursors.current(@cursor_index(cursor)))
+}
+
 // ## Between handles and the numbers that the links use
 
 fn Store.item_id(self, node: Index) -> ItemId<T> { ItemId { key: @items.key(node) } }
@@ -199,6 +235,11 @@ fn Store.node(self, item: ItemId<T>) -> Index fails Refusal {
 fn Store.list_index(self, list: ListId<T>) -> Index fails Refusal {
   if not @has_list(list) { fail :no_such_list }
   list.key.index
+}
+
+fn Store.cursor_index(self, cursor: CursorId<T>) -> Index fails Refusal {
+  if not @cursors.has(cursor.key) { fail :no_such_cursor }
+  cursor.key.index
 }
 
 fn Store.link_place(self, place: Place<T>) -> links.Place fails Refusal {

@@ -2,6 +2,7 @@
 pub type Refusal =
   | no_such_item
   | no_such_list
+  | no_such_cursor
   | no_such_first
   | no_such_last
   | range_spans_lists
@@ -15,6 +16,7 @@ pub Refusal is Shown {
     match self {
       :no_such_item => "the item isn't in the store"
       :no_such_list => "the list isn't in the store"
+      :no_such_cursor => "the cursor isn't open"
       :no_such_first => "the range's first item isn't in the store"
       :no_such_last => "the range's last item isn't in the store"
       :range_spans_lists => "the range's first and last items are in different lists"

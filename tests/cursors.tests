@@ -1,0 +1,109 @@
+import splicelist { CursorId, Direction, Store }
+import ./letters { add_list, item }
+
+// The letters that a cursor steps to, until it reaches an end.
+fn rest_of_walk(edit store: Store<Char>, cursor: CursorId<Char>) -> Text {
+  var letters = ""
+  while store.step(cursor) is some(id) { letters.push_char(store.get(id) else panic("it's gone")) }
+  letters
+}
+
+test "cursors walk in either direction, each at its own pace" {
+  var store = Store<Char>.new()
+  list = add_list(edit store, "abc")
+  forward = store.open_cursor(list)
+  backward = store.open_cursor(list, :backward)
+  expect store.current(forward) is none
+
+  expect store.step(forward) == item(store, 'a') and store.current(forward) == item(store, 'a')
+  expect rest_of_walk(edit store, backward) == "cba" and rest_of_walk(edit store, forward) == "bc"
+  expect store.current(forward) is none and store.step(forward) is none
+}
+
+test "a cursor whose item is removed resumes at the next survivor in its direction" {
+  var store = Store<Char>.new()
+  list = add_list(edit store, "abcdefg")
+  forward = store.open_cursor(list)
+  backward = store.open_cursor(list, :backward)
+  for _ in 0..4 { _ = (store.step(forward), store.step(backward)) }
+
+  for letter in "dce".chars { _ = store.remove(item(store, letter)) }
+  expect store.current(forward) is none and store.current(backward) is none
+  expect rest_of_walk(edit store, forward) == "fg" and rest_of_walk(edit store, backward) == "ba"
+}
+
+type Event = step(u8) | remove(u8)
+
+// The spec's rule, with no links: a cursor is a position in the original list, and a step takes it
+// to the next position whose item is still there.
+test "whatever is removed, each step is to the next survivor" (
+  directions: [Direction; 3],
+  events: List<Event>,
+) {
+  var store = Store<Int>.new(), is_alive = [true; 8]
+  list = store.new_list()
+  items = List.filled_by(8, at => store.insert(at, :back(list)))
+  cursors = directions.map(direction => store.open_cursor(list, direction))
+  var positions = directions.map(direction => if direction is :forward { -1 } else { 8 })
+
+  for event in events {
+    match event {
+      :remove(pick) => {
+        _ = store.remove(items[pick % 8])
+        is_alive[pick % 8] = false
+      }
+      :step(pick) => {
+        edit at = positions[pick % 3]
+        stride = if directions[pick % 3] is :forward { 1 } else { -1 }
+        at += stride
+        while is_alive.get(at) == false { at += stride }
+        expect store.step(cursors[pick % 3]) == items.get(at)
+      }
+    }
+  }
+}
+
+test "a cursor sees what's inserted ahead of it, and not what's behind" {
+  var store = Store<Char>.new()
+  list = add_list(edit store, "bd")
+  cursor = store.open_cursor(list)
+  a = store.insert('a', :front(list))
+  expect store.step(cursor) == a
+
+  _ = store.insert('x', :before(a))
+  _ = store.insert('y', :after(a))
+  expect rest_of_walk(edit store, cursor) == "ybd"
+}
+
+test "a cursor goes with its item to another list" {
+  var store = Store<Char>.new()
+  cursor = store.open_cursor(add_list(edit store, "abc"))
+  other = add_list(edit store, "xy")
+  a = try store.step(cursor)
+
+  store.splice(a, item(store, 'b'), :front(other))
+  expect store.current(cursor) == a and rest_of_walk(edit store, cursor) == "bxy"
+}
+
+test "a cursor whose list is removed doesn't wander into a later list" {
+  var store = Store<Char>.new()
+  list = add_list(edit store, "ab")
+  cursor = store.open_cursor(list, each(Direction.all))
+  for _ in 0..each(0..4) { _ = store.step(cursor) }
+  _ = store.remove_list(list)
+
+  _ = add_list(edit store, "xy")
+  expect store.step(cursor) is none and store.close_cursor(cursor)
+}
+
+test "a closed cursor is refused, even once its memory is reused" {
+  var store = Store<Char>.new()
+  list = add_list(edit store, "ab")
+  closed = store.open_cursor(list)
+  expect store.close_cursor(closed)
+
+  open = store.open_cursor(list)
+  expect store.step(closed) fails :no_such_cursor
+  expect store.current(closed) fails :no_such_cursor
+  expect not store.close_cursor(closed) and rest_of_walk(edit store, open) == "ab"
+}
