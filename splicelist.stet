@@ -88,6 +88,7 @@ pub fn Store.insert(edit self, take value: T, place: Place<T>) -> ItemId<T> fail
   target = @link_place(place)
   key = @items.add(value) else fail :full
   @links.insert(key.index, target)
+  @cursors.greet(key.index, key.index, @links)
   ItemId { key }
 }
 
@@ -130,7 +131,8 @@ pub fn Store.previous(self, item: ItemId<T>) -> ItemId<T>? fails Refusal {
 pub fn Store.splice(edit self, first: ItemId<T>, last: ItemId<T>, place: Place<T>) fails Refusal {
   if not @has(first) { fail :no_such_first }
   if not @has(last) { fail :no_such_last }
-  _ = @links.splice(first.key.index, last.key.index, @link_place(place))
+  has_moved = @links.splice(first.key.index, last.key.index, @link_place(place))
+  if has_moved { @cursors.greet(first.key.index, last.key.index, @links) }
 }
 
 // Cuts a list in two, and returns a new list with all that came after the place. It takes time in
@@ -147,7 +149,10 @@ pub fn Store.split(edit self, place: Place<T>) -> ListId<T> fails Refusal {
 pub fn Store.join(edit self, list: ListId<T>, other: ListId<T>) fails Refusal {
   (target, source) = (@list_index(list), @list_index(other))
   if target == source { fail :same_list }
+  first = @links.first(source) else return
+  last = @links.last(source) else panic("a list with a first item has a last one")
   @links.join(target, source)
+  @cursors.greet(first, last, @links)
 }
 
 // Merge sorts a list by relinking it, so no value moves and no handle changes. `before(a, b)` says
@@ -210,9 +215,9 @@ pub fn Store.close_cursor(edit self, cursor: CursorId<T>) -> Bool {
   true
 }
 
-// Moves a cursor to the next item in its direction and returns that, or none at the list's end. If
-// the cursor's item was removed, the next one is the nearest survivor. If it was moved, even to
-// another list, the cursor went with it.
+// Moves a cursor to the next item in its direction and returns that, or none at the list's end,
+// where it waits for more items to arrive. If the cursor's item was removed, the next one is the
+// nearest survivor. If it was moved, even to another list, the cursor went with it.
 pub fn Store.step(edit self, cursor: CursorId<T>) -> ItemId<T>? fails Refusal {
   @item_id(try @cursors.step(@cursor_index(cursor), @links))
 }

@@ -90,6 +90,15 @@ pub fn Cursors.leave_node(edit self, node: Index, links: Links) {
   }
 }
 
+// Some nodes have just been linked into a list. If that's at an end, the cursors that were waiting
+// there will step to them.
+pub fn Cursors.greet(edit self, first: Index, last: Index, links: Links) {
+  list = links.list_of(first)
+  if list >= @by_list.size { return }
+  if links.last(list) == last { @move_all(:waiting(list), :forward, :due(first)) }
+  if links.first(list) == first { @move_all(:waiting(list), :backward, :due(last)) }
+}
+
 // Strands the cursors of an empty list that's about to be removed.
 pub fn Cursors.leave_list(edit self, list: Index) {
   if list >= @by_list.size { return }

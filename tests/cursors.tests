@@ -107,3 +107,33 @@ test "a closed cursor is refused, even once its memory is reused" {
   expect store.current(closed) fails :no_such_cursor
   expect not store.close_cursor(closed) and rest_of_walk(edit store, open) == "ab"
 }
+
+test "a worker that has emptied its lane sees the next job" {
+  var store = Store<Char>.new()
+  lane = add_list(edit store, "a")
+  worker = store.open_cursor(lane)
+  _ = store.remove(try store.step(worker))
+  if each(true, false) { expect store.step(worker) is none }
+
+  _ = store.insert('b', :back(lane))
+  _ = store.insert('c', :back(lane))
+  expect rest_of_walk(edit store, worker) == "bc"
+}
+
+test "a cursor at an end steps to what's spliced or joined there, and to nothing else" {
+  var store = Store<Char>.new()
+  list = add_list(edit store, "m")
+  other = add_list(edit store, "abxyz")
+  forward = store.open_cursor(list)
+  backward = store.open_cursor(list, :backward)
+  expect rest_of_walk(edit store, forward) == "m" and rest_of_walk(edit store, backward) == "m"
+
+  store.splice(item(store, 'm'), item(store, 'm'), :back(list))
+  expect store.step(forward) is none and store.step(backward) is none
+
+  store.splice(item(store, 'a'), item(store, 'b'), :front(list))
+  expect rest_of_walk(edit store, forward) == "" and rest_of_walk(edit store, backward) == "ba"
+
+  store.join(list, other)
+  expect rest_of_walk(edit store, forward) == "xyz" and rest_of_walk(edit store, backward) == ""
+}
