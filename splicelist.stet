@@ -228,6 +228,21 @@ pub fn Store.current(self, cursor: CursorId<T>) -> ItemId<T>? fails Refusal {
   @item_id(try @cursors.current(@cursor_index(cursor)))
 }
 
+// Puts a cursor on an item of any list, as if it had just stepped there.
+pub fn Store.seek(edit self, cursor: CursorId<T>, item: ItemId<T>) fails Refusal {
+  @cursors.seek(@cursor_index(cursor), @node(item))
+}
+
+// Reverses a cursor's direction, and leaves it where it is.
+pub fn Store.turn(edit self, cursor: CursorId<T>) fails Refusal {
+  @cursors.turn(@cursor_index(cursor), @links)
+}
+
+// The way that a cursor is facing.
+pub fn Store.direction(self, cursor: CursorId<T>) -> Direction fails Refusal {
+  @cursors.direction(@cursor_index(cursor))
+}
+
 // ## Between handles and the numbers that the links use
 
 fn Store.item_id(self, node: Index) -> ItemId<T> { ItemId { key: @items.key(node) } }

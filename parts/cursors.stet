@@ -57,6 +57,8 @@ pub fn Cursors.current(self, id: Index) -> Index? {
   if @open.at(id).position is :on(node) { node } else { none }
 }
 
+pub fn Cursors.direction(self, id: Index) -> Direction { @open.at(id).direction }
+
 pub fn Cursors.step(edit self, id: Index, links: Links) -> Index? {
   Cursor { position, direction, .. } = @open.at(id)
   upcoming: Position = match position {
@@ -73,6 +75,22 @@ pub fn Cursors.step(edit self, id: Index, links: Links) -> Index? {
   @current(id)
 }
 
+pub fn Cursors.seek(edit self, id: Index, node: Index) { @move(id, :on(node), @direction(id)) }
+
+// A cursor that's between two nodes stays between them, and faces the other one.
+pub fn Cursors.turn(edit self, id: Index, links: Links) {
+  position = @open.at(id).position
+  direction: Direction = if @direction(id) is :forward { :backward } else { :forward }
+  turned: Position = match position {
+    :unstarted(list) => :waiting(list)
+    :waiting(list) => :unstarted(list)
+    :due(node) => past(node, direction, links)
+    :on(_) | :stranded => position
+  }
+
+  @move(id, turned, direction)
+}
+
 // Where a cursor is once it has left a node behind.
 fn past(node: Index, direction: Direction, links: Links) -> Position {
   if links.neighbor(node, direction) is some(neighbor) { return :due(neighbor) }
@@ -85,7 +103,7 @@ fn past(node: Index, direction: Direction, links: Links) -> Position {
 pub fn Cursors.leave_node(edit self, node: Index, links: Links) {
   if node >= @by_node.size { return }
   while @by_node[node].first is some(id) {
-    direction = @open.at(id).direction
+    direction = @direction(id)
     @move(id, past(node, direction, links), direction)
   }
 }
@@ -130,7 +148,7 @@ fn Cursors.list_chains(edit self, list: Index) -> edit ListChains {
 
 // Moves all the cursors of one chain to a position that's in another.
 fn Cursors.move_all(edit self, source: Position, direction: Direction, target: Position) {
-  while @chain(source, direction).first is some(id) { @move(id, target, @open.at(id).direction) }
+  while @chain(source, direction).first is some(id) { @move(id, target, @direction(id)) }
 }
 
 fn Cursors.move(edit self, id: Index, position: Position, direction: Direction) {

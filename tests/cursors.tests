@@ -137,3 +137,26 @@ test "a cursor at an end steps to what's spliced or joined there, and to nothing
   store.join(list, other)
   expect rest_of_walk(edit store, forward) == "xyz" and rest_of_walk(edit store, backward) == ""
 }
+
+test "a cursor is put on an item, and turned around there" {
+  var store = Store<Char>.new()
+  cursor = store.open_cursor(store.new_list())
+  _ = add_list(edit store, "abcd")
+  store.seek(cursor, item(store, 'c'))
+  store.turn(cursor)
+  expect store.current(cursor) == item(store, 'c') and store.direction(cursor) == :backward
+  expect rest_of_walk(edit store, cursor) == "ba"
+
+  store.turn(cursor)
+  expect rest_of_walk(edit store, cursor) == "abcd"
+}
+
+test "a cursor that turns after its item was removed resumes on the other side" {
+  var store = Store<Char>.new()
+  cursor = store.open_cursor(add_list(edit store, "abc"))
+  (removed, expected) = each(('a', ""), ('b', "a"), ('c', "ba"))
+  store.seek(cursor, item(store, removed))
+  _ = store.remove(item(store, removed))
+  store.turn(cursor)
+  expect rest_of_walk(edit store, cursor) == expected
+}
