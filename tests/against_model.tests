@@ -2,7 +2,7 @@
 // after each one. An item's value is its number in the model.
 
 import random
-import splicelist { ItemId, ListId, Place, Refusal, Store }
+import splicelist { CursorId, Direction, ItemId, ListId, Place, Refusal, Store }
 import ./model { Model }
 
 // A step's numbers pick among all the handles that have been given out, even the removed ones.
@@ -19,20 +19,27 @@ type Step =
   | split(PickedPlace)
   | join(Pick, Pick)
   | sort(Pick)
+  | open_cursor(Pick, Direction)
+  | close_cursor(Pick)
+  | step(Pick)
+  | seek(Pick, Pick)
+  | turn(Pick)
 
 type Pair {
   store: Store<Int>,
   model: Model = Model {},
   items: List<ItemId<Int>> = [],
   lists: List<ListId<Int>> = [],
+  cursors: List<CursorId<Int>> = [],
 }
 
-// Starts with two lists of three items, so that even a few steps have something to work on.
+// Starts with two lists, each with three items and a cursor, so that even a few steps do something.
 fn Pair.new() -> Pair {
   var pair = Pair { store: Store.new() }
   for list in 0..2 {
     pair.apply(:new_list)
     for _ in 0..3 { pair.apply(:insert(:back(Pick(list)))) }
+    pair.apply(:open_cursor(Pick(list), Direction.all[list]))
   }
 
   pair
@@ -40,6 +47,7 @@ fn Pair.new() -> Pair {
 
 fn Pair.item(self, pick: Pick) -> Int { Int(pick) % @items.size }
 fn Pair.list(self, pick: Pick) -> Int { Int(pick) % @lists.size }
+fn Pair.cursor(self, pick: Pick) -> Int { Int(pick) % @cursors.size }
 
 fn Pair.model_place(self, place: PickedPlace) -> model.Place {
   match place {
@@ -70,6 +78,11 @@ fn Pair.apply_to_model(edit self, step: Step) -> List<Int> fails Refusal {
     :split(place) => @model.split(@model_place(place))
     :join(list, other) => @model.join(@list(list), @list(other))
     :sort(list) => @model.sort(@list(list), rank)
+    :open_cursor(list, direction) => @model.open_cursor(@list(list), direction)
+    :close_cursor(cursor) => return [Int(@model.close_cursor(@cursor(cursor)))]
+    :step(cursor) => return as_list(@model.step(@cursor(cursor)))
+    :seek(cursor, item) => @model.seek(@cursor(cursor), @item(item))
+    :turn(cursor) => @model.turn(@cursor(cursor))
   }
 
   []
@@ -87,6 +100,15 @@ fn Pair.apply_to_store(edit self, step: Step) -> List<Int> fails Refusal {
     :split(place) => @lists.push(@store.split(@store_place(place)))
     :join(list, other) => @store.join(@lists[@list(list)], @lists[@list(other)])
     :sort(list) => @store.sort(@lists[@list(list)], (a, b) => rank(a) < rank(b))
+    :open_cursor(list, direction) =>
+      @cursors.push(@store.open_cursor(@lists[@list(list)], direction))
+    :close_cursor(cursor) => return [Int(@store.close_cursor(@cursors[@cursor(cursor)]))]
+    :step(cursor) => {
+      item = @store.step(@cursors[@cursor(cursor)]) else return []
+      return [@items.find(item) else panic("a step returned an unknown handle")]
+    }
+    :seek(cursor, item) => @store.seek(@cursors[@cursor(cursor)], @items[@item(item)])
+    :turn(cursor) => @store.turn(@cursors[@cursor(cursor)])
   }
 
   []
@@ -107,6 +129,7 @@ fn Pair.apply(edit self, step: Step) {
   expect actual == expected
   @compare_lists()
   @compare_items()
+  @compare_cursors()
 }
 
 fn Pair.compare_lists(self) {
@@ -130,6 +153,17 @@ fn Pair.compare_items(self) {
     }
 
     expect @store.get(item) == number and @store.list_of(item) == @lists[spot.list]
+  }
+}
+
+// Each cursor also takes its next step in a copy, so a wrong position shows as soon as it's taken.
+fn Pair.compare_cursors(self) {
+  var store = copy @store, plain = copy @model
+  for number, cursor in @model.cursors {
+    id = @cursors[number]
+    expect store.direction(id) == cursor.direction
+    expect store.current(id) == if cursor.stand is :on(item) { some(@items[item]) } else { none }
+    expect store.step(id) == plain.step(number).map(item => @items[item])
   }
 }
 
@@ -166,7 +200,8 @@ fn Pair.random_step(self, edit rng: random.Rng) -> Step {
   item = random_pick(edit rng, @model.lists.values().flat_map(items => items))
   list = random_pick(edit rng, @model.lists.keys())
   place = @random_place(edit rng)
-  match rng.below(42) {
+  cursor = random_pick(edit rng, @model.cursors.keys())
+  match rng.below(68) {
     0 => :new_list
     1 => :remove_list(list)
     2..=6 => :remove(item)
@@ -174,6 +209,11 @@ fn Pair.random_step(self, edit rng: random.Rng) -> Step {
     17 => :split(place)
     18..=22 => :join(list, random_pick(edit rng, @model.lists.keys()))
     23 | 24 => :sort(list)
+    25..=27 => :open_cursor(list, Direction.all[rng.below(2)])
+    28 => :close_cursor(cursor)
+    29..=44 => :step(cursor)
+    45 | 46 => :seek(cursor, item)
+    47..=50 => :turn(cursor)
     else => :insert(place)
   }
 }
