@@ -19,6 +19,9 @@ fn sort_using<E>(
 ) fails E {
   require scratch.size == nodes.size
 
+  // allow(deep-input): Each level halves the slices, so there are at most 33.
+  claim terminates
+
   if nodes.size < 2 { return }
   middle = nodes.size / 2
   sort_using(edit scratch[..middle], edit nodes[..middle], before)
