@@ -6,6 +6,8 @@
 import ./arena { Index }
 
 pub fn sort<E>(edit nodes: [Index], before: fn(Index, Index) -> Bool fails E) fails E {
+  claim if succeeds { is_permutation(nodes, old nodes) }
+
   var scratch = copy nodes
   sort_using(edit nodes, edit scratch, before)
 }
@@ -19,11 +21,14 @@ fn sort_using<E>(
 ) fails E {
   require scratch.size == nodes.size
 
-  // allow(deep-input): Each level halves the slices, so there are at most 33.
+  proved require scratch == nodes
+  claim if succeeds { is_permutation(nodes, old nodes) }
   claim terminates
 
   if nodes.size < 2 { return }
   middle = nodes.size / 2
+
+  // allow(deep-input): Each level halves the slices, so there are at most 33.
   sort_using(edit scratch[..middle], edit nodes[..middle], before)
   sort_using(edit scratch[middle..], edit nodes[middle..], before)
   merge(scratch[..middle], scratch[middle..], edit nodes, before)
@@ -36,9 +41,13 @@ fn merge<E>(
   before: fn(Index, Index) -> Bool fails E,
 ) fails E {
   require merged.size == left.size + right.size
+  claim if succeeds { is_permutation(merged, left + right) }
 
   var i: Size = 0, j: Size = 0
   while i < left.size and j < right.size {
+    invariant i <= left.size and j <= right.size
+    invariant is_permutation(merged[..i + j], left[..i] + right[..j])
+
     // A tie goes to the left, which is what makes the sort stable.
     if before(right[j], left[i]) {
       merged[i + j] = right[j]
