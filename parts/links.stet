@@ -1,6 +1,8 @@
 // The links of all the lists in a store. Lists and nodes are only numbers here: the store chooses
 // them, and keeps the values.
 
+part orders
+
 import ./arena { Index }
 import ./merge_sort
 import ./refusal { Refusal }
@@ -24,17 +26,68 @@ data Gap { list: Index, previous: Index?, next: Index? }
 // Some neighboring nodes of a list, from `first` to `last` with both included.
 data Range { list: Index, first: Index, last: Index, size: Size }
 
-pub type Links { nodes: List<Node>, lists: List<Header>, list_of_tag: List<Index> }
+// `orders` has each list's nodes from front to back. It's only there for the proofs, and the terms
+// that the claims use are defined in orders.stet.
+pub type Links {
+  nodes: List<Node>,
+  lists: List<Header>,
+  list_of_tag: List<Index>,
+  pub readonly orders: ProofOnly<List<List<Index>>>,
+}
+  // Each list has a tag of its own.
+  claim @list_of_tag.size == @lists.size and @orders.size == @lists.size
+  claim every list, header in @lists {
+    @list_of_tag.get(header.tag) is some(named) and named == list
+  }
+  // The links of each list spell out its order, in both directions.
+  claim every list, header in @lists { spells(@nodes, header, @orders[list]) }
+  // A node that has a tag is in the list with that tag.
+  claim every number, node in @nodes {
+    if node.tag is some(tag) {
+      @list_of_tag.get(tag) is some(list)
+        and list < @lists.size
+        and @lists[list].tag == tag
+        and any member in @orders[list] { member == number }
+    }
+  }
 
-pub fn Links.new() -> Links { Links { nodes: [], lists: [], list_of_tag: [] } }
+pub fn Links.new() -> Links {
+  claim result.orders.size == 0 and every node: Index { not result.is_linked(node) }
+
+  Links { nodes: [], lists: [], list_of_tag: [], orders: proof_only([]) }
+}
 
 // ## Reading
 
-pub fn Links.size(self, list: Index) -> Size { @lists[list].size }
-pub fn Links.first(self, list: Index) -> Index? { @lists[list].first }
-pub fn Links.last(self, list: Index) -> Index? { @lists[list].last }
-pub fn Links.next(self, node: Index) -> Index? { @nodes[node].next }
-pub fn Links.previous(self, node: Index) -> Index? { @nodes[node].previous }
+pub fn Links.size(self, list: Index) -> Size {
+  claim result == @orders[list].size
+
+  @lists[list].size
+}
+
+pub fn Links.first(self, list: Index) -> Index? {
+  claim result == @orders[list].first()
+
+  @lists[list].first
+}
+
+pub fn Links.last(self, list: Index) -> Index? {
+  claim result == @orders[list].last()
+
+  @lists[list].last
+}
+
+pub fn Links.next(self, node: Index) -> Index? {
+  claim if @is_linked(node) { result == @orders[@owner(node)].get(@position(node) + 1) }
+
+  @nodes[node].next
+}
+
+pub fn Links.previous(self, node: Index) -> Index? {
+  claim if @is_linked(node) { result == @orders[@owner(node)].get(@position(node) - 1) }
+
+  @nodes[node].previous
+}
 
 // The node that a walk in this direction starts with.
 pub fn Links.start(self, list: Index, direction: Direction) -> Index? {
@@ -46,10 +99,15 @@ pub fn Links.neighbor(self, node: Index, direction: Direction) -> Index? {
 }
 
 pub fn Links.list_of(self, node: Index) -> Index {
+  claim @is_linked(node) and result == @owner(node)
+  claim every list, order in @orders { order.has(node) == (list == result) }
+
   @list_of_tag[@nodes[node].tag else panic("only a linked node is asked for its list")]
 }
 
 fn Links.gap(self, place: Place) -> Gap {
+  claim result.list == @list_at(place) and is_gap_at(result, @orders[result.list], @offset(place))
+
   match place {
     :before(node) => Gap { list: @list_of(node), previous: @previous(node), next: node }
     :after(node) => Gap { list: @list_of(node), previous: node, next: @next(node) }
@@ -63,49 +121,92 @@ fn Links.gap(self, place: Place) -> Gap {
 // Makes room for a list. A number that's been used before still has its empty list.
 pub fn Links.add_list(edit self, list: Index) {
   require list <= @lists.size
+  claim @orders == if list < old @orders.size { old @orders } else { old @orders + [[]] }
+  claim @links_the_same_nodes(old self)
 
   if list < @lists.size { return }
   @lists.push(Header { tag: list })
   @list_of_tag.push(list)
+  @orders = proof_only(@orders + [[]])
 }
 
 // Links in a node that's in no list. It's either the next new one, or one that was removed.
 pub fn Links.insert(edit self, node: Index, place: Place) {
   require node == @nodes.size or @nodes[node].tag is none
+  spec at = (old self).offset(place)
+  claim @orders == with_run(old @orders, (old self).list_at(place), at, [node])
+  claim every other: Index {
+    @is_linked(other) == (other == node or (old self).is_linked(other))
+  }
 
   gap = @gap(place)
   if node == @nodes.size { @nodes.push(Node {}) }
   @nodes[node].tag = @lists[gap.list].tag
-  @connect(gap.list, gap.previous, node)
-  @connect(gap.list, node, gap.next)
-  @lists[gap.list].size += 1
+  range = Range { list: gap.list, first: node, last: node, size: 1 }
+  paste(
+    edit @nodes,
+    edit @lists[gap.list],
+    range,
+    gap,
+    proof_only(Pasting { order: @orders[gap.list], at, run: [node] }),
+  )
+  @orders = proof_only(with_run(@orders, gap.list, at, [node]))
 }
 
 pub fn Links.remove(edit self, node: Index) {
+  spec at = (old self).position(node)
+  claim @orders == without_run(old @orders, (old self).owner(node), at, at + 1)
+  claim every other: Index {
+    @is_linked(other) == (other != node and (old self).is_linked(other))
+  }
+
   list = @list_of(node)
-  @connect(list, @previous(node), @next(node))
+  range = Range { list, first: node, last: node, size: 1 }
+  cut(edit @nodes, edit @lists[list], range, proof_only(@orders[list]), proof_only(at))
   @nodes[node] = Node {}
-  @lists[list].size -= 1
+  @orders = proof_only(without_run(@orders, list, at, at + 1))
 }
 
 // ## Moving ranges
 
 // Returns false if the range was at that place already.
 pub fn Links.splice(edit self, first: Index, last: Index, place: Place) -> Bool fails Refusal {
+  claim if (old self).objection(first, last, place) is some(reason) {
+    fails reason and identical(self, old self)
+  } else {
+    succeeds and @orders == (old self).spliced(first, last, place)
+  }
+
+  claim @links_the_same_nodes(old self)
+
   range = @checked_range(first, last, place)
   gap = @gap(place)
   if gap.next == first or gap.previous == last { return false }
-  @move(range, gap)
+  @move(range, gap, proof_only(@offset(place)))
   true
 }
 
 // Walks from `first` to `last`, and fails unless they make a range that can be moved to `place`.
 fn Links.checked_range(self, first: Index, last: Index, place: Place) -> Range fails Refusal {
+  claim if @objection(first, last, place) is some(reason) { fails reason } else { succeeds }
+  claim if succeeds {
+    @has_range(result) and result.first == first and result.last == last
+  }
+
+  claim terminates
+
   list = @list_of(first)
   if @list_of(last) != list { fail :range_spans_lists }
 
+  spec order = @orders[list]
+  spec start = @position(first)
   var node = first, size: Size = 1, holds_place = place.is_beside(first)
   while node != last {
+    invariant size >= 1 and start + size <= order.size and node == order[start + size - 1]
+    invariant not start <= @position(last) < start + size - 1
+    invariant holds_place == any at in start..start + size { place.is_beside(order[at]) }
+    decreases order.size - size
+
     node = @next(node) else fail :range_is_backward
     size += 1
     if place.is_beside(node) { holds_place = true }
@@ -122,18 +223,32 @@ fn Place.is_beside(self, node: Index) -> Bool { self == :before(node) or self ==
 // that's the front, then it's the one that moves, and the two lists swap their nodes.
 pub fn Links.split(edit self, place: Place, rest: Index) {
   require @size(rest) == 0
+  spec list = (old self).list_at(place)
+  spec at = (old self).offset(place)
+  spec order = (old @orders)[list]
+  claim @orders == (old @orders).with_item_at(list, order[..at]).with_item_at(rest, order[at..])
+  claim @links_the_same_nodes(old self)
 
   gap = @gap(place)
   var left = gap.previous, right = gap.next, shorter: Size = 0
   while left is some(left_node) and right is some(right_node) {
+    invariant shorter <= at and at + shorter <= order.size
+    invariant left == order.get(at - 1 - shorter) and right == order.get(at + shorter)
+    decreases at - shorter
+
     (left, right) = (@previous(left_node), @next(right_node))
     shorter += 1
   }
 
   if right is none {
-    @move_any(gap.list, gap.next, @last(gap.list), shorter, :back(rest))
+    if gap.next is some(first) and @last(gap.list) is some(last) {
+      @move(Range { list: gap.list, first, last, size: shorter }, @gap(:front(rest)), proof_only(0))
+    }
   } else {
-    @move_any(gap.list, @first(gap.list), gap.previous, shorter, :back(rest))
+    if @first(gap.list) is some(first) and gap.previous is some(last) {
+      @move(Range { list: gap.list, first, last, size: shorter }, @gap(:front(rest)), proof_only(0))
+    }
+
     @swap_nodes(gap.list, rest)
   }
 }
@@ -141,60 +256,106 @@ pub fn Links.split(edit self, place: Place, rest: Index) {
 // Moves all of `other` to the back of `list`. As in a split, only the shorter one is retagged.
 pub fn Links.join(edit self, list: Index, other: Index) {
   require list != other
+  spec joined = (old @orders)[list] + (old @orders)[other]
+  claim @orders == (old @orders).with_item_at(list, joined).with_item_at(other, [])
+  claim @links_the_same_nodes(old self)
 
   if @size(other) <= @size(list) {
-    @move_any(other, @first(other), @last(other), @size(other), :back(list))
+    if @whole(other) is some(range) {
+      @move(range, @gap(:back(list)), proof_only(@orders[list].size))
+    }
   } else {
-    @move_any(list, @first(list), @last(list), @size(list), :front(other))
+    if @whole(list) is some(range) { @move(range, @gap(:front(other)), proof_only(0)) }
     @swap_nodes(list, other)
   }
 }
 
-// Moves some nodes to another list. If there aren't any, then `first` or `last` is none.
-fn Links.move_any(edit self, list: Index, first: Index?, last: Index?, size: Size, place: Place) {
-  if first is some(first_node) and last is some(last_node) {
-    @move(Range { list, first: first_node, last: last_node, size }, @gap(place))
-  }
+// All of a list, unless it's empty.
+fn Links.whole(self, list: Index) -> Range? {
+  Range { list, first: try @first(list), last: try @last(list), size: @size(list) }
 }
 
 fn Links.swap_nodes(edit self, a: Index, b: Index) {
+  claim @orders == (old @orders).with_item_at(a, (old @orders)[b]).with_item_at(b, (old @orders)[a])
+  claim @nodes == old @nodes
+
   @lists.swap(a, b)
   @list_of_tag[@lists[a].tag] = a
   @list_of_tag[@lists[b].tag] = b
+  @orders = proof_only(@orders.with_item_at(a, @orders[b]).with_item_at(b, @orders[a]))
 }
 
-// Moves a range to a gap that's neither inside it nor at its edge.
-fn Links.move(edit self, range: Range, gap: Gap) {
-  if gap.list != range.list { @retag(range, @lists[gap.list].tag) }
-  @connect(range.list, @previous(range.first), @next(range.last))
-  @lists[range.list].size -= range.size
-  @connect(gap.list, gap.previous, range.first)
-  @connect(gap.list, range.last, gap.next)
-  @lists[gap.list].size += range.size
-}
+// Moves a range to a gap that's neither inside it nor at its edge. The gap is at position `at`.
+fn Links.move(edit self, range: Range, gap: Gap, at: ProofOnly<Int>) {
+  proved require @has_range(range)
+    and gap.list < @orders.size
+    and is_gap_at(gap, @orders[gap.list], at)
+  proved require gap.list != range.list
+    or at < @position(range.first)
+    or at > @position(range.first) + range.size
+  spec start = (old self).position(range.first)
+  spec end = start + range.size
+  claim @orders == moved(old @orders, range.list, start, end, gap.list, at)
+  claim @links_the_same_nodes(old self)
 
-fn Links.retag(edit self, range: Range, tag: Index) {
-  var node = range.first
-  for _ in 1..range.size {
-    @nodes[node].tag = tag
-    node = @next(node) else panic("a range has as many nodes as its size")
+  spec run = @orders[range.list][start..end]
+  spec others = without_run(@orders, range.list, start, end)
+  spec new_at = if gap.list == range.list and at >= end { at - range.size } else { at }
+  cut(
+    edit @nodes,
+    edit @lists[range.list],
+    range,
+    proof_only(@orders[range.list]),
+    proof_only(start),
+  )
+  if gap.list != range.list {
+    retag(
+      edit @nodes,
+      range,
+      @lists[gap.list].tag,
+      proof_only(run),
+      proof_only(@lists[range.list].tag),
+    )
   }
 
-  @nodes[node].tag = tag
+  prove every list, header in @lists { spells(@nodes, header, others[list]) }
+  paste(
+    edit @nodes,
+    edit @lists[gap.list],
+    range,
+    gap,
+    proof_only(Pasting { order: others[gap.list], at: new_at, run }),
+  )
+  @orders = proof_only(with_run(others, gap.list, new_at, run))
 }
 
 // ## Sorting
 
 // The links only change once the order is known, so they're left alone if `before` fails.
 pub fn Links.sort<E>(edit self, list: Index, before: fn(Index, Index) -> Bool fails E) fails E {
+  claim if fails { identical(self, old self) }
+  claim @orders == (old @orders).with_item_at(list, @orders[list])
+  claim is_permutation(@orders[list], (old @orders)[list])
+  claim @links_the_same_nodes(old self)
+
   var nodes = @nodes_of(list)
   merge_sort.sort(edit nodes, before)
-  @relink(list, nodes)
+  proof permutation_has_same_items(nodes, @orders[list])
+  proof permutation_size(nodes, @orders[list])
+  proof permutation_distinct(nodes, @orders[list], node => node)
+  relink(edit @nodes, edit @lists[list], nodes)
+  @orders = proof_only(@orders.with_item_at(list, nodes))
 }
 
 fn Links.nodes_of(self, list: Index) -> List<Index> {
+  claim result == @orders[list]
+
   var nodes = List<Index>(), upcoming = @first(list)
   while upcoming is some(node) {
+    invariant nodes.size <= @orders[list].size and nodes == @orders[list][..nodes.size]
+    invariant upcoming == @orders[list].get(nodes.size)
+    decreases @orders[list].size - nodes.size
+
     nodes.push(node)
     upcoming = @next(node)
   }
@@ -202,19 +363,93 @@ fn Links.nodes_of(self, list: Index) -> List<Index> {
   nodes
 }
 
-// Links a list's nodes in another order.
-fn Links.relink(edit self, list: Index, nodes: [Index]) {
-  var previous: Index? = none
-  for node in nodes {
-    @connect(list, previous, node)
-    previous = node
+// ## The steps of an edit
+// These take a Links' fields and not the whole, since its claims don't hold between the steps.
+
+// Takes a range out of its list, where it starts at position `at`. Its nodes stay linked together.
+fn cut(
+  edit nodes: List<Node>,
+  edit header: Header,
+  range: Range,
+  order: ProofOnly<List<Index>>,
+  at: ProofOnly<Int>,
+) {
+  proved require spells(nodes, header, order) and is_range_at(range, order, at)
+  claim spells(nodes, header, order[..at] + order[at + range.size..])
+  claim is_run(nodes, order[at..at + range.size], header.tag)
+  claim header.tag == old header.tag and only_relinks(nodes, old nodes, header.tag)
+
+  previous = nodes[range.first].previous
+  next = nodes[range.last].next
+  connect(edit nodes, edit header, previous, next)
+  header.size -= range.size
+}
+
+// Puts a range that's in no list into a gap. Its nodes already have the list's tag.
+fn paste(
+  edit nodes: List<Node>,
+  edit header: Header,
+  range: Range,
+  gap: Gap,
+  plan: ProofOnly<Pasting>,
+) {
+  proved require spells(nodes, header, plan.order) and is_gap_at(gap, plan.order, plan.at)
+  proved require is_run(nodes, plan.run, header.tag) and is_all_of(range, plan.run)
+  proved require every node in plan.order {
+    every added in plan.run { node != added }
   }
 
-  @connect(list, previous, none)
+  claim spells(nodes, header, plan.order[..plan.at] + plan.run + plan.order[plan.at..])
+  claim header.tag == old header.tag and only_relinks(nodes, old nodes, header.tag)
+
+  connect(edit nodes, edit header, gap.previous, range.first)
+  connect(edit nodes, edit header, range.last, gap.next)
+  header.size += range.size
+}
+
+fn retag(
+  edit nodes: List<Node>,
+  range: Range,
+  tag: Index,
+  run: ProofOnly<List<Index>>,
+  old_tag: ProofOnly<Index>,
+) {
+  proved require is_run(nodes, run, old_tag) and is_all_of(range, run)
+  claim only_retags(nodes, old nodes, run, tag)
+
+  var upcoming: Index? = range.first
+  for done in 0..range.size {
+    invariant only_retags(nodes, old nodes, run[..done], tag)
+    invariant done == range.size or upcoming == run[done]
+
+    node = upcoming else panic("a range has as many nodes as its size")
+    nodes[node].tag = tag
+    upcoming = nodes[node].next
+  }
+}
+
+// Links a list's nodes in another order.
+fn relink(edit nodes: List<Node>, edit header: Header, order: [Index]) {
+  proved require are_distinct_with_tag(nodes, order, header.tag) and header.size == order.size
+  claim spells(nodes, header, order)
+  claim header.tag == old header.tag and only_relinks(nodes, old nodes, header.tag)
+
+  for at, node in order {
+    invariant only_relinks(nodes, old nodes, header.tag)
+    invariant every i in 0..at {
+      nodes[order[i]].previous == order.get(i - 1) and nodes[order[i]].next == order.get(i + 1)
+    }
+
+    nodes[node].previous = if at > 0 { order[at - 1] } else { none }
+    nodes[node].next = if at + 1 < order.size { order[at + 1] } else { none }
+  }
+
+  header.first = if order.is_empty() { none } else { order[0] }
+  header.last = if order.is_empty() { none } else { order[order.size - 1] }
 }
 
 // Makes two nodes neighbors. None stands for the list's end on that side.
-fn Links.connect(edit self, list: Index, left: Index?, right: Index?) {
-  if left is some(node) { @nodes[node].next = right } else { @lists[list].first = right }
-  if right is some(node) { @nodes[node].previous = left } else { @lists[list].last = left }
+fn connect(edit nodes: List<Node>, edit header: Header, left: Index?, right: Index?) {
+  if left is some(node) { nodes[node].next = right } else { header.first = right }
+  if right is some(node) { nodes[node].previous = left } else { header.last = left }
 }

@@ -1,0 +1,150 @@
+// The terms that the claims in links.stet are written in. None of this is compiled.
+
+part of links
+
+// ## Where things are
+
+pub spec fn Links.is_linked(self, node: Index) -> Bool {
+  @nodes.get(node) is some(found) and found.tag is not none
+}
+
+pub spec fn Links.links_the_same_nodes(self, before: Links) -> Bool {
+  every node: Index { @is_linked(node) == before.is_linked(node) }
+}
+
+// The list that a linked node is in.
+pub spec fn Links.owner(self, node: Index) -> Index {
+  if @nodes.get(node) is some(found) and found.tag is some(tag) { @list_of_tag[tag] } else { 0 }
+}
+
+// How many nodes come before a linked one in its list.
+pub spec fn Links.position(self, node: Index) -> Int {
+  if @is_linked(node) { @orders[@owner(node)].find(node) else 0 } else { 0 }
+}
+
+pub spec fn Links.list_at(self, place: Place) -> Index {
+  match place {
+    :before(node) | :after(node) => @owner(node)
+    :front(list) | :back(list) => list
+  }
+}
+
+// How many nodes come before a place in its list.
+pub spec fn Links.offset(self, place: Place) -> Int {
+  match place {
+    :before(node) => @position(node)
+    :after(node) => @position(node) + 1
+    :front(_) => 0
+    :back(list) => @orders.get(list)?.size else 0
+  }
+}
+
+// ## What the edits do to the orders
+
+pub spec fn with_run(orders: [List<Index>], list: Int, at: Int, run: [Index]) -> [List<Index>] {
+  orders.with_item_at(list, orders[list][..at] + run + orders[list][at..])
+}
+
+pub spec fn without_run(orders: [List<Index>], list: Int, start: Int, end: Int) -> [List<Index>] {
+  orders.with_item_at(list, orders[list][..start] + orders[list][end..])
+}
+
+// `at` counts the target's nodes as they were before the move.
+pub spec fn moved(
+  orders: [List<Index>],
+  source: Int,
+  start: Int,
+  end: Int,
+  target: Int,
+  at: Int,
+) -> [List<Index>] {
+  new_at = if target == source and at >= end { at - (end - start) } else { at }
+  with_run(without_run(orders, source, start, end), target, new_at, orders[source][start..end])
+}
+
+pub spec fn Links.spliced(self, first: Index, last: Index, place: Place) -> [List<Index>] {
+  moved(
+    @orders,
+    @owner(first),
+    @position(first),
+    @position(last) + 1,
+    @list_at(place),
+    @offset(place),
+  )
+}
+
+// Why a splice makes no sense, if it doesn't.
+pub spec fn Links.objection(self, first: Index, last: Index, place: Place) -> Refusal? {
+  if @owner(first) != @owner(last) { return :range_spans_lists }
+  if @position(last) < @position(first) { return :range_is_backward }
+  match place {
+    :before(node) | :after(node)
+      if @is_linked(node)
+        and @owner(node) == @owner(first)
+        and @position(first) <= @position(node) <= @position(last) => :place_in_range
+    else => none
+  }
+}
+
+// ## How the links stand for the orders
+
+spec fn are_distinct_with_tag(nodes: [Node], run: [Index], tag: Index) -> Bool {
+  (every node in run { node < nodes.size and nodes[node].tag == tag }) and every j in 0..run.size {
+    every i in 0..j { run[i] != run[j] }
+  }
+}
+
+// Each node of the run is linked to the one after it, and that one links back.
+spec fn is_run(nodes: [Node], run: [Index], tag: Index) -> Bool {
+  are_distinct_with_tag(nodes, run, tag) and every i in 1..run.size {
+    nodes[run[i - 1]].next == run[i] and nodes[run[i]].previous == run[i - 1]
+  }
+}
+
+// The run is a whole list: the header has its two ends, and nothing lies beyond them.
+spec fn spells(nodes: [Node], header: Header, order: [Index]) -> Bool {
+  is_run(nodes, order, header.tag)
+    and header.size == order.size
+    and header.first == order.first()
+    and header.last == order.last()
+    and (order.size == 0
+      or (nodes[order[0]].previous is none and nodes[order[order.size - 1]].next is none))
+}
+
+spec fn is_range_at(range: Range, order: [Index], at: Int) -> Bool {
+  0 <= at
+    and range.size >= 1
+    and at + range.size <= order.size
+    and order[at] == range.first
+    and order[at + range.size - 1] == range.last
+}
+
+spec fn is_all_of(range: Range, run: [Index]) -> Bool {
+  is_range_at(range, run, 0) and range.size == run.size
+}
+
+spec fn Links.has_range(self, range: Range) -> Bool {
+  range.list < @orders.size and is_range_at(range, @orders[range.list], @position(range.first))
+}
+
+spec fn is_gap_at(gap: Gap, order: [Index], at: Int) -> Bool {
+  0 <= at <= order.size and gap.previous == order.get(at - 1) and gap.next == order.get(at)
+}
+
+// A run of nodes that's to go into a list's order, at position `at`.
+spec data Pasting { order: List<Index>, at: Int, run: List<Index> }
+
+// No node's tag has changed, and only those with this tag have changed at all.
+spec fn only_relinks(after: [Node], before: [Node], tag: Index) -> Bool {
+  after.size == before.size and every number, node in before {
+    after[number].tag == node.tag and (node.tag == tag or after[number] == node)
+  }
+}
+
+// The nodes of the run now have this tag, and nothing else has changed.
+spec fn only_retags(after: [Node], before: [Node], run: [Index], tag: Index) -> Bool {
+  after.size == before.size and every number, node in before {
+    after[number]
+      == if any member in run { member == number } { Node { ..node, tag } } else { node }
+  }
+}
