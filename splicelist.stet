@@ -37,6 +37,11 @@ type Present {}
 // Any number of lists of T. An item's index in `items` is also its node's number in `links`, and
 // the same goes for a list.
 pub type Store<T: Owned> { items: Arena<T>, lists: Arena<Present>, links: Links, cursors: Cursors }
+  // The items are exactly the nodes that are linked, and only a list that exists has any.
+  claim every node: Index { @items.is_used(node) == @links.is_linked(node) }
+  claim every list: Index {
+    @lists.is_used(list) or (@links.orders.get(list)?.size else 0) == 0
+  }
 
 // Makes a store with no lists.
 pub fn Store.new() -> Store<T> {
@@ -85,6 +90,14 @@ pub fn Store.last(self, list: ListId<T>) -> ItemId<T>? fails Refusal {
 
 // Adds an item, and returns a handle that this store has never returned before.
 pub fn Store.insert(edit self, take value: T, place: Place<T>) -> ItemId<T> fails Refusal {
+  claim if fails { identical(self, old self) }
+  claim if succeeds {
+    not (old self).has(result)
+      and not (old self).was_removed(result)
+      and identical(@get(result), some(old value))
+      and @keeps_items_except(result, old self)
+  }
+
   target = @link_place(place)
   key = @items.add(value) else fail :full
   @links.insert(key.index, target)
@@ -94,6 +107,10 @@ pub fn Store.insert(edit self, take value: T, place: Place<T>) -> ItemId<T> fail
 
 // Removes an item and returns its value, or returns none if it had already been removed.
 pub fn Store.remove(edit self, item: ItemId<T>) -> T? {
+  claim identical(result, (old self).get(item)) and not @has(item)
+  claim if result is not none { @was_removed(item) }
+  claim @keeps_items_except(item, old self)
+
   if @has(item) { @remove_node(item.key.index) } else { none }
 }
 
@@ -129,6 +146,14 @@ pub fn Store.previous(self, item: ItemId<T>) -> ItemId<T>? fails Refusal {
 // Moves the items from `first` to `last`, with both included, to a place in any list. The place
 // can't be named by one of those items. It takes time in proportion to their number.
 pub fn Store.splice(edit self, first: ItemId<T>, last: ItemId<T>, place: Place<T>) fails Refusal {
+  claim if fails { identical(self, old self) }
+  claim identical(@items, old @items)
+
+  // A splice into its own range is refused.
+  claim if place is :before(item) | :after(item) and (old self).is_between(first, item, last) {
+    fails :place_in_range
+  }
+
   if not @has(first) { fail :no_such_first }
   if not @has(last) { fail :no_such_last }
   has_moved = @links.splice(first.key.index, last.key.index, @link_place(place))
@@ -138,6 +163,9 @@ pub fn Store.splice(edit self, first: ItemId<T>, last: ItemId<T>, place: Place<T
 // Cuts a list in two, and returns a new list with all that came after the place. It takes time in
 // proportion to the shorter part.
 pub fn Store.split(edit self, place: Place<T>) -> ListId<T> fails Refusal {
+  claim if fails { identical(self, old self) }
+  claim identical(@items, old @items)
+
   cut = @link_place(place)
   rest = @new_list()
   @links.split(cut, rest.key.index)
@@ -147,6 +175,9 @@ pub fn Store.split(edit self, place: Place<T>) -> ListId<T> fails Refusal {
 // Moves all the items of `other` to the back of `list`, and leaves `other` empty. It takes time in
 // proportion to the shorter list.
 pub fn Store.join(edit self, list: ListId<T>, other: ListId<T>) fails Refusal {
+  claim if fails { identical(self, old self) }
+  claim identical(@items, old @items)
+
   (target, source) = (@list_index(list), @list_index(other))
   if target == source { fail :same_list }
   first = @links.first(source) else return
@@ -160,6 +191,9 @@ pub fn Store.join(edit self, list: ListId<T>, other: ListId<T>) fails Refusal {
 // `before` fails, the list stays as it was.
 pub fn Store.sort<T: Owned, E>(edit self, list: ListId<T>, before: fn(T, T) -> Bool fails E)
     fails Refusal | E {
+  claim if fails { identical(self, old self) }
+  claim identical(@items, old @items)
+
   index = @list_index(list)
   @links.sort(index, (a, b) => before(@items.at(a), @items.at(b)))
 }
@@ -269,4 +303,27 @@ fn Store.link_place(self, place: Place<T>) -> links.Place fails Refusal {
     :front(list) => :front(@list_index(list))
     :back(list) => :back(@list_index(list))
   }
+}
+
+// ## Terms for the claims
+
+spec fn Store.was_removed(self, item: ItemId<T>) -> Bool { @items.has_expired(item.key) }
+
+// Every other handle finds what it did before, and none that was removed has come back.
+spec fn Store.keeps_items_except(self, item: ItemId<T>, before: Store<T>) -> Bool {
+  every other: ItemId<T> {
+    (other == item or identical(@get(other), before.get(other)))
+      and (not before.was_removed(other) or @was_removed(other))
+  }
+}
+
+// The three items are in one list, in this order, though they needn't all be different.
+spec fn Store.is_between(self, first: ItemId<T>, item: ItemId<T>, last: ItemId<T>) -> Bool {
+  (a, b, c) = (first.key.index, item.key.index, last.key.index)
+  @has(first)
+    and @has(item)
+    and @has(last)
+    and @links.owner(a) == @links.owner(b)
+    and @links.owner(b) == @links.owner(c)
+    and @links.position(a) <= @links.position(b) <= @links.position(c)
 }

@@ -13,11 +13,29 @@ const retired: u32 = 0xffff_ffff
 type Slot<T: Owned> { generation: u32, value: T? }
 
 pub type Arena<T: Owned> { slots: List<Slot<T>>, free: List<Index> }
+  // No slot is handed out while it's in use.
+  claim every index in @free { index < @slots.size and @slots[index].value is none }
+  claim every j in 0..@free.size {
+    every i in 0..j { @free[i] != @free[j] }
+  }
 
-pub fn Arena.new() -> Arena<T> { Arena { slots: [], free: [] } }
+pub fn Arena.new() -> Arena<T> {
+  claim every index: Index { not result.is_used(index) }
+
+  Arena { slots: [], free: [] }
+}
 
 // Returns none if every Index is taken.
 pub fn Arena.add(edit self, take value: T) -> Key? {
+  claim if result is some(key) {
+    not (old self).is_used(key.index)
+      and not (old self).has_expired(key)
+      and identical(@get(key), some(old value))
+      and @only_differs_at(key.index, old self)
+  } else {
+    identical(self, old self)
+  }
+
   if @free.pop() is some(index) {
     @slots[index].value = value
     return @key(index)
@@ -58,9 +76,34 @@ pub fn Arena.at(self, index: Index) -> edit T {
 
 // Empties a slot that's in use, and returns its value.
 pub fn Arena.remove(edit self, index: Index) -> T {
+  spec key = (old self).key(index)
+  claim identical(some(result), (old self).get(key))
+  claim not @is_used(index) and @has_expired(key) and @only_differs_at(index, old self)
+
   edit slot = @slots[index]
   value = slot.value.take() else panic("only a slot that's in use is emptied")
   slot.generation += 1
   if slot.generation < retired { @free.push(index) }
   value
+}
+
+// ## Terms for the claims
+
+pub spec fn Arena.is_used(self, index: Index) -> Bool {
+  @slots.get(index) is some(slot) and slot.value is not none
+}
+
+// The key's slot has moved on to a later generation.
+pub spec fn Arena.has_expired(self, key: Key) -> Bool {
+  @slots.get(key.index) is some(slot) and slot.generation > key.generation
+}
+
+// All the other slots are as they were, and no key has come back to life.
+pub spec fn Arena.only_differs_at(self, index: Index, before: Arena<T>) -> Bool {
+  (every other: Index {
+    other == index or identical(@slots.get(other), before.slots.get(other))
+  })
+    and every key: Key {
+      if before.has_expired(key) { @has_expired(key) }
+    }
 }
