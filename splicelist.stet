@@ -42,6 +42,12 @@ pub type Store<T: Owned> { items: Arena<T>, lists: Arena<Present>, links: Links,
   claim every list: Index {
     @lists.is_used(list) or (@links.orders.get(list)?.size else 0) == 0
   }
+  // Whatever is done, an item that was removed stays removed.
+  claim every pub method except [get] {
+    every key: Key {
+      if (old @items).has_expired(key) { @items.has_expired(key) }
+    }
+  }
 
 // Makes a store with no lists.
 pub fn Store.new() -> Store<T> {
@@ -52,6 +58,12 @@ pub fn Store.new() -> Store<T> {
 
 // Adds an empty list.
 pub fn Store.new_list(edit self) -> ListId<T> fails Refusal {
+  claim if fails { identical(self, old self) }
+  claim identical(@items, old @items) and @links.has_the_same_places(old @links)
+  claim if succeeds {
+    @has_list(result) and not (old @lists).is_used(result.key.index) and @order(result).size == 0
+  }
+
   key = @lists.add(Present {}) else fail :full
   @links.add_list(key.index)
   ListId { key }
@@ -128,6 +140,15 @@ pub fn Store.get(self, item: ItemId<T>) -> edit T? { @items.get(item.key) }
 
 // The list that an item is in now.
 pub fn Store.list_of(self, item: ItemId<T>) -> ListId<T> fails Refusal {
+  claim fails == not @has(item)
+
+  // The item is in that list once, and in no other.
+  claim if succeeds {
+    @has_list(result) and every list: ListId<T> {
+      if @has_list(list) { @order(list).count_of(item.key.index) == Int(list == result) }
+    }
+  }
+
   ListId { key: @lists.key(@links.list_of(@node(item))) }
 }
 
@@ -149,6 +170,18 @@ pub fn Store.splice(edit self, first: ItemId<T>, last: ItemId<T>, place: Place<T
   claim if fails { identical(self, old self) }
   claim identical(@items, old @items)
 
+  // A splice that makes sense is carried out, and no other is.
+  spec start = first.key.index
+  spec end = last.key.index
+  claim succeeds
+    == ((old self).has(first)
+      and (old self).has(last)
+      and (old self).has_place(place)
+      and (old @links).objection(start, end, in_links(place)) is none)
+  claim if succeeds {
+    @links.orders == (old @links).spliced(start, end, in_links(place))
+  }
+
   // A splice into its own range is refused.
   claim if place is :before(item) | :after(item) and (old self).is_between(first, item, last) {
     fails :place_in_range
@@ -166,6 +199,17 @@ pub fn Store.split(edit self, place: Place<T>) -> ListId<T> fails Refusal {
   claim if fails { identical(self, old self) }
   claim identical(@items, old @items)
 
+  // The list that held the place keeps what came before it, and the new one has the rest.
+  claim if succeeds { @has_list(result) and not (old self).has_list(result) }
+  claim if succeeds {
+    every list: ListId<T> {
+      if (old self).has_list(list) and list.key.index == (old @links).list_at(in_links(place)) {
+        @order(list) + @order(result) == (old self).order(list)
+          and @order(list).size == (old @links).offset(in_links(place))
+      }
+    }
+  }
+
   cut = @link_place(place)
   rest = @new_list()
   @links.split(cut, rest.key.index)
@@ -177,6 +221,10 @@ pub fn Store.split(edit self, place: Place<T>) -> ListId<T> fails Refusal {
 pub fn Store.join(edit self, list: ListId<T>, other: ListId<T>) fails Refusal {
   claim if fails { identical(self, old self) }
   claim identical(@items, old @items)
+  claim succeeds == ((old self).has_list(list) and (old self).has_list(other) and list != other)
+  claim if succeeds {
+    @order(list) == (old self).order(list) + (old self).order(other) and @order(other).size == 0
+  }
 
   (target, source) = (@list_index(list), @list_index(other))
   if target == source { fail :same_list }
@@ -193,6 +241,7 @@ pub fn Store.sort<T: Owned, E>(edit self, list: ListId<T>, before: fn(T, T) -> B
     fails Refusal | E {
   claim if fails { identical(self, old self) }
   claim identical(@items, old @items)
+  claim is_permutation(@order(list), (old self).order(list))
 
   index = @list_index(list)
   @links.sort(index, (a, b) => before(@items.at(a), @items.at(b)))
@@ -297,6 +346,9 @@ fn Store.cursor_index(self, cursor: CursorId<T>) -> Index fails Refusal {
 }
 
 fn Store.link_place(self, place: Place<T>) -> links.Place fails Refusal {
+  claim succeeds == @has_place(place)
+  claim if succeeds { result == in_links(place) }
+
   match place {
     :before(item) => :before(@node(item))
     :after(item) => :after(@node(item))
@@ -307,14 +359,34 @@ fn Store.link_place(self, place: Place<T>) -> links.Place fails Refusal {
 
 // ## Terms for the claims
 
-spec fn Store.was_removed(self, item: ItemId<T>) -> Bool { @items.has_expired(item.key) }
+spec fn Store.was_removed(self, item: ItemId<T>) -> Bool {
+  claim if result { not @has(item) }
 
-// Every other handle finds what it did before, and none that was removed has come back.
-spec fn Store.keeps_items_except(self, item: ItemId<T>, before: Store<T>) -> Bool {
-  every other: ItemId<T> {
-    (other == item or identical(@get(other), before.get(other)))
-      and (not before.was_removed(other) or @was_removed(other))
+  @items.has_expired(item.key)
+}
+
+// The nodes of a list, from front to back.
+spec fn Store.order(self, list: ListId<T>) -> [Index] { @links.orders.get(list.key.index) else [] }
+
+spec fn Store.has_place(self, place: Place<T>) -> Bool {
+  match place {
+    :before(item) | :after(item) => @has(item)
+    :front(list) | :back(list) => @has_list(list)
   }
+}
+
+spec fn in_links<T>(place: Place<T>) -> links.Place {
+  match place {
+    :before(item) => :before(item.key.index)
+    :after(item) => :after(item.key.index)
+    :front(list) => :front(list.key.index)
+    :back(list) => :back(list.key.index)
+  }
+}
+
+// Every other handle finds what it did before.
+spec fn Store.keeps_items_except(self, item: ItemId<T>, before: Store<T>) -> Bool {
+  every other: ItemId<T> { other == item or identical(@get(other), before.get(other)) }
 }
 
 // The three items are in one list, in this order, though they needn't all be different.

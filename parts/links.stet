@@ -122,7 +122,7 @@ fn Links.gap(self, place: Place) -> Gap {
 pub fn Links.add_list(edit self, list: Index) {
   require list <= @lists.size
   claim @orders == if list < old @orders.size { old @orders } else { old @orders + [[]] }
-  claim @links_the_same_nodes(old self)
+  claim @links_the_same_nodes(old self) and @has_the_same_places(old self)
 
   if list < @lists.size { return }
   @lists.push(Header { tag: list })
@@ -226,6 +226,7 @@ pub fn Links.split(edit self, place: Place, rest: Index) {
   spec list = (old self).list_at(place)
   spec at = (old self).offset(place)
   spec order = (old @orders)[list]
+  claim list < @orders.size and rest < @orders.size and at <= order.size
   claim @orders == (old @orders).with_item_at(list, order[..at]).with_item_at(rest, order[at..])
   claim @links_the_same_nodes(old self)
 

@@ -39,6 +39,16 @@ pub spec fn Links.offset(self, place: Place) -> Int {
   }
 }
 
+// Any lists that have been added are empty, and the others are as they were.
+pub spec fn Links.has_the_same_places(self, before: Links) -> Bool {
+  (every list: Index {
+    (@orders.get(list) else []) == (before.orders.get(list) else [])
+  })
+    and every place: Place {
+      @list_at(place) == before.list_at(place) and @offset(place) == before.offset(place)
+    }
+}
+
 // ## What the edits do to the orders
 
 pub spec fn with_run(orders: [List<Index>], list: Int, at: Int, run: [Index]) -> [List<Index>] {
