@@ -420,6 +420,7 @@ fn retag(
 
   var upcoming: Index? = range.first
   for done in 0..range.size {
+    // The nodes so far have the new tag, and the links that lead to the rest are untouched.
     invariant only_retags(nodes, old nodes, run[..done], tag)
     invariant done == range.size or upcoming == run[done]
 
