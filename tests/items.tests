@@ -73,3 +73,14 @@ test "a list is walked in either direction" {
   for name in store.values(list, :backward) { seen.add(name) }
   expect seen == "abccba"
 }
+
+test "another store's handle is refused if its slot isn't in use here" {
+  var store = Store<Text>.new(), other = Store<Text>.new()
+  list = other.new_list()
+  item = other.insert("a", :back(list))
+  cursor = other.open_cursor(list)
+
+  expect store.get(item) is none and store.remove(item) is none
+  expect store.insert("b", :front(list)) fails :no_such_list
+  expect store.step(cursor) fails :no_such_cursor
+}

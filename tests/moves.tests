@@ -98,3 +98,17 @@ test "a list can't be joined to itself" {
   expect store.join(list, list) fails :same_list
   expect spelled(store, list) == "ab"
 }
+
+// This only compiles if nothing that it calls copies a value.
+unique type Ticket { number: Int }
+
+test "values that can't be copied are moved, sorted and given back" {
+  var store = Store<Ticket>.new()
+  list = store.new_list()
+  tickets = [3, 1, 2].map(number => store.insert(Ticket { number }, :back(list)))
+  rest = store.split(:after(tickets[0]))
+  store.splice(tickets[2], tickets[2], :front(list))
+  store.join(list, rest)
+  store.sort(list, (a, b) => a.number < b.number)
+  expect store.remove_list(list).map(ticket => ticket.number) == [1, 2, 3]
+}
