@@ -16,3 +16,13 @@
 4. A splice into its own range is refused. A refused request says why, and changes nothing.
 5. A cursor whose item is removed resumes at the next survivor in its direction, and skips nothing.
 6. A sort puts the items in order, and equal ones stay in the order they had.
+
+## Other rules
+- A cursor whose item was removed belongs to the survivor from then on. It goes where that item is
+  moved, and doesn't see what's inserted into the gap behind it.
+- If such a cursor is turned, it resumes at the nearest item on the other side of the gap.
+- A cursor that hasn't started, or is waiting at an end, stays with its list through a split or a join.
+- A waiting cursor steps to any item that's moved to its end, even one that it has seen before. A
+  sort doesn't count, and nor does a splice that leaves the range where it was.
+- A cursor whose list is removed stays open, and finds nothing until it's put on an item by `seek`.
+- A refused insert drops the value that it was given.
