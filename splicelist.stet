@@ -58,6 +58,7 @@ pub fn Store.new() -> Store<T> {
 
 // Adds an empty list.
 pub fn Store.new_list(edit self) -> ListId<T> fails Refusal {
+  claim if (old @lists).is_full() { fails :full } else { succeeds }
   claim if fails { identical(self, old self) }
   claim identical(@items, old @items) and @links.has_the_same_places(old @links)
   claim if succeeds {
@@ -102,6 +103,14 @@ pub fn Store.last(self, list: ListId<T>) -> ItemId<T>? fails Refusal {
 
 // Adds an item, and returns a handle that this store has never returned before.
 pub fn Store.insert(edit self, take value: T, place: Place<T>) -> ItemId<T> fails Refusal {
+  claim if not (old self).has_place(place) {
+    fails no_such(place)
+  } else if (old @items).is_full() {
+    fails :full
+  } else {
+    succeeds
+  }
+
   claim if fails { identical(self, old self) }
   claim if succeeds {
     not (old self).has(result)
@@ -170,14 +179,15 @@ pub fn Store.splice(edit self, first: ItemId<T>, last: ItemId<T>, place: Place<T
   claim if fails { identical(self, old self) }
   claim identical(@items, old @items)
 
-  // A splice that makes sense is carried out, and no other is.
+  // A splice that makes sense is carried out, and any other is told the first thing that's wrong.
   spec start = first.key.index
   spec end = last.key.index
-  claim succeeds
-    == ((old self).has(first)
-      and (old self).has(last)
-      and (old self).has_place(place)
-      and (old @links).objection(start, end, in_links(place)) is none)
+  claim if (old self).objection(first, last, place) is some(reason) {
+    fails reason
+  } else {
+    succeeds
+  }
+
   claim if succeeds {
     @links.orders == (old @links).spliced(start, end, in_links(place))
   }
@@ -196,6 +206,14 @@ pub fn Store.splice(edit self, first: ItemId<T>, last: ItemId<T>, place: Place<T
 // Cuts a list in two, and returns a new list with all that came after the place. It takes time in
 // proportion to the shorter part.
 pub fn Store.split(edit self, place: Place<T>) -> ListId<T> fails Refusal {
+  claim if not (old self).has_place(place) {
+    fails no_such(place)
+  } else if (old @lists).is_full() {
+    fails :full
+  } else {
+    succeeds
+  }
+
   claim if fails { identical(self, old self) }
   claim identical(@items, old @items)
 
@@ -221,7 +239,14 @@ pub fn Store.split(edit self, place: Place<T>) -> ListId<T> fails Refusal {
 pub fn Store.join(edit self, list: ListId<T>, other: ListId<T>) fails Refusal {
   claim if fails { identical(self, old self) }
   claim identical(@items, old @items)
-  claim succeeds == ((old self).has_list(list) and (old self).has_list(other) and list != other)
+  claim if not (old self).has_list(list) or not (old self).has_list(other) {
+    fails :no_such_list
+  } else if list == other {
+    fails :same_list
+  } else {
+    succeeds
+  }
+
   claim if succeeds {
     @order(list) == (old self).order(list) + (old self).order(other) and @order(other).size == 0
   }
@@ -239,6 +264,8 @@ pub fn Store.join(edit self, list: ListId<T>, other: ListId<T>) fails Refusal {
 // `before` fails, the list stays as it was.
 pub fn Store.sort<T: Owned, E>(edit self, list: ListId<T>, before: fn(T, T) -> Bool fails E)
     fails Refusal | E {
+  // A list that exists is never refused, so only `before` can make its sort fail.
+  claim if (old self).has_list(list) { never fails Refusal } else { fails :no_such_list }
   claim if fails { identical(self, old self) }
   claim identical(@items, old @items)
   claim is_permutation(@order(list), (old self).order(list))
@@ -346,8 +373,11 @@ fn Store.cursor_index(self, cursor: CursorId<T>) -> Index fails Refusal {
 }
 
 fn Store.link_place(self, place: Place<T>) -> links.Place fails Refusal {
-  claim succeeds == @has_place(place)
-  claim if succeeds { result == in_links(place) }
+  claim if @has_place(place) {
+    succeeds and result == in_links(place)
+  } else {
+    fails no_such(place)
+  }
 
   match place {
     :before(item) => :before(@node(item))
@@ -373,6 +403,19 @@ spec fn Store.has_place(self, place: Place<T>) -> Bool {
     :before(item) | :after(item) => @has(item)
     :front(list) | :back(list) => @has_list(list)
   }
+}
+
+// Why a place is refused, if the store doesn't have it.
+spec fn no_such<T>(place: Place<T>) -> Refusal {
+  if place is :before(_) | :after(_) { :no_such_item } else { :no_such_list }
+}
+
+// Why a splice makes no sense, if it doesn't.
+spec fn Store.objection(self, first: ItemId<T>, last: ItemId<T>, place: Place<T>) -> Refusal? {
+  if not @has(first) { return :no_such_first }
+  if not @has(last) { return :no_such_last }
+  if not @has_place(place) { return no_such(place) }
+  @links.objection(first.key.index, last.key.index, in_links(place))
 }
 
 spec fn in_links<T>(place: Place<T>) -> links.Place {

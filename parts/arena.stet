@@ -18,6 +18,14 @@ pub type Arena<T: Owned> { slots: List<Slot<T>>, free: List<Index> }
   claim every j in 0..@free.size {
     every i in 0..j { @free[i] != @free[j] }
   }
+  // No slot is lost: an empty one can be used again, unless it's retired.
+  claim every index, slot in @slots {
+    slot.value is not none or slot.generation == retired or any spare in @free { spare == index }
+  }
+  // A retired slot stays empty.
+  claim every index in @free { @slots[index].generation < retired }
+  claim every slot in @slots { slot.value is none or slot.generation < retired }
+  claim @slots.size <= 0xffff_ffff
 
 pub fn Arena.new() -> Arena<T> {
   claim every index: Index { not result.is_used(index) }
@@ -27,6 +35,7 @@ pub fn Arena.new() -> Arena<T> {
 
 // Returns none if every Index is taken.
 pub fn Arena.add(edit self, take value: T) -> Key? {
+  claim (result is none) == (old self).is_full()
   claim if result is some(key) {
     not (old self).is_used(key.index)
       and not (old self).has_expired(key)
@@ -42,6 +51,7 @@ pub fn Arena.add(edit self, take value: T) -> Key? {
   }
 
   index = try Index.of(@slots.size)
+  prove @is_available(index)
   @slots.push(Slot { generation: 0, value })
   Key { index, generation: 0 }
 }
@@ -91,6 +101,16 @@ pub fn Arena.remove(edit self, index: Index) -> T {
 
 pub spec fn Arena.is_used(self, index: Index) -> Bool {
   @slots.get(index) is some(slot) and slot.value is not none
+}
+
+// The slot is new, or it's empty and hasn't been retired.
+spec fn Arena.is_available(self, index: Index) -> Bool {
+  slot = @slots.get(index) else return true
+  slot.value is none and slot.generation < retired
+}
+
+pub spec fn Arena.is_full(self) -> Bool {
+  every index: Index { not @is_available(index) }
 }
 
 // The key's slot has moved on to a later generation.
