@@ -37,6 +37,8 @@ type Present {}
 // Any number of lists of T. An item's index in `items` is also its node's number in `links`, and
 // the same goes for a list.
 pub type Store<T: Owned> { items: Arena<T>, lists: Arena<Present>, links: Links, cursors: Cursors }
+  // The links have room for every slot of the two arenas.
+  claim @links.node_count() == @items.slot_count() and @links.orders.size == @lists.slot_count()
   // The items are exactly the nodes that are linked, and only a list that exists has any.
   claim every node: Index { @items.is_used(node) == @links.is_linked(node) }
   claim every list: Index {
@@ -65,6 +67,10 @@ pub fn Store.new_list(edit self) -> ListId<T> fails Refusal {
     @has_list(result) and not (old @lists).is_used(result.key.index) and @order(result).size == 0
   }
 
+  claim if succeeds {
+    every list: ListId<T> { list == result or @keeps_list(list, old self) }
+  }
+
   key = @lists.add(Present {}) else fail :full
   @links.add_list(key.index)
   ListId { key }
@@ -72,9 +78,32 @@ pub fn Store.new_list(edit self) -> ListId<T> fails Refusal {
 
 // Removes a list with all its items, and returns their values in order.
 pub fn Store.remove_list(edit self, list: ListId<T>) -> List<T> fails Refusal {
+  claim if (old self).has_list(list) { succeeds } else { fails :no_such_list }
+  claim if fails { identical(self, old self) }
+  claim not @has_list(list)
+  claim every other: ListId<T> { other == list or @keeps_list(other, old self) }
+
+  // Its items are removed and their values returned, and no other item is touched.
+  spec order = (old self).order(list)
+  claim if succeeds { (old self).are_values_of(result, order) }
+  claim if succeeds { @removes_only(order, old self) }
+
   index = @list_index(list)
   var values = List<T>()
-  while @links.first(index) is some(node) { values.push(@remove_node(node)) }
+  while @links.first(index) is some(node) {
+    invariant values.size <= order.size and identical(@lists, old @lists)
+    invariant @links.orders == (old @links.orders).with_item_at(index, order[values.size..])
+    invariant (old self).are_values_of(values, order[..values.size])
+    invariant @removes_only(order[..values.size], old self)
+    invariant every key: Key {
+      if (old @items).has_expired(key) { @items.has_expired(key) }
+    }
+
+    decreases order.size - values.size
+
+    values.push(@remove_node(node))
+  }
+
   @cursors.leave_list(index)
   _ = @lists.remove(index)
   values
@@ -119,6 +148,19 @@ pub fn Store.insert(edit self, take value: T, place: Place<T>) -> ItemId<T> fail
       and @keeps_items_except(result, old self)
   }
 
+  // The item goes in at that place, and nothing else moves.
+  spec at = (old @links).offset(in_links(place))
+  claim if succeeds {
+    every list: ListId<T> {
+      if (old self).is_list_at(list, place) {
+        order = (old self).order(list)
+        @has_list(list) and @order(list) == order[..at] + [result.key.index] + order[at..]
+      } else {
+        @keeps_list(list, old self)
+      }
+    }
+  }
+
   target = @link_place(place)
   key = @items.add(value) else fail :full
   @links.insert(key.index, target)
@@ -131,6 +173,17 @@ pub fn Store.remove(edit self, item: ItemId<T>) -> T? {
   claim identical(result, (old self).get(item)) and not @has(item)
   claim if result is not none { @was_removed(item) }
   claim @keeps_items_except(item, old self)
+  claim if result is none { identical(self, old self) }
+
+  // Its list closes up, and nothing else moves.
+  claim every list: ListId<T> {
+    if (old self).has(item) and (old self).is_list_at(list, :before(item)) {
+      at = (old @links).position(item.key.index)
+      @has_list(list) and @order(list) == (old self).order(list).without(at)
+    } else {
+      @keeps_list(list, old self)
+    }
+  }
 
   if @has(item) { @remove_node(item.key.index) } else { none }
 }
@@ -177,7 +230,7 @@ pub fn Store.previous(self, item: ItemId<T>) -> ItemId<T>? fails Refusal {
 // can't be named by one of those items. It takes time in proportion to their number.
 pub fn Store.splice(edit self, first: ItemId<T>, last: ItemId<T>, place: Place<T>) fails Refusal {
   claim if fails { identical(self, old self) }
-  claim identical(@items, old @items)
+  claim identical(@items, old @items) and identical(@lists, old @lists)
 
   // A splice that makes sense is carried out, and any other is told the first thing that's wrong.
   spec start = first.key.index
@@ -217,13 +270,17 @@ pub fn Store.split(edit self, place: Place<T>) -> ListId<T> fails Refusal {
   claim if fails { identical(self, old self) }
   claim identical(@items, old @items)
 
-  // The list that held the place keeps what came before it, and the new one has the rest.
+  // The list that held the place keeps what came before it, the new one has the rest, and the
+  // others stay as they were.
   claim if succeeds { @has_list(result) and not (old self).has_list(result) }
   claim if succeeds {
     every list: ListId<T> {
-      if (old self).has_list(list) and list.key.index == (old @links).list_at(in_links(place)) {
-        @order(list) + @order(result) == (old self).order(list)
+      if (old self).is_list_at(list, place) {
+        @has_list(list)
+          and @order(list) + @order(result) == (old self).order(list)
           and @order(list).size == (old @links).offset(in_links(place))
+      } else {
+        list == result or @keeps_list(list, old self)
       }
     }
   }
@@ -238,7 +295,11 @@ pub fn Store.split(edit self, place: Place<T>) -> ListId<T> fails Refusal {
 // proportion to the shorter list.
 pub fn Store.join(edit self, list: ListId<T>, other: ListId<T>) fails Refusal {
   claim if fails { identical(self, old self) }
-  claim identical(@items, old @items)
+  claim identical(@items, old @items) and identical(@lists, old @lists)
+  claim every third: ListId<T> {
+    third == list or third == other or @keeps_list(third, old self)
+  }
+
   claim if not (old self).has_list(list) or not (old self).has_list(other) {
     fails :no_such_list
   } else if list == other {
@@ -267,7 +328,8 @@ pub fn Store.sort<T: Owned, E>(edit self, list: ListId<T>, before: fn(T, T) -> B
   // A list that exists is never refused, so only `before` can make its sort fail.
   claim if (old self).has_list(list) { never fails Refusal } else { fails :no_such_list }
   claim if fails { identical(self, old self) }
-  claim identical(@items, old @items)
+  claim identical(@items, old @items) and identical(@lists, old @lists)
+  claim every other: ListId<T> { other == list or @keeps_list(other, old self) }
   claim is_permutation(@order(list), (old self).order(list))
 
   index = @list_index(list)
@@ -405,6 +467,20 @@ spec fn Store.has_place(self, place: Place<T>) -> Bool {
   }
 }
 
+// This is the list that the place is in.
+spec fn Store.is_list_at(self, list: ListId<T>, place: Place<T>) -> Bool {
+  @has_list(list) and list.key.index == @links.list_at(in_links(place))
+}
+
+// The list has neither come nor gone, and has the same items in the same order.
+spec fn Store.keeps_list(self, list: ListId<T>, before: Store<T>) -> Bool {
+  if before.has_list(list) {
+    @has_list(list) and @order(list) == before.order(list)
+  } else {
+    not @has_list(list)
+  }
+}
+
 // Why a place is refused, if the store doesn't have it.
 spec fn no_such<T>(place: Place<T>) -> Refusal {
   if place is :before(_) | :after(_) { :no_such_item } else { :no_such_list }
@@ -430,6 +506,22 @@ spec fn in_links<T>(place: Place<T>) -> links.Place {
 // Every other handle finds what it did before.
 spec fn Store.keeps_items_except(self, item: ItemId<T>, before: Store<T>) -> Bool {
   every other: ItemId<T> { other == item or identical(@get(other), before.get(other)) }
+}
+
+// The items at these nodes have been removed, and every other handle finds what it did before.
+spec fn Store.removes_only(self, nodes: [Index], before: Store<T>) -> Bool {
+  every item: ItemId<T> {
+    if before.has(item) and any node in nodes { node == item.key.index } {
+      @was_removed(item)
+    } else {
+      identical(@get(item), before.get(item))
+    }
+  }
+}
+
+// These are the values of the items at those nodes, in the same order.
+spec fn Store.are_values_of(self, values: [T], nodes: [Index]) -> Bool {
+  values.size == nodes.size and every at, node in nodes { @items.holds(node, values[at]) }
 }
 
 // The three items are in one list, in this order, though they needn't all be different.

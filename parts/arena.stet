@@ -28,7 +28,7 @@ pub type Arena<T: Owned> { slots: List<Slot<T>>, free: List<Index> }
   claim @slots.size <= 0xffff_ffff
 
 pub fn Arena.new() -> Arena<T> {
-  claim every index: Index { not result.is_used(index) }
+  claim result.slot_count() == 0 and every index: Index { not result.is_used(index) }
 
   Arena { slots: [], free: [] }
 }
@@ -41,6 +41,8 @@ pub fn Arena.add(edit self, take value: T) -> Key? {
       and not (old self).has_expired(key)
       and identical(@get(key), some(old value))
       and @only_differs_at(key.index, old self)
+      and key.index <= (old self).slot_count()
+      and @slot_count() == max((old self).slot_count(), key.index + 1)
   } else {
     identical(self, old self)
   }
@@ -89,6 +91,7 @@ pub fn Arena.remove(edit self, index: Index) -> T {
   spec key = (old self).key(index)
   claim identical(some(result), (old self).get(key))
   claim not @is_used(index) and @has_expired(key) and @only_differs_at(index, old self)
+  claim @slot_count() == (old self).slot_count()
 
   edit slot = @slots[index]
   value = slot.value.take() else panic("only a slot that's in use is emptied")
@@ -99,8 +102,14 @@ pub fn Arena.remove(edit self, index: Index) -> T {
 
 // ## Terms for the claims
 
+pub spec fn Arena.slot_count(self) -> Int { @slots.size }
+
 pub spec fn Arena.is_used(self, index: Index) -> Bool {
   @slots.get(index) is some(slot) and slot.value is not none
+}
+
+pub spec fn Arena.holds(self, index: Index, value: T) -> Bool {
+  @slots.get(index) is some(slot) and slot.value is some(held) and identical(held, value)
 }
 
 // The slot is new, or it's empty and hasn't been retired.

@@ -52,7 +52,8 @@ pub type Links {
   }
 
 pub fn Links.new() -> Links {
-  claim result.orders.size == 0 and every node: Index { not result.is_linked(node) }
+  claim result.orders.size == 0 and result.node_count() == 0
+  claim every node: Index { not result.is_linked(node) }
 
   Links { nodes: [], lists: [], list_of_tag: [], orders: proof_only([]) }
 }
@@ -135,6 +136,7 @@ pub fn Links.insert(edit self, node: Index, place: Place) {
   require node == @nodes.size or @nodes[node].tag is none
   spec at = (old self).offset(place)
   claim @orders == with_run(old @orders, (old self).list_at(place), at, [node])
+  claim @node_count() == max((old self).node_count(), node + 1)
   claim every other: Index {
     @is_linked(other) == (other == node or (old self).is_linked(other))
   }
@@ -156,6 +158,7 @@ pub fn Links.insert(edit self, node: Index, place: Place) {
 pub fn Links.remove(edit self, node: Index) {
   spec at = (old self).position(node)
   claim @orders == without_run(old @orders, (old self).owner(node), at, at + 1)
+  claim @node_count() == (old self).node_count()
   claim every other: Index {
     @is_linked(other) == (other != node and (old self).is_linked(other))
   }

@@ -4,12 +4,15 @@ part of links
 
 // ## Where things are
 
+pub spec fn Links.node_count(self) -> Int { @nodes.size }
+
 pub spec fn Links.is_linked(self, node: Index) -> Bool {
   @nodes.get(node) is some(found) and found.tag is not none
 }
 
 pub spec fn Links.links_the_same_nodes(self, before: Links) -> Bool {
-  every node: Index { @is_linked(node) == before.is_linked(node) }
+  @nodes.size == before.nodes.size
+    and every node: Index { @is_linked(node) == before.is_linked(node) }
 }
 
 // The list that a linked node is in.
