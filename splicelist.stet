@@ -6,6 +6,7 @@ pub module
 import ./parts/arena { Arena, Index, Key }
 import ./parts/cursors { Cursors }
 import ./parts/links { Links }
+import ./parts/merge_sort
 import ./parts/refusal
 
 // The handle of an item. Nothing ties a handle to one store, so use it only with the store that
@@ -333,7 +334,11 @@ pub fn Store.sort<T: Owned, E>(edit self, list: ListId<T>, before: fn(T, T) -> B
   claim is_permutation(@order(list), (old self).order(list))
 
   index = @list_index(list)
-  @links.sort(index, (a, b) => before(@items.at(a), @items.at(b)))
+
+  // The links only change once the order is known, so they're left alone if `before` fails.
+  var nodes = @links.nodes_of(index)
+  merge_sort.sort(edit nodes, @items, before)
+  @links.reorder(index, nodes)
 }
 
 // ## Walking a list without changing it

@@ -4,7 +4,6 @@
 part orders
 
 import ./arena { Index }
-import ./merge_sort
 import ./refusal { Refusal }
 
 // Forward is from a list's front to its back.
@@ -335,15 +334,12 @@ fn Links.move(edit self, range: Range, gap: Gap, at: ProofOnly<Int>) {
 
 // ## Sorting
 
-// The links only change once the order is known, so they're left alone if `before` fails.
-pub fn Links.sort<E>(edit self, list: Index, before: fn(Index, Index) -> Bool fails E) fails E {
-  claim if fails { identical(self, old self) }
-  claim @orders == (old @orders).with_item_at(list, @orders[list])
-  claim is_permutation(@orders[list], (old @orders)[list])
+// Relinks a list's nodes in another order.
+pub fn Links.reorder(edit self, list: Index, nodes: [Index]) {
+  proved require list < @orders.size and is_permutation(nodes, @orders[list])
+  claim @orders == (old @orders).with_item_at(list, nodes)
   claim @links_the_same_nodes(old self)
 
-  var nodes = @nodes_of(list)
-  merge_sort.sort(edit nodes, before)
   proof permutation_has_same_items(nodes, @orders[list])
   proof permutation_size(nodes, @orders[list])
   proof permutation_distinct(nodes, @orders[list], node => node)
@@ -351,7 +347,7 @@ pub fn Links.sort<E>(edit self, list: Index, before: fn(Index, Index) -> Bool fa
   @orders = proof_only(@orders.with_item_at(list, nodes))
 }
 
-fn Links.nodes_of(self, list: Index) -> List<Index> {
+pub fn Links.nodes_of(self, list: Index) -> List<Index> {
   claim result == @orders[list]
 
   var nodes = List<Index>(), upcoming = @first(list)
