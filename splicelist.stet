@@ -333,6 +333,13 @@ pub fn Store.sort<T: Owned, E>(edit self, list: ListId<T>, before: fn(T, T) -> B
   claim every other: ListId<T> { other == list or @keeps_list(other, old self) }
   claim is_permutation(@order(list), (old self).order(list))
 
+  // If `before` ranks the list's values consistently, they end up in order, and any that tie stay
+  // in the order they had.
+  spec original = (old self).order(list)
+  claim if succeeds and merge_sort.is_ranking(original, @items, before) {
+    merge_sort.is_stably_sorted(@order(list), original, @items, before)
+  }
+
   index = @list_index(list)
 
   // The links only change once the order is known, so they're left alone if `before` fails.
@@ -526,7 +533,8 @@ spec fn Store.removes_only(self, nodes: [Index], before: Store<T>) -> Bool {
 
 // These are the values of the items at those nodes, in the same order.
 spec fn Store.are_values_of(self, values: [T], nodes: [Index]) -> Bool {
-  values.size == nodes.size and every at, node in nodes { @items.holds(node, values[at]) }
+  values.size == nodes.size
+    and every at, node in nodes { identical(@items.value(node), some(values[at])) }
 }
 
 // The three items are in one list, in this order, though they needn't all be different.

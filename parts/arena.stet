@@ -108,8 +108,8 @@ pub spec fn Arena.is_used(self, index: Index) -> Bool {
   @slots.get(index) is some(slot) and slot.value is not none
 }
 
-pub spec fn Arena.holds(self, index: Index, value: T) -> Bool {
-  @slots.get(index) is some(slot) and slot.value is some(held) and identical(held, value)
+pub spec fn Arena.value(self, index: Index) -> T? {
+  if @slots.get(index) is some(slot) { slot.value } else { none }
 }
 
 // The slot is new, or it's empty and hasn't been retired.
