@@ -17,6 +17,74 @@ pub proof fn backward_undoes_forward(store: Store<Int>, item: ItemId<Int>) {
   }
 }
 
+// The same goes for whole walks by `items`.
+pub fn items_backward_are_reversed(store: Store<Int>, list: ListId<Int>) -> Bool {
+  require store.has_list(list)
+  claim succeeds and result
+
+  forward = store.items(list).list()
+  backward = store.items(list, :backward).list()
+  prove forward == store.walk(list, :forward)
+  prove backward == store.walk(list, :backward)
+  prove store.walk(list, :backward) == store.walk(list, :forward).reversed()
+  backward == forward.reversed()
+}
+
+// And for those by `values`.
+pub fn values_backward_are_reversed(store: Store<Int>, list: ListId<Int>) -> Bool {
+  require store.has_list(list)
+  claim succeeds and result
+
+  forward = store.values(list).map(value => value)
+  backward = store.values(list, :backward).map(value => value)
+  prove forward == store.values_of(store.walk(list, :forward))
+  prove backward == store.values_of(store.walk(list, :backward))
+  prove store.walk(list, :backward) == store.walk(list, :forward).reversed()
+  proof values_of_reversed(store, store.walk(list, :forward))
+  backward == forward.reversed()
+}
+
+proof fn values_of_reversed(store: Store<Int>, items: [ItemId<Int>]) {
+  claim store.values_of(items.reversed()) == store.values_of(items).reversed()
+
+  if items.size > 0 {
+    values_of_reversed(store, items[1..])
+    prove items.reversed() == items[1..].reversed() + [items[0]]
+    prove store.values_of(items) == store.values_of([items[0]]) + store.values_of(items[1..])
+  }
+}
+
+// A walk gives each of the list's items once, and no other item.
+pub fn items_are_those_of_the_list(store: Store<Int>, list: ListId<Int>) -> List<ItemId<Int>> {
+  require store.has_list(list)
+  claim succeeds and result.size == store.size(list)
+  claim succeeds and every item in result { store.has(item) and store.list_of(item) == list }
+  claim succeeds and every item: ItemId<Int> {
+    if store.has(item) and store.list_of(item) == list { result.has(item) }
+  }
+
+  claim succeeds and every j in 0..result.size {
+    every i in 0..j { result[i] != result[j] }
+  }
+
+  // It's the walk that `first` and `next` make.
+  claim succeeds and store.first(list) == result.first()
+  claim succeeds and every at, item in result { store.next(item) == result.get(at + 1) }
+
+  items = store.items(list).list()
+  prove items == store.walk(list, :forward)
+  items
+}
+
+// `values` gives what `get` finds for each of those.
+pub fn values_are_those_of_the_items(store: Store<Int>, list: ListId<Int>) -> List<Int> {
+  require store.has_list(list)
+  claim succeeds and result.size == store.size(list)
+  claim succeeds and every at, item in store.walk(list, :forward) { store.get(item) == result[at] }
+
+  store.values(list).map(value => value)
+}
+
 pub data Unranked {}
 
 // A generic function is proved for the closures that it's given, so this gives it one that can

@@ -353,20 +353,47 @@ pub fn Store.sort<T: Owned, E>(edit self, list: ListId<T>, before: fn(T, T) -> B
 // The handles of a list's items, for a `for` loop.
 pub fn Store.items(self, list: ListId<T>, direction: Direction = :forward) -> Items<T>
     fails Refusal {
+  claim if @has_list(list) {
+    succeeds and result.remaining() == @walk(list, direction)
+  } else {
+    fails :no_such_list
+  }
+
+  claim if succeeds { identical(result.store, self) }
+
   Items { store: self, upcoming: @links.start(@list_index(list), direction), direction }
 }
 
 // The values of a list's items, for a `for` loop. They're borrowed, and not copied.
 pub fn Store.values(self, list: ListId<T>, direction: Direction = :forward) -> Values<T>
     fails Refusal {
+  claim if @has_list(list) {
+    succeeds and identical(result.remaining(), @values_of(@walk(list, direction)))
+  } else {
+    fails :no_such_list
+  }
+
   Values { items: @items(list, direction) }
 }
 
 // An iterator over the handles of a list's items.
 pub type Items<T: Owned> { store: read Store<T>, upcoming: Index?, direction: Direction }
+  claim if @upcoming is some(node) { @store.links.is_linked(node) }
+
+// The handles that it has yet to give.
+pub spec fn Items.remaining(self) -> [ItemId<T>] {
+  @store.handles(@store.links.walk_from(@upcoming, @direction))
+}
 
 pub Items<T: Owned> is Iterator {
   fn next(edit self) -> ItemId<T>? {
+    claim identical(@store, old @store)
+    claim if result is some(item) {
+      @store.has(item) and (old self).remaining() == [item] + @remaining()
+    } else {
+      (old self).remaining() == [] and @remaining() == []
+    }
+
     node = try @upcoming
     @upcoming = @store.links.neighbor(node, @direction)
     @store.item_id(node)
@@ -376,8 +403,17 @@ pub Items<T: Owned> is Iterator {
 // An iterator over the values of a list's items.
 pub type Values<T: Owned> { items: Items<T> }
 
+// The values that it has yet to give.
+pub spec fn Values.remaining(self) -> [T] { @items.store.values_of(@items.remaining()) }
+
 pub Values<T: Owned> is Iterator {
   fn next(edit self) -> read T? {
+    claim if result is some(value) {
+      identical((old self).remaining(), [value] + @remaining())
+    } else {
+      (old self).remaining().size == 0 and @remaining().size == 0
+    }
+
     item = try @items.next()
     @items.store.items.at(item.key.index)
   }
@@ -471,6 +507,22 @@ spec fn Store.was_removed(self, item: ItemId<T>) -> Bool {
 
 // The nodes of a list, from front to back.
 spec fn Store.order(self, list: ListId<T>) -> [Index] { @links.orders.get(list.key.index) else [] }
+
+// The handle of the item that's at a node.
+spec fn Store.handle(self, node: Index) -> ItemId<T> {
+  ItemId { key: Key { index: node, generation: @items.generation(node) } }
+}
+
+spec fn Store.handles(self, nodes: [Index]) -> [ItemId<T>] { nodes.map(node => @handle(node)) }
+
+// The handles of a list's items, as a walk in this direction meets them.
+pub spec fn Store.walk(self, list: ListId<T>, direction: Direction) -> [ItemId<T>] {
+  @handles(@links.walk(list.key.index, direction))
+}
+
+pub spec fn Store.values_of(self, items: [ItemId<T>]) -> [T] {
+  items.filter_map(item => @items.value(item.key.index))
+}
 
 spec fn Store.has_place(self, place: Place<T>) -> Bool {
   match place {

@@ -108,6 +108,8 @@ pub spec fn Arena.is_used(self, index: Index) -> Bool {
   @slots.get(index) is some(slot) and slot.value is not none
 }
 
+pub spec fn Arena.generation(self, index: Index) -> u32 { @slots.get(index)?.generation else 0 }
+
 pub spec fn Arena.value(self, index: Index) -> T? {
   if @slots.get(index) is some(slot) { slot.value } else { none }
 }

@@ -91,10 +91,18 @@ pub fn Links.previous(self, node: Index) -> Index? {
 
 // The node that a walk in this direction starts with.
 pub fn Links.start(self, list: Index, direction: Direction) -> Index? {
+  claim if result is some(node) { @is_linked(node) }
+  claim @walk_from(result, direction) == @walk(list, direction)
+
   if direction is :forward { @first(list) } else { @last(list) }
 }
 
 pub fn Links.neighbor(self, node: Index, direction: Direction) -> Index? {
+  claim if @is_linked(node) and result is some(other) { @is_linked(other) }
+  claim if @is_linked(node) {
+    @walk_from(node, direction) == [node] + @walk_from(result, direction)
+  }
+
   if direction is :forward { @next(node) } else { @previous(node) }
 }
 

@@ -52,6 +52,26 @@ pub spec fn Links.has_the_same_places(self, before: Links) -> Bool {
     }
 }
 
+// ## Walks
+
+// A list's nodes, as a walk in this direction meets them.
+pub spec fn Links.walk(self, list: Index, direction: Direction) -> [Index] {
+  order = @orders.get(list) else []
+  if direction is :forward { order } else { order.reversed() }
+}
+
+// The part of a walk that starts at a node. From none, there's nothing left.
+pub spec fn Links.walk_from(self, start: Index?, direction: Direction) -> [Index] {
+  node = start else return []
+  if not @is_linked(node) { return [] }
+  order = @orders[@owner(node)]
+  if direction is :forward {
+    order[@position(node)..]
+  } else {
+    order[..=@position(node)].reversed()
+  }
+}
+
 // ## What the edits do to the orders
 
 pub spec fn with_run(orders: [List<Index>], list: Int, at: Int, run: [Index]) -> [List<Index>] {
