@@ -85,10 +85,37 @@ pub fn values_are_those_of_the_items(store: Store<Int>, list: ListId<Int>) -> Li
   store.values(list).map(value => value)
 }
 
+// A generic function is proved for the closures that it's given. Any consistent comparison is like
+// this one, for some table of ranks.
+pub fn sort_by_rank(edit store: Store<Int>, list: ListId<Int>, ranks: Map<Int, Int>) {
+  require store.has_list(list)
+  claim succeeds
+
+  // The same items end up in order of rank, and those of equal rank stay in the order they had.
+  spec original = (old store).walk(list, :forward)
+  claim is_permutation(store.walk(list, :forward), original)
+  claim every j in 0..store.walk(list, :forward).size {
+    every i in 0..j {
+      (a, b) = (store.walk(list, :forward)[i], store.walk(list, :forward)[j])
+      (rank_a, rank_b) = (rank_of(store, a, ranks), rank_of(store, b, ranks))
+      rank_a < rank_b or (rank_a == rank_b and (old store).position(a) < (old store).position(b))
+    }
+  }
+
+  prove store.is_ranked_by(list, (a, b) => rank(a, ranks) < rank(b, ranks))
+  store.sort(list, (a, b) => rank(a, ranks) < rank(b, ranks))
+  prove store.is_sorted_by(list, old store, (a, b) => rank(a, ranks) < rank(b, ranks))
+}
+
+fn rank(value: Int, ranks: Map<Int, Int>) -> Int { ranks.get(value) else 0 }
+
+spec fn rank_of(store: Store<Int>, item: ItemId<Int>, ranks: Map<Int, Int>) -> Int {
+  rank(store.get(item) else 0, ranks)
+}
+
 pub data Unranked {}
 
-// A generic function is proved for the closures that it's given, so this gives it one that can
-// fail.
+// This gives the sort a comparison that can fail.
 pub fn sort_unless_negative(edit store: Store<Int>, list: ListId<Int>) {
   claim if fails { identical(store, old store) }
 

@@ -335,9 +335,8 @@ pub fn Store.sort<T: Owned, E>(edit self, list: ListId<T>, before: fn(T, T) -> B
 
   // If `before` ranks the list's values consistently, they end up in order, and any that tie stay
   // in the order they had.
-  spec original = (old self).order(list)
-  claim if succeeds and merge_sort.is_ranking(original, @items, before) {
-    merge_sort.is_stably_sorted(@order(list), original, @items, before)
+  claim if succeeds and (old self).is_ranked_by(list, before) {
+    @is_sorted_by(list, old self, before)
   }
 
   index = @list_index(list)
@@ -345,7 +344,14 @@ pub fn Store.sort<T: Owned, E>(edit self, list: ListId<T>, before: fn(T, T) -> B
   // The links only change once the order is known, so they're left alone if `before` fails.
   var nodes = @links.nodes_of(index)
   merge_sort.sort(edit nodes, @items, before)
+  spec original = @order(list)
+  proof permutation_has_same_items(nodes, original)
+  prove every node in nodes {
+    @items.is_used(node) and @links.position(node) == merge_sort.position(node, original)
+  }
+
   @links.reorder(index, nodes)
+  prove @walk(list, :forward) == @handles(nodes)
 }
 
 // ## Walking a list without changing it
@@ -522,6 +528,32 @@ pub spec fn Store.walk(self, list: ListId<T>, direction: Direction) -> [ItemId<T
 
 pub spec fn Store.values_of(self, items: [ItemId<T>]) -> [T] {
   items.filter_map(item => @items.value(item.key.index))
+}
+
+// How many items come before this one in its list.
+pub spec fn Store.position(self, item: ItemId<T>) -> Int { @links.position(item.key.index) }
+
+// The comparison doesn't contradict itself on the list's values.
+pub spec fn Store.is_ranked_by(self, list: ListId<T>, before: fn(T, T) -> Bool) -> Bool {
+  merge_sort.is_ranking(@order(list), @items, before)
+}
+
+// The list is in order, and items that tie are in the order that they had in `original`.
+pub spec fn Store.is_sorted_by(
+  self,
+  list: ListId<T>,
+  original: Store<T>,
+  before: fn(T, T) -> Bool,
+) -> Bool {
+  items = @walk(list, :forward)
+  every j in 0..items.size {
+    every i in 0..j {
+      @get(items[i]) is some(earlier)
+        and @get(items[j]) is some(later)
+        and not before(later, earlier)
+        and (before(earlier, later) or original.position(items[i]) < original.position(items[j]))
+    }
+  }
 }
 
 spec fn Store.has_place(self, place: Place<T>) -> Bool {

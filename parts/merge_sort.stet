@@ -134,7 +134,7 @@ spec fn are_among(nodes: [Index], original: [Index]) -> Bool {
   }
 }
 
-spec fn position(node: Index, original: [Index]) -> Int { original.find(node) else 0 }
+pub spec fn position(node: Index, original: [Index]) -> Int { original.find(node) else 0 }
 
 // Either a's value is the lesser, or the two tie and a was the earlier.
 spec fn precedes<T: Owned>(
