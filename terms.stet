@@ -1,0 +1,136 @@
+// The terms that the claims in splicelist.stet are written in. None of this is compiled.
+
+part of splicelist
+
+// ## Items
+
+// The handle of the item that's at a node.
+spec fn Store.handle(self, node: Index) -> ItemId<T> {
+  ItemId { key: Key { index: node, generation: @items.generation(node) } }
+}
+
+spec fn Store.handles(self, nodes: [Index]) -> [ItemId<T>] { nodes.map(node => @handle(node)) }
+
+pub spec fn Store.values_of(self, items: [ItemId<T>]) -> [T] {
+  items.filter_map(item => @items.value(item.key.index))
+}
+
+// These are the values of the items at those nodes, in the same order.
+spec fn Store.are_values_of(self, values: [T], nodes: [Index]) -> Bool {
+  values.size == nodes.size
+    and every at, node in nodes { identical(@items.value(node), some(values[at])) }
+}
+
+spec fn Store.was_removed(self, item: ItemId<T>) -> Bool {
+  claim if result { not @has(item) }
+
+  @items.has_expired(item.key)
+}
+
+// Every other handle finds what it did before.
+spec fn Store.keeps_items_except(self, item: ItemId<T>, before: Store<T>) -> Bool {
+  every other: ItemId<T> { other == item or identical(@get(other), before.get(other)) }
+}
+
+// The items at these nodes have been removed, and every other handle finds what it did before.
+spec fn Store.removes_only(self, nodes: [Index], before: Store<T>) -> Bool {
+  every item: ItemId<T> {
+    if before.has(item) and any node in nodes { node == item.key.index } {
+      @was_removed(item)
+    } else {
+      identical(@get(item), before.get(item))
+    }
+  }
+}
+
+// ## Lists
+
+// The nodes of a list, from front to back.
+spec fn Store.order(self, list: ListId<T>) -> [Index] { @links.orders.get(list.key.index) else [] }
+
+// The handles of a list's items, as a walk in this direction meets them.
+pub spec fn Store.walk(self, list: ListId<T>, direction: Direction) -> [ItemId<T>] {
+  @handles(@links.walk(list.key.index, direction))
+}
+
+// How many items come before this one in its list.
+pub spec fn Store.position(self, item: ItemId<T>) -> Int { @links.position(item.key.index) }
+
+// The list has neither come nor gone, and has the same items in the same order.
+spec fn Store.keeps_list(self, list: ListId<T>, before: Store<T>) -> Bool {
+  if before.has_list(list) {
+    @has_list(list) and @order(list) == before.order(list)
+  } else {
+    not @has_list(list)
+  }
+}
+
+// The comparison doesn't contradict itself on the list's values.
+pub spec fn Store.is_ranked_by(self, list: ListId<T>, before: fn(T, T) -> Bool) -> Bool {
+  merge_sort.is_ranking(@order(list), @items, before)
+}
+
+// The list is in order, and items that tie are in the order that they had in `original`.
+pub spec fn Store.is_sorted_by(
+  self,
+  list: ListId<T>,
+  original: Store<T>,
+  before: fn(T, T) -> Bool,
+) -> Bool {
+  items = @walk(list, :forward)
+  every j in 0..items.size {
+    every i in 0..j {
+      @get(items[i]) is some(earlier)
+        and @get(items[j]) is some(later)
+        and not before(later, earlier)
+        and (before(earlier, later) or original.position(items[i]) < original.position(items[j]))
+    }
+  }
+}
+
+// ## Places and ranges
+
+spec fn Store.has_place(self, place: Place<T>) -> Bool {
+  match place {
+    :before(item) | :after(item) => @has(item)
+    :front(list) | :back(list) => @has_list(list)
+  }
+}
+
+// Why a place is refused, if the store doesn't have it.
+spec fn no_such<T>(place: Place<T>) -> Refusal {
+  if place is :before(_) | :after(_) { :no_such_item } else { :no_such_list }
+}
+
+spec fn in_links<T>(place: Place<T>) -> links.Place {
+  match place {
+    :before(item) => :before(item.key.index)
+    :after(item) => :after(item.key.index)
+    :front(list) => :front(list.key.index)
+    :back(list) => :back(list.key.index)
+  }
+}
+
+// This is the list that the place is in.
+spec fn Store.is_list_at(self, list: ListId<T>, place: Place<T>) -> Bool {
+  @has_list(list) and list.key.index == @links.list_at(in_links(place))
+}
+
+// The three items are in one list, in this order, though they needn't all be different.
+spec fn Store.is_between(self, first: ItemId<T>, item: ItemId<T>, last: ItemId<T>) -> Bool {
+  (a, b, c) = (first.key.index, item.key.index, last.key.index)
+  @has(first)
+    and @has(item)
+    and @has(last)
+    and @links.owner(a) == @links.owner(b)
+    and @links.owner(b) == @links.owner(c)
+    and @links.position(a) <= @links.position(b) <= @links.position(c)
+}
+
+// Why a splice makes no sense, if it doesn't.
+spec fn Store.objection(self, first: ItemId<T>, last: ItemId<T>, place: Place<T>) -> Refusal? {
+  if not @has(first) { return :no_such_first }
+  if not @has(last) { return :no_such_last }
+  if not @has_place(place) { return no_such(place) }
+  @links.objection(first.key.index, last.key.index, in_links(place))
+}
