@@ -6,7 +6,7 @@ pub module
 part terms
 
 import ./parts/arena { Arena, Index, Key }
-import ./parts/cursors { Cursors }
+import ./parts/cursors { Cursors, Position }
 import ./parts/links { Links }
 import ./parts/merge_sort
 import ./parts/refusal
@@ -47,6 +47,11 @@ pub type Store<T: Owned> { items: Arena<T>, lists: Arena<Present>, links: Links,
   claim every list: Index {
     @lists.is_used(list) or (@links.orders.get(list)?.size else 0) == 0
   }
+  // A cursor is at an item or in a list that exists, and is in the chain for that position.
+  claim every id: Index {
+    if @cursors.stand(id) is some(stand) { @has_position(stand.position) }
+  }
+  claim @cursors.are_chained()
   // Whatever is done, an item that was removed stays removed.
   claim every pub method except [get] {
     every key: Key {
@@ -192,6 +197,8 @@ pub fn Store.remove(edit self, item: ItemId<T>) -> T? {
 }
 
 fn Store.remove_node(edit self, node: Index) -> T {
+  proved require @items.is_used(node)
+
   @cursors.leave_node(node, @links)
   @links.remove(node)
   @items.remove(node)

@@ -134,3 +134,13 @@ spec fn Store.objection(self, first: ItemId<T>, last: ItemId<T>, place: Place<T>
   if not @has_place(place) { return no_such(place) }
   @links.objection(first.key.index, last.key.index, in_links(place))
 }
+
+// ## Cursors
+
+spec fn Store.has_position(self, position: Position) -> Bool {
+  match position {
+    :on(node) | :due(node) => @items.is_used(node)
+    :unstarted(list) | :waiting(list) => @lists.is_used(list)
+    :stranded => true
+  }
+}

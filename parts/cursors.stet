@@ -1,10 +1,12 @@
 // The registered cursors of a store. Those that are at the same position are chained together, so
 // an edit only visits the cursors that it affects, however many are open.
 
+part chains
+
 import ./arena { Arena, Index, Key }
 import ./links { Direction, Links }
 
-type Position =
+pub type Position =
   | unstarted(Index)  // Before the whole of this list.
   | on(Index)         // It last stepped to this node.
   | due(Index)        // Its next step is to this node.
@@ -16,6 +18,7 @@ type Cursor {
   direction: Direction,
   previous_in_chain: Index? = none,
   next_in_chain: Index? = none,
+  height: ProofOnly<Height> = proof_only(Height { value: 0 }),
 }
 
 type Chain { first: Index? = none }
@@ -35,10 +38,26 @@ pub type Cursors {
   stranded: Chain = Chain {},
 }
 
-pub fn Cursors.new() -> Cursors { Cursors { open: Arena.new() } }
+pub fn Cursors.new() -> Cursors {
+  claim result.are_chained() and every id: Index { result.stand(id) is none }
+
+  Cursors { open: Arena.new() }
+}
 
 // Returns none if every Index is taken.
 pub fn Cursors.add(edit self, list: Index, direction: Direction) -> Key? {
+  proved require @are_chained()
+  claim @are_chained() and (result is none) == (old self).is_full()
+  claim if result is some(key) {
+    @has(key)
+      and (old self).stand(key.index) is none
+      and @stand(key.index) == Stand { position: :unstarted(list), direction }
+      and @only_differs_at(key.index, old self)
+      and every other: Key { other == key or @has(other) == (old self).has(other) }
+  } else {
+    identical(self, old self)
+  }
+
   key = try @open.add(Cursor { position: :unstarted(list), direction })
   @attach(key.index)
   key
@@ -47,6 +66,10 @@ pub fn Cursors.add(edit self, list: Index, direction: Direction) -> Key? {
 pub fn Cursors.has(self, key: Key) -> Bool { @open.has(key) }
 
 pub fn Cursors.remove(edit self, id: Index) {
+  proved require @are_chained() and @stand(id) is not none
+  claim @are_chained() and @stand(id) is none and @only_differs_at(id, old self)
+  claim every key: Key { @has(key) == (key.index != id and (old self).has(key)) }
+
   @detach(id)
   _ = @open.remove(id)
 }
@@ -60,6 +83,11 @@ pub fn Cursors.current(self, id: Index) -> Index? {
 pub fn Cursors.direction(self, id: Index) -> Direction { @open.at(id).direction }
 
 pub fn Cursors.step(edit self, id: Index, links: Links) -> Index? {
+  proved require @are_chained() and @stand(id) is some(stand) and stand.is_in(links)
+  claim @are_chained() and @has_the_same_keys(old self) and @only_differs_at(id, old self)
+  claim (old self).stand(id) is some(stand) and @stand(id) == stand.after_step(links)
+  claim @stand(id) is some(stand) and result == stand.current()
+
   Cursor { position, direction, .. } = @open.at(id)
   upcoming: Position = match position {
     :unstarted(list) => if links.start(list, direction) is some(node) {
@@ -75,10 +103,20 @@ pub fn Cursors.step(edit self, id: Index, links: Links) -> Index? {
   @current(id)
 }
 
-pub fn Cursors.seek(edit self, id: Index, node: Index) { @move(id, :on(node), @direction(id)) }
+pub fn Cursors.seek(edit self, id: Index, node: Index) {
+  proved require @are_chained() and @stand(id) is not none
+  claim @are_chained() and @has_the_same_keys(old self) and @only_differs_at(id, old self)
+  claim (old self).stand(id) is some(stand) and @stand(id) == Stand { ..stand, position: :on(node) }
+
+  @move(id, :on(node), @direction(id))
+}
 
 // A cursor that's between two nodes stays between them, and faces the other one.
 pub fn Cursors.turn(edit self, id: Index, links: Links) {
+  proved require @are_chained() and @stand(id) is some(stand) and stand.is_in(links)
+  claim @are_chained() and @has_the_same_keys(old self) and @only_differs_at(id, old self)
+  claim (old self).stand(id) is some(stand) and @stand(id) == stand.after_turn(links)
+
   position = @open.at(id).position
   direction: Direction = if @direction(id) is :forward { :backward } else { :forward }
   turned: Position = match position {
@@ -93,6 +131,9 @@ pub fn Cursors.turn(edit self, id: Index, links: Links) {
 
 // Where a cursor is once it has left a node behind.
 fn past(node: Index, direction: Direction, links: Links) -> Position {
+  claim if links.is_linked(node) { result == beyond(node, direction, links) }
+  claim if links.is_linked(node) { result != :due(node) }
+
   if links.neighbor(node, direction) is some(neighbor) { return :due(neighbor) }
   :waiting(links.list_of(node))
 }
@@ -101,8 +142,24 @@ fn past(node: Index, direction: Direction, links: Links) -> Position {
 
 // Moves on the cursors of a node that's about to be unlinked.
 pub fn Cursors.leave_node(edit self, node: Index, links: Links) {
+  proved require @are_chained() and links.is_linked(node)
+  claim @are_chained() and @follows(old self, stand => stand.after_removal(node, links))
+  claim terminates
+
   if node >= @by_node.size { return }
   while @by_node[node].first is some(id) {
+    invariant @are_chained() and @has_the_same_keys(old self) and node < @by_node.size
+    invariant every other: Index {
+      @stand(other) == (old self).stand(other)
+        or ((old self).stand(other) is some(stand)
+          and @stand(other) == stand.after_removal(node, links))
+    }
+
+    decreases @height_of(:node(node))
+
+    prove @stand(id) is some(stand)
+      and (stand.position == :on(node) or stand.position == :due(node))
+    prove @stand(id) == (old self).stand(id)
     direction = @direction(id)
     @move(id, past(node, direction, links), direction)
   }
@@ -111,6 +168,9 @@ pub fn Cursors.leave_node(edit self, node: Index, links: Links) {
 // Some nodes have just been linked into a list. If that's at an end, the cursors that were waiting
 // there will step to them.
 pub fn Cursors.greet(edit self, first: Index, last: Index, links: Links) {
+  proved require @are_chained() and links.is_linked(first)
+  claim @are_chained() and @follows(old self, stand => stand.after_arrival(first, last, links))
+
   list = links.list_of(first)
   if list >= @by_list.size { return }
   if links.last(list) == last { @move_all(:waiting(list), :forward, :due(first)) }
@@ -119,10 +179,15 @@ pub fn Cursors.greet(edit self, first: Index, last: Index, links: Links) {
 
 // Strands the cursors of an empty list that's about to be removed.
 pub fn Cursors.leave_list(edit self, list: Index) {
+  proved require @are_chained()
+  claim @are_chained() and @follows(old self, stand => stand.after_list_removal(list))
+
   if list >= @by_list.size { return }
-  for position in [Position.unstarted(list), :waiting(list)] {
-    for direction in Direction.all { @move_all(position, direction, :stranded) }
-  }
+
+  // The unstarted ones share a chain, whichever way they face.
+  @move_all(:unstarted(list), :forward, :stranded)
+  @move_all(:waiting(list), :forward, :stranded)
+  @move_all(:waiting(list), :backward, :stranded)
 }
 
 // ## The chains
@@ -148,24 +213,59 @@ fn Cursors.list_chains(edit self, list: Index) -> edit ListChains {
 
 // Moves all the cursors of one chain to a position that's in another.
 fn Cursors.move_all(edit self, source: Position, direction: Direction, target: Position) {
-  while @chain(source, direction).first is some(id) { @move(id, target, @direction(id)) }
+  spec chain = home(source, direction)
+  proved require @are_chained()
+    and home(target, :forward) != chain
+    and home(target, :backward) != chain
+  claim @are_chained() and @follows(old self, stand => stand.after_move(chain, target))
+  claim terminates
+
+  while @chain(source, direction).first is some(id) {
+    invariant @are_chained() and @has_the_same_keys(old self)
+    invariant every other: Index {
+      @stand(other) == (old self).stand(other)
+        or ((old self).stand(other) is some(stand)
+          and @stand(other) == stand.after_move(chain, target))
+    }
+
+    decreases @height_of(chain)
+
+    @move(id, target, @direction(id))
+  }
 }
 
 fn Cursors.move(edit self, id: Index, position: Position, direction: Direction) {
+  proved require @are_chained() and @open.is_used(id)
+  claim @are_chained() and @has_the_same_keys(old self)
+  claim @stand(id) == Stand { position, direction } and @only_differs_at(id, old self)
+  claim @keeps_heights_except(id, old self) and @by_node.size >= old @by_node.size
+
   @detach(id)
   @open.at(id) = Cursor { position, direction }
   @attach(id)
 }
 
 fn Cursors.attach(edit self, id: Index) {
+  proved require @are_chained_except(id)
+  proved require @open.value(id) is some(cursor) and cursor.previous_in_chain is none
+  claim @are_chained() and @has_the_same_keys(old self)
+  claim every other: Index { @stand(other) == (old self).stand(other) }
+  claim @keeps_heights_except(id, old self)
+
   Cursor { position, direction, .. } = @open.at(id)
+  @open.at(id).height = proof_only(Height { value: @height_of(home(position, direction)) + 1 })
   next = replace(edit @chain(position, direction).first, id)
   @open.at(id).next_in_chain = next
   if next is some(other) { @open.at(other).previous_in_chain = id }
 }
 
 fn Cursors.detach(edit self, id: Index) {
-  Cursor { position, direction, previous_in_chain, next_in_chain } = @open.at(id)
+  proved require @are_chained() and @open.is_used(id)
+  claim @are_chained_except(id) and @has_the_same_keys(old self)
+  claim every other: Index { @stand(other) == (old self).stand(other) }
+  claim @keeps_heights_except(id, old self)
+
+  Cursor { position, direction, previous_in_chain, next_in_chain, .. } = @open.at(id)
   if next_in_chain is some(other) { @open.at(other).previous_in_chain = previous_in_chain }
   if previous_in_chain is some(other) {
     @open.at(other).next_in_chain = next_in_chain
