@@ -1,6 +1,6 @@
 // Laws about more than one call. This file is only here for its proofs, and can't be imported.
 
-import ./splicelist { ItemId, ListId, Store }
+import ./splicelist { CursorId, Direction, ItemId, ListId, Store }
 
 // Walking backward gives the reverse of walking forward: the two walks start at each other's ends,
 // and each step of one undoes a step of the other.
@@ -83,6 +83,37 @@ pub fn values_are_those_of_the_items(store: Store<Int>, list: ListId<Int>) -> Li
   claim succeeds and every at, item in store.walk(list, :forward) { store.get(item) == result[at] }
 
   store.values(list).map(value => value)
+}
+
+// Steps a cursor until it has nowhere to go.
+fn rest_of_walk(edit store: Store<Int>, cursor: CursorId<Int>) -> List<ItemId<Int>> {
+  proved require store.is_open(cursor)
+  claim succeeds and result == (old store).ahead(cursor)
+
+  var seen = List<ItemId<Int>>()
+  while store.step(cursor) is some(item) {
+    invariant store.is_open(cursor) and seen + store.ahead(cursor) == (old store).ahead(cursor)
+    decreases store.ahead(cursor).size
+
+    seen.push(item)
+  }
+
+  seen
+}
+
+// A cursor makes the same walk as `items`, and a backward one makes the reverse.
+pub fn cursor_walks_the_list(
+  edit store: Store<Int>,
+  list: ListId<Int>,
+  direction: Direction,
+) -> Bool {
+  claim if succeeds { result }
+
+  items = store.items(list).list()
+  prove items == store.walk(list, :forward)
+  prove store.walk(list, :backward) == items.reversed()
+  cursor = store.open_cursor(list, direction)
+  rest_of_walk(edit store, cursor) == if direction is :forward { items } else { items.reversed() }
 }
 
 // A generic function is proved for the closures that it's given. Any consistent comparison is like

@@ -6,7 +6,7 @@ pub module
 part terms
 
 import ./parts/arena { Arena, Index, Key }
-import ./parts/cursors { Cursors, Position }
+import ./parts/cursors { Cursors, Position, Stand }
 import ./parts/links { Links }
 import ./parts/merge_sort
 import ./parts/refusal
@@ -440,11 +440,30 @@ pub Values<T: Owned> is Iterator {
 // in the store until it's closed.
 pub fn Store.open_cursor(edit self, list: ListId<T>, direction: Direction = :forward) -> CursorId<T>
     fails Refusal {
+  claim if not (old self).has_list(list) {
+    fails :no_such_list
+  } else if (old @cursors).is_full() {
+    fails :full
+  } else {
+    succeeds
+  }
+
+  claim if fails { identical(self, old self) }
+  claim if succeeds {
+    not (old self).is_open(result)
+      and @stand(result) == Stand { position: :unstarted(list.key.index), direction }
+      and @ahead(result) == @walk(list, direction)
+      and @only_changes(result, old self)
+  }
+
   CursorId { key: @cursors.add(@list_index(list), direction) else fail :full }
 }
 
 // Frees a cursor. Returns false if it had already been closed.
 pub fn Store.close_cursor(edit self, cursor: CursorId<T>) -> Bool {
+  claim result == (old self).is_open(cursor) and not @is_open(cursor)
+  claim @only_changes(cursor, old self)
+
   if not @cursors.has(cursor.key) { return false }
   @cursors.remove(cursor.key.index)
   true
@@ -454,27 +473,83 @@ pub fn Store.close_cursor(edit self, cursor: CursorId<T>) -> Bool {
 // where it waits for more items to arrive. If the cursor's item was removed, the next one is the
 // nearest survivor. If it was moved, even to another list, the cursor went with it.
 pub fn Store.step(edit self, cursor: CursorId<T>) -> ItemId<T>? fails Refusal {
+  claim if (old self).stand(cursor) is some(stand) {
+    succeeds and @stand(cursor) == stand.after_step(@links) and @only_changes(cursor, old self)
+  } else {
+    fails :no_such_cursor and identical(self, old self)
+  }
+
+  // It takes the first of the items that were ahead of it, and skips none.
+  claim if succeeds {
+    if result is some(item) {
+      @has(item) and (old self).ahead(cursor) == [item] + @ahead(cursor)
+    } else {
+      (old self).ahead(cursor) == [] and @ahead(cursor) == []
+    }
+  }
+
+  claim if succeeds { @current(cursor) == result }
+
+  proof if @stand(cursor) is some(stand) { cursors.step_takes_the_first(stand, @links) }
   @item_id(try @cursors.step(@cursor_index(cursor), @links))
 }
 
 // The item that a cursor is on. It's none before the first step, past the list's end, and from when
 // the item is removed until the next step.
 pub fn Store.current(self, cursor: CursorId<T>) -> ItemId<T>? fails Refusal {
+  claim if @stand(cursor) is some(stand) {
+    succeeds
+      and if stand.current() is some(node) { result == @handle(node) } else { result is none }
+  } else {
+    fails :no_such_cursor
+  }
+
+  // A cursor is never on an item that's been removed.
+  claim if succeeds and result is some(item) { @has(item) }
+
   @item_id(try @cursors.current(@cursor_index(cursor)))
 }
 
 // Puts a cursor on an item of any list, as if it had just stepped there.
 pub fn Store.seek(edit self, cursor: CursorId<T>, item: ItemId<T>) fails Refusal {
+  claim if (old self).stand(cursor) is some(stand) {
+    if @has(item) {
+      succeeds and @stand(cursor) == Stand { ..stand, position: :on(item.key.index) }
+    } else {
+      fails :no_such_item
+    }
+  } else {
+    fails :no_such_cursor
+  }
+
+  claim if succeeds {
+    @current(cursor) == item and @only_changes(cursor, old self)
+  } else {
+    identical(self, old self)
+  }
+
   @cursors.seek(@cursor_index(cursor), @node(item))
 }
 
 // Reverses a cursor's direction, and leaves it where it is.
 pub fn Store.turn(edit self, cursor: CursorId<T>) fails Refusal {
+  claim if (old self).stand(cursor) is some(stand) {
+    succeeds and @stand(cursor) == stand.after_turn(@links) and @only_changes(cursor, old self)
+  } else {
+    fails :no_such_cursor and identical(self, old self)
+  }
+
   @cursors.turn(@cursor_index(cursor), @links)
 }
 
 // The way that a cursor is facing.
 pub fn Store.direction(self, cursor: CursorId<T>) -> Direction fails Refusal {
+  claim if @stand(cursor) is some(stand) {
+    succeeds and result == stand.direction
+  } else {
+    fails :no_such_cursor
+  }
+
   @cursors.direction(@cursor_index(cursor))
 }
 

@@ -144,3 +144,23 @@ spec fn Store.has_position(self, position: Position) -> Bool {
     :stranded => true
   }
 }
+
+// It's none unless the cursor is open.
+spec fn Store.stand(self, cursor: CursorId<T>) -> Stand? {
+  if @cursors.has(cursor.key) { @cursors.stand(cursor.key.index) } else { none }
+}
+
+pub spec fn Store.is_open(self, cursor: CursorId<T>) -> Bool { @cursors.has(cursor.key) }
+
+// The items that a cursor's steps would go to, if no list were edited.
+pub spec fn Store.ahead(self, cursor: CursorId<T>) -> [ItemId<T>] {
+  if @stand(cursor) is some(stand) { @handles(stand.ahead(@links)) } else { [] }
+}
+
+// No item, no list and no other cursor has changed.
+spec fn Store.only_changes(self, cursor: CursorId<T>, before: Store<T>) -> Bool {
+  identical(@items, before.items)
+    and identical(@lists, before.lists)
+    and identical(@links, before.links)
+    and every other: CursorId<T> { other == cursor or @stand(other) == before.stand(other) }
+}

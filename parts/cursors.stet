@@ -1,7 +1,7 @@
 // The registered cursors of a store. Those that are at the same position are chained together, so
 // an edit only visits the cursors that it affects, however many are open.
 
-part chains
+part ahead, chains
 
 import ./arena { Arena, Index, Key }
 import ./links { Direction, Links }
