@@ -107,13 +107,59 @@ pub fn cursor_walks_the_list(
   list: ListId<Int>,
   direction: Direction,
 ) -> Bool {
-  claim if succeeds { result }
+  require store.has_list(list)
+  claim fails :full or (succeeds and result)
 
   items = store.items(list).list()
   prove items == store.walk(list, :forward)
   prove store.walk(list, :backward) == items.reversed()
   cursor = store.open_cursor(list, direction)
   rest_of_walk(edit store, cursor) == if direction is :forward { items } else { items.reversed() }
+}
+
+// Put a cursor on any item, and remove any items, in any order, whether or not its own is among
+// them. Its next step is to the next survivor in its direction, or to none if there isn't one.
+pub fn cursor_resumes_at_next_survivor(
+  edit store: Store<Int>,
+  list: ListId<Int>,
+  direction: Direction,
+  at: Size,
+  doomed: [ItemId<Int>],
+) -> Bool {
+  require store.has_list(list)
+  claim fails :full or (succeeds and result)
+
+  items = store.items(list, direction).list()
+  start = items.get(at) else return true
+  prove items == store.walk(list, direction)
+  cursor = store.open_cursor(list, direction)
+  prove items == store.walk(list, direction)
+  store.seek(cursor, start)
+  prove items == store.walk(list, direction)
+  later = items[at + 1..]
+  prove store.direction(cursor) == direction
+  prove store.ahead(cursor) == later
+  proof filter_all(later, item => not doomed[..0].has(item))
+  for done, item in doomed {
+    invariant store.is_open(cursor) and store.ahead(cursor) == survivors(later, doomed[..done])
+
+    _ = store.remove(item)
+    proof one_more_removal(later, doomed[..done], item)
+    prove doomed[..done + 1] == doomed[..done] + [item]
+  }
+
+  prove store.ahead(cursor) == survivors(later, doomed)
+  expected = later.filter(item => not doomed.has(item))
+  prove expected == survivors(later, doomed)
+  store.step(cursor) == expected.first()
+}
+
+spec fn survivors(items: [ItemId<Int>], doomed: [ItemId<Int>]) -> [ItemId<Int>] {
+  items.filter(item => not doomed.has(item))
+}
+
+proof fn one_more_removal(items: [ItemId<Int>], doomed: [ItemId<Int>], item: ItemId<Int>) {
+  claim survivors(items, doomed + [item]) == survivors(items, doomed).filter(other => other != item)
 }
 
 // A generic function is proved for the closures that it's given. Any consistent comparison is like

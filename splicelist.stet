@@ -193,7 +193,38 @@ pub fn Store.remove(edit self, item: ItemId<T>) -> T? {
     }
   }
 
-  if @has(item) { @remove_node(item.key.index) } else { none }
+  // Each cursor has the same items ahead of it as before, but for this one. So a cursor that was on
+  // it resumes at the next survivor in its direction.
+  claim every cursor: CursorId<T> {
+    @ahead(cursor) == (old self).ahead(cursor).filter(other => other != item)
+  }
+
+  claim if (old self).has(item) {
+    @cursors.follows(old @cursors, stand => stand.after_removal(item.key.index, old @links))
+  }
+
+  if not @has(item) {
+    prove every cursor: CursorId<T> {
+      @ahead(cursor).filter(other => other != item) == @ahead(cursor)
+    } by {
+      ahead_are_live(self, cursor)
+      filter_all(@ahead(cursor), other => other != item)
+    }
+
+    return none
+  }
+
+  value = @remove_node(item.key.index)
+  prove every cursor: CursorId<T> {
+    @ahead(cursor) == (old self).ahead(cursor).filter(other => other != item)
+  } by {
+    if (old self).stand(cursor) is some(stand) {
+      cursors.removal_skips_nothing(stand, item.key.index, old @links, @links)
+      handles_after_removal(stand.ahead(old @links), item, old self, self)
+    }
+  }
+
+  value
 }
 
 fn Store.remove_node(edit self, node: Index) -> T {
@@ -526,6 +557,16 @@ pub fn Store.seek(edit self, cursor: CursorId<T>, item: ItemId<T>) fails Refusal
     @current(cursor) == item and @only_changes(cursor, old self)
   } else {
     identical(self, old self)
+  }
+
+  // What's ahead of it is what follows the item in its list.
+  claim if succeeds {
+    every list: ListId<T> {
+      walk = @walk(list, @direction(cursor))
+      every at, other in walk {
+        if other == item { @ahead(cursor) == walk[at + 1..] }
+      }
+    }
   }
 
   @cursors.seek(@cursor_index(cursor), @node(item))

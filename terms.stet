@@ -164,3 +164,20 @@ spec fn Store.only_changes(self, cursor: CursorId<T>, before: Store<T>) -> Bool 
     and identical(@links, before.links)
     and every other: CursorId<T> { other == cursor or @stand(other) == before.stand(other) }
 }
+
+// ## Lemmas
+
+proof fn ahead_are_live<T: Owned>(store: Store<T>, cursor: CursorId<T>) {
+  claim every item in store.ahead(cursor) { store.has(item) }
+}
+
+proof fn handles_after_removal<T: Owned>(
+  nodes: [Index],
+  item: ItemId<T>,
+  before: Store<T>,
+  after: Store<T>,
+) {
+  require before.has(item) and after.items.only_differs_at(item.key.index, before.items)
+  claim after.handles(nodes.filter(node => node != item.key.index))
+    == before.handles(nodes).filter(other => other != item)
+}

@@ -25,3 +25,84 @@ pub proof fn step_takes_the_first(stand: Stand, links: Links) {
     stand.ahead(links) == [] and after.ahead(links) == []
   }
 }
+
+// A removal takes its own node out of what's ahead of a cursor, and nothing else.
+pub proof fn removal_skips_nothing(stand: Stand, node: Index, before: Links, after: Links) {
+  require stand.is_in(before) and after.is_without(node, before)
+
+  spec resumed = stand.after_removal(node, before)
+  claim resumed.ahead(after) == stand.ahead(before).filter(other => other != node)
+
+  if stand.position is :stranded { return }
+  list = stand.list(before)
+  walk = before.walk(list, stand.direction)
+  passed = stand.passed(before)
+  gone = before.steps_to(node, stand.direction)
+  ahead_is_the_rest(stand, before)
+  walks_after_removal(node, list, stand.direction, before, after)
+  if stand.position == :on(node) or stand.position == :due(node) {
+    beyond_is_the_next(node, stand.direction, before)
+  }
+
+  if resumed.position is :on(other) | :due(other) {
+    steps_after_removal(node, other, stand.direction, before, after)
+  }
+
+  ahead_is_the_rest(resumed, after)
+  prove resumed.list(after) == list
+  if list == before.owner(node) {
+    prove resumed.passed(after) == passed - Int(gone < passed)
+    rest_without(walk, passed, gone)
+  } else {
+    prove resumed.passed(after) == passed
+    filter_all(walk[passed..], other => other != node)
+  }
+}
+
+// ## A cursor's place as a list and a count
+
+spec fn Stand.list(self, links: Links) -> Index {
+  match @position {
+    :on(node) | :due(node) => links.owner(node)
+    :unstarted(list) | :waiting(list) => list
+    :stranded => 0
+  }
+}
+
+// How many of its list's nodes are behind a cursor. That includes one that it's on.
+spec fn Stand.passed(self, links: Links) -> Int {
+  match @position {
+    :unstarted(_) | :stranded => 0
+    :on(node) => links.steps_to(node, @direction) + 1
+    :due(node) => links.steps_to(node, @direction)
+    :waiting(list) => links.walk(list, @direction).size
+  }
+}
+
+proof fn ahead_is_the_rest(stand: Stand, links: Links) {
+  require stand.is_in(links) and stand.position is not :stranded
+
+  spec walk = links.walk(stand.list(links), stand.direction)
+  claim 0 <= stand.passed(links) <= walk.size and stand.ahead(links) == walk[stand.passed(links)..]
+}
+
+proof fn beyond_is_the_next(node: Index, direction: Direction, links: Links) {
+  require links.is_linked(node)
+
+  spec stand = Stand { position: beyond(node, direction, links), direction }
+  claim stand.is_in(links) and stand.list(links) == links.owner(node)
+  claim stand.passed(links) == links.steps_to(node, direction) + 1
+}
+
+proof fn rest_without(walk: [Index], passed: Int, gone: Int) {
+  require 0 <= passed <= walk.size and 0 <= gone < walk.size
+  require every at, node in walk { at == gone or node != walk[gone] }
+  claim walk[passed..].filter(node => node != walk[gone])
+    == walk.without(gone)[passed - Int(gone < passed)..]
+
+  filter_all(walk[max(passed, gone + 1)..], node => node != walk[gone])
+  if passed <= gone {
+    filter_all(walk[passed..gone], node => node != walk[gone])
+    prove walk[passed..] == walk[passed..gone] + [walk[gone]] + walk[gone + 1..]
+  }
+}

@@ -4,7 +4,7 @@
 part ahead, chains
 
 import ./arena { Arena, Index, Key }
-import ./links { Direction, Links }
+import ./links { Direction, Links, steps_after_removal, walks_after_removal }
 
 pub type Position =
   | unstarted(Index)  // Before the whole of this list.

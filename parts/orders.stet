@@ -72,6 +72,62 @@ pub spec fn Links.walk_from(self, start: Index?, direction: Direction) -> [Index
   }
 }
 
+// How many nodes a walk meets before a linked one.
+pub spec fn Links.steps_to(self, node: Index, direction: Direction) -> Int {
+  size = @walk(@owner(node), direction).size
+  if direction is :forward { @position(node) } else { size - 1 - @position(node) }
+}
+
+// These links are the earlier ones, with a node taken out.
+pub spec fn Links.is_without(self, node: Index, before: Links) -> Bool {
+  at = before.position(node)
+  before.is_linked(node) and @orders == without_run(before.orders, before.owner(node), at, at + 1)
+}
+
+pub proof fn walks_after_removal(
+  node: Index,
+  list: Index,
+  direction: Direction,
+  before: Links,
+  after: Links,
+) {
+  require after.is_without(node, before)
+
+  spec walk = before.walk(list, direction)
+  spec gone = before.steps_to(node, direction)
+  claim every at, other in walk {
+    (other == node) == (list == before.owner(node) and at == gone)
+  }
+
+  claim if list == before.owner(node) {
+    0 <= gone < walk.size and after.walk(list, direction) == walk.without(gone)
+  } else {
+    after.walk(list, direction) == walk
+  }
+}
+
+pub proof fn steps_after_removal(
+  node: Index,
+  other: Index,
+  direction: Direction,
+  before: Links,
+  after: Links,
+) {
+  require after.is_without(node, before) and before.is_linked(other) and other != node
+
+  spec steps = before.steps_to(other, direction)
+  spec is_in_same_list = before.owner(other) == before.owner(node)
+  claim after.is_linked(other) and after.owner(other) == before.owner(other)
+  claim after.steps_to(other, direction)
+    == steps - Int(is_in_same_list and before.steps_to(node, direction) < steps)
+  claim if is_in_same_list { before.steps_to(node, direction) != steps }
+
+  at = before.position(other)
+    - Int(is_in_same_list and before.position(node) < before.position(other))
+  prove after.orders[before.owner(other)][at] == other
+  prove after.owner(other) == before.owner(other) and after.position(other) == at
+}
+
 // ## What the edits do to the orders
 
 pub spec fn with_run(orders: [List<Index>], list: Int, at: Int, run: [Index]) -> [List<Index>] {
