@@ -154,6 +154,28 @@ pub fn cursor_resumes_at_next_survivor(
   store.step(cursor) == expected.first()
 }
 
+// A worker that has caught up doesn't miss the next job.
+pub fn waiting_cursor_sees_an_arrival(
+  edit store: Store<Int>,
+  list: ListId<Int>,
+  direction: Direction,
+) -> Bool {
+  require store.has_list(list)
+  claim fails :full or (succeeds and result)
+
+  cursor = store.open_cursor(list, direction)
+  while store.step(cursor) is not none {
+    invariant store.is_open(cursor)
+      and store.has_list(list)
+      and store.direction(cursor) == direction
+    invariant store.is_in_list(cursor, list)
+    decreases store.ahead(cursor).size
+  }
+
+  job = store.insert(0, if direction is :forward { :back(list) } else { :front(list) })
+  store.step(cursor) == job
+}
+
 spec fn survivors(items: [ItemId<Int>], doomed: [ItemId<Int>]) -> [ItemId<Int>] {
   items.filter(item => not doomed.has(item))
 }

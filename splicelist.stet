@@ -71,6 +71,7 @@ pub fn Store.new_list(edit self) -> ListId<T> fails Refusal {
   claim if (old @lists).is_full() { fails :full } else { succeeds }
   claim if fails { identical(self, old self) }
   claim identical(@items, old @items) and @links.has_the_same_places(old @links)
+  claim identical(@cursors, old @cursors)
   claim if succeeds {
     @has_list(result) and not (old @lists).is_used(result.key.index) and @order(result).size == 0
   }
@@ -96,6 +97,11 @@ pub fn Store.remove_list(edit self, list: ListId<T>) -> List<T> fails Refusal {
   claim if succeeds { (old self).are_values_of(result, order) }
   claim if succeeds { @removes_only(order, old self) }
 
+  // Its cursors are stranded, and the others stay where they are.
+  claim if succeeds {
+    @cursors.follows(old @cursors, stand => stand.after_losing(list.key.index, old @links))
+  }
+
   index = @list_index(list)
   var values = List<T>()
   while @links.first(index) is some(node) {
@@ -105,6 +111,20 @@ pub fn Store.remove_list(edit self, list: ListId<T>) -> List<T> fails Refusal {
     invariant @removes_only(order[..values.size], old self)
     invariant every key: Key {
       if (old @items).has_expired(key) { @items.has_expired(key) }
+    }
+
+    invariant @cursors.has_the_same_keys(old @cursors)
+    invariant every id: Index {
+      match (old @cursors).stand(id) {
+        some(was) if was.is_in_list(index, old @links) => @cursors.stand(id) is some(stand)
+          and stand.direction == was.direction
+          and stand.is_in_list(index, @links)
+        else => @cursors.stand(id) == (old @cursors).stand(id)
+      }
+    }
+
+    invariant every other: Index {
+      if @links.is_linked(other) { @links.owner(other) == (old @links).owner(other) }
     }
 
     decreases order.size - values.size
@@ -169,6 +189,9 @@ pub fn Store.insert(edit self, take value: T, place: Place<T>) -> ItemId<T> fail
     }
   }
 
+  // No cursor moves, but for those that were waiting at that end of the list.
+  claim if succeeds { @greets(result.key.index, result.key.index, old self) }
+
   target = @link_place(place)
   key = @items.add(value) else fail :full
   @links.insert(key.index, target)
@@ -204,26 +227,12 @@ pub fn Store.remove(edit self, item: ItemId<T>) -> T? {
   }
 
   if not @has(item) {
-    prove every cursor: CursorId<T> {
-      @ahead(cursor).filter(other => other != item) == @ahead(cursor)
-    } by {
-      ahead_are_live(self, cursor)
-      filter_all(@ahead(cursor), other => other != item)
-    }
-
+    proof ahead_lacks(self, item)
     return none
   }
 
   value = @remove_node(item.key.index)
-  prove every cursor: CursorId<T> {
-    @ahead(cursor) == (old self).ahead(cursor).filter(other => other != item)
-  } by {
-    if (old self).stand(cursor) is some(stand) {
-      cursors.removal_skips_nothing(stand, item.key.index, old @links, @links)
-      handles_after_removal(stand.ahead(old @links), item, old self, self)
-    }
-  }
-
+  proof ahead_after_removal(item, old self, self)
   value
 }
 
@@ -286,6 +295,13 @@ pub fn Store.splice(edit self, first: ItemId<T>, last: ItemId<T>, place: Place<T
     @links.orders == (old @links).spliced(start, end, in_links(place))
   }
 
+  // Cursors stay with their items and lists. A range only arrives at an end if it wasn't there.
+  claim if @links.orders == old @links.orders {
+    identical(@cursors, old @cursors)
+  } else {
+    @greets(start, end, old self)
+  }
+
   // A splice into its own range is refused.
   claim if place is :before(item) | :after(item) and (old self).is_between(first, item, last) {
     fails :place_in_range
@@ -309,7 +325,7 @@ pub fn Store.split(edit self, place: Place<T>) -> ListId<T> fails Refusal {
   }
 
   claim if fails { identical(self, old self) }
-  claim identical(@items, old @items)
+  claim identical(@items, old @items) and identical(@cursors, old @cursors)
 
   // The list that held the place keeps what came before it, the new one has the rest, and the
   // others stay as they were.
@@ -353,6 +369,14 @@ pub fn Store.join(edit self, list: ListId<T>, other: ListId<T>) fails Refusal {
     @order(list) == (old self).order(list) + (old self).order(other) and @order(other).size == 0
   }
 
+  // Cursors stay with their items and lists.
+  spec added = (old self).order(other)
+  claim if succeeds and added.size > 0 {
+    @greets(added[0], added[added.size - 1], old self)
+  } else {
+    identical(@cursors, old @cursors)
+  }
+
   (target, source) = (@list_index(list), @list_index(other))
   if target == source { fail :same_list }
   first = @links.first(source) else return
@@ -370,6 +394,7 @@ pub fn Store.sort<T: Owned, E>(edit self, list: ListId<T>, before: fn(T, T) -> B
   claim if (old self).has_list(list) { never fails Refusal } else { fails :no_such_list }
   claim if fails { identical(self, old self) }
   claim identical(@items, old @items) and identical(@lists, old @lists)
+  claim identical(@cursors, old @cursors)
   claim every other: ListId<T> { other == list or @keeps_list(other, old self) }
   claim is_permutation(@order(list), (old self).order(list))
 

@@ -152,9 +152,19 @@ spec fn Store.stand(self, cursor: CursorId<T>) -> Stand? {
 
 pub spec fn Store.is_open(self, cursor: CursorId<T>) -> Bool { @cursors.has(cursor.key) }
 
+pub spec fn Store.is_in_list(self, cursor: CursorId<T>, list: ListId<T>) -> Bool {
+  @stand(cursor) is some(stand) and stand.is_in_list(list.key.index, @links)
+}
+
 // The items that a cursor's steps would go to, if no list were edited.
 pub spec fn Store.ahead(self, cursor: CursorId<T>) -> [ItemId<T>] {
   if @stand(cursor) is some(stand) { @handles(stand.ahead(@links)) } else { [] }
+}
+
+// These nodes have just been put in place. The cursors that were waiting for them are due at them,
+// and the others are where they were.
+spec fn Store.greets(self, first: Index, last: Index, before: Store<T>) -> Bool {
+  @cursors.follows(before.cursors, stand => stand.after_arrival(first, last, @links))
 }
 
 // No item, no list and no other cursor has changed.
@@ -167,8 +177,37 @@ spec fn Store.only_changes(self, cursor: CursorId<T>, before: Store<T>) -> Bool 
 
 // ## Lemmas
 
+// An item that's been removed is ahead of no cursor.
+proof fn ahead_lacks<T: Owned>(store: Store<T>, item: ItemId<T>) {
+  require not store.has(item)
+  claim every cursor: CursorId<T> {
+    store.ahead(cursor) == store.ahead(cursor).filter(other => other != item)
+  } by {
+    ahead_are_live(store, cursor)
+    filter_all(store.ahead(cursor), other => other != item)
+  }
+}
+
 proof fn ahead_are_live<T: Owned>(store: Store<T>, cursor: CursorId<T>) {
   claim every item in store.ahead(cursor) { store.has(item) }
+}
+
+proof fn ahead_after_removal<T: Owned>(item: ItemId<T>, before: Store<T>, after: Store<T>) {
+  spec node = item.key.index
+
+  require before.has(item) and after.items.only_differs_at(node, before.items)
+  require after.links.is_without(node, before.links)
+  require after.cursors.follows(before.cursors, stand => stand.after_removal(node, before.links))
+
+  claim every cursor: CursorId<T> {
+    after.ahead(cursor) == before.ahead(cursor).filter(other => other != item)
+  } by {
+    if before.stand(cursor) is some(stand) {
+      prove after.stand(cursor) == stand.after_removal(node, before.links)
+      cursors.removal_skips_nothing(stand, node, before.links, after.links)
+      handles_after_removal(stand.ahead(before.links), item, before, after)
+    }
+  }
 }
 
 proof fn handles_after_removal<T: Owned>(

@@ -4,6 +4,8 @@ part of cursors
 
 // The nodes that a cursor's steps would go to, if the links stayed as they are.
 pub spec fn Stand.ahead(self, links: Links) -> [Index] {
+  opaque
+
   match @position {
     :unstarted(list) => links.walk(list, @direction)
     :on(node) => {

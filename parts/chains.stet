@@ -98,6 +98,15 @@ pub spec fn Stand.after_list_removal(self, list: Index) -> Stand {
   if is_in_list { Stand { ..self, position: :stranded } } else { self }
 }
 
+pub spec fn Stand.is_in_list(self, list: Index, links: Links) -> Bool {
+  @position is not :stranded and @list(links) == list
+}
+
+// `links` still has the list's nodes.
+pub spec fn Stand.after_losing(self, list: Index, links: Links) -> Stand {
+  if @is_in_list(list, links) { Stand { ..self, position: :stranded } } else { self }
+}
+
 // Each cursor is still open or closed, and has only changed in this way.
 pub spec fn Cursors.follows(self, before: Cursors, change: fn(Stand) -> Stand) -> Bool {
   @has_the_same_keys(before) and every id: Index {

@@ -166,6 +166,7 @@ pub fn Links.remove(edit self, node: Index) {
   spec at = (old self).position(node)
   claim @orders == without_run(old @orders, (old self).owner(node), at, at + 1)
   claim @node_count() == (old self).node_count()
+  claim every other: Index { other == node or @owner(other) == (old self).owner(other) }
   claim every other: Index {
     @is_linked(other) == (other != node and (old self).is_linked(other))
   }
@@ -188,11 +189,13 @@ pub fn Links.splice(edit self, first: Index, last: Index, place: Place) -> Bool 
   }
 
   claim @links_the_same_nodes(old self)
+  claim if succeeds { result == (@orders != old @orders) }
 
   range = @checked_range(first, last, place)
   gap = @gap(place)
   if gap.next == first or gap.previous == last { return false }
   @move(range, gap, proof_only(@offset(place)))
+  prove @orders[range.list].get((old self).position(first)) != first
   true
 }
 
