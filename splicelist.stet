@@ -5,11 +5,11 @@ pub module
 
 part terms
 
-import ./parts/arena { Arena, Index, Key }
-import ./parts/cursors { Cursors, Position, Stand }
-import ./parts/links { Links }
-import ./parts/merge_sort
-import ./parts/refusal
+import ./arena { Arena, Index, Key }
+import ./cursors { Cursors, Position, Stand }
+import ./links { Links }
+import ./merge_sort
+import ./refusal
 
 // The handle of an item. Nothing ties a handle to one store, so use it only with the store that
 // gave it out, or with a copy of that store.
@@ -595,6 +595,7 @@ pub fn Store.seek(edit self, cursor: CursorId<T>, item: ItemId<T>) fails Refusal
   }
 
   @cursors.seek(@cursor_index(cursor), @node(item))
+  proof ahead_follows(self, cursor, item)
 }
 
 // Reverses a cursor's direction, and leaves it where it is.

@@ -220,3 +220,17 @@ proof fn handles_after_removal<T: Owned>(
   claim after.handles(nodes.filter(node => node != item.key.index))
     == before.handles(nodes).filter(other => other != item)
 }
+
+proof fn ahead_follows<T: Owned>(store: Store<T>, cursor: CursorId<T>, item: ItemId<T>) {
+  require store.stand(cursor) is some(stand) and stand.position == :on(item.key.index)
+  claim store.stand(cursor) is some(stand) and every list: ListId<T> {
+    walk = store.walk(list, stand.direction)
+    every at, other in walk {
+      if other == item { store.ahead(cursor) == walk[at + 1..] }
+    }
+  }
+
+  if store.stand(cursor) is some(stand) {
+    cursors.ahead_of_its_node(stand, item.key.index, store.links)
+  }
+}

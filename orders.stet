@@ -4,28 +4,28 @@ part of links
 
 // ## Where things are
 
-pub spec fn Links.node_count(self) -> Int { @nodes.size }
+internal spec fn Links.node_count(self) -> Int { @nodes.size }
 
-pub spec fn Links.is_linked(self, node: Index) -> Bool {
+internal spec fn Links.is_linked(self, node: Index) -> Bool {
   @nodes.get(node) is some(found) and found.tag is not none
 }
 
-pub spec fn Links.links_the_same_nodes(self, before: Links) -> Bool {
+internal spec fn Links.links_the_same_nodes(self, before: Links) -> Bool {
   @nodes.size == before.nodes.size
     and every node: Index { @is_linked(node) == before.is_linked(node) }
 }
 
 // The list that a linked node is in.
-pub spec fn Links.owner(self, node: Index) -> Index {
+internal spec fn Links.owner(self, node: Index) -> Index {
   if @nodes.get(node) is some(found) and found.tag is some(tag) { @list_of_tag[tag] } else { 0 }
 }
 
 // How many nodes come before a linked one in its list.
-pub spec fn Links.position(self, node: Index) -> Int {
+internal spec fn Links.position(self, node: Index) -> Int {
   if @is_linked(node) { @orders[@owner(node)].find(node) else 0 } else { 0 }
 }
 
-pub spec fn Links.list_at(self, place: Place) -> Index {
+internal spec fn Links.list_at(self, place: Place) -> Index {
   match place {
     :before(node) | :after(node) => @owner(node)
     :front(list) | :back(list) => list
@@ -33,7 +33,7 @@ pub spec fn Links.list_at(self, place: Place) -> Index {
 }
 
 // How many nodes come before a place in its list.
-pub spec fn Links.offset(self, place: Place) -> Int {
+internal spec fn Links.offset(self, place: Place) -> Int {
   match place {
     :before(node) => @position(node)
     :after(node) => @position(node) + 1
@@ -43,7 +43,7 @@ pub spec fn Links.offset(self, place: Place) -> Int {
 }
 
 // Any lists that have been added are empty, and the others are as they were.
-pub spec fn Links.has_the_same_places(self, before: Links) -> Bool {
+internal spec fn Links.has_the_same_places(self, before: Links) -> Bool {
   (every list: Index {
     (@orders.get(list) else []) == (before.orders.get(list) else [])
   })
@@ -55,13 +55,13 @@ pub spec fn Links.has_the_same_places(self, before: Links) -> Bool {
 // ## Walks
 
 // A list's nodes, as a walk in this direction meets them.
-pub spec fn Links.walk(self, list: Index, direction: Direction) -> [Index] {
+internal spec fn Links.walk(self, list: Index, direction: Direction) -> [Index] {
   order = @orders.get(list) else []
   if direction is :forward { order } else { order.reversed() }
 }
 
 // The part of a walk that starts at a node. From none, there's nothing left.
-pub spec fn Links.walk_from(self, start: Index?, direction: Direction) -> [Index] {
+internal spec fn Links.walk_from(self, start: Index?, direction: Direction) -> [Index] {
   node = start else return []
   if not @is_linked(node) { return [] }
   order = @orders[@owner(node)]
@@ -73,18 +73,18 @@ pub spec fn Links.walk_from(self, start: Index?, direction: Direction) -> [Index
 }
 
 // How many nodes a walk meets before a linked one.
-pub spec fn Links.steps_to(self, node: Index, direction: Direction) -> Int {
+internal spec fn Links.steps_to(self, node: Index, direction: Direction) -> Int {
   size = @walk(@owner(node), direction).size
   if direction is :forward { @position(node) } else { size - 1 - @position(node) }
 }
 
 // These links are the earlier ones, with a node taken out.
-pub spec fn Links.is_without(self, node: Index, before: Links) -> Bool {
+internal spec fn Links.is_without(self, node: Index, before: Links) -> Bool {
   at = before.position(node)
   before.is_linked(node) and @orders == without_run(before.orders, before.owner(node), at, at + 1)
 }
 
-pub proof fn walks_after_removal(
+internal proof fn walks_after_removal(
   node: Index,
   list: Index,
   direction: Direction,
@@ -106,7 +106,7 @@ pub proof fn walks_after_removal(
   }
 }
 
-pub proof fn steps_after_removal(
+internal proof fn steps_after_removal(
   node: Index,
   other: Index,
   direction: Direction,
@@ -130,16 +130,26 @@ pub proof fn steps_after_removal(
 
 // ## What the edits do to the orders
 
-pub spec fn with_run(orders: [List<Index>], list: Int, at: Int, run: [Index]) -> [List<Index>] {
+internal spec fn with_run(
+  orders: [List<Index>],
+  list: Int,
+  at: Int,
+  run: [Index],
+) -> [List<Index>] {
   orders.with_item_at(list, orders[list][..at] + run + orders[list][at..])
 }
 
-pub spec fn without_run(orders: [List<Index>], list: Int, start: Int, end: Int) -> [List<Index>] {
+internal spec fn without_run(
+  orders: [List<Index>],
+  list: Int,
+  start: Int,
+  end: Int,
+) -> [List<Index>] {
   orders.with_item_at(list, orders[list][..start] + orders[list][end..])
 }
 
 // `at` counts the target's nodes as they were before the move.
-pub spec fn moved(
+internal spec fn moved(
   orders: [List<Index>],
   source: Int,
   start: Int,
@@ -151,7 +161,7 @@ pub spec fn moved(
   with_run(without_run(orders, source, start, end), target, new_at, orders[source][start..end])
 }
 
-pub spec fn Links.spliced(self, first: Index, last: Index, place: Place) -> [List<Index>] {
+internal spec fn Links.spliced(self, first: Index, last: Index, place: Place) -> [List<Index>] {
   moved(
     @orders,
     @owner(first),
@@ -163,7 +173,7 @@ pub spec fn Links.spliced(self, first: Index, last: Index, place: Place) -> [Lis
 }
 
 // Why a splice makes no sense, if it doesn't.
-pub spec fn Links.objection(self, first: Index, last: Index, place: Place) -> Refusal? {
+internal spec fn Links.objection(self, first: Index, last: Index, place: Place) -> Refusal? {
   if @owner(first) != @owner(last) { return :range_spans_lists }
   if @position(last) < @position(first) { return :range_is_backward }
   match place {

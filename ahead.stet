@@ -3,7 +3,7 @@
 part of cursors
 
 // The nodes that a cursor's steps would go to, if the links stayed as they are.
-pub spec fn Stand.ahead(self, links: Links) -> [Index] {
+internal spec fn Stand.ahead(self, links: Links) -> [Index] {
   opaque
 
   match @position {
@@ -17,7 +17,7 @@ pub spec fn Stand.ahead(self, links: Links) -> [Index] {
   }
 }
 
-pub proof fn step_takes_the_first(stand: Stand, links: Links) {
+internal proof fn step_takes_the_first(stand: Stand, links: Links) {
   require stand.is_in(links)
 
   spec after = stand.after_step(links)
@@ -28,8 +28,20 @@ pub proof fn step_takes_the_first(stand: Stand, links: Links) {
   }
 }
 
+internal proof fn ahead_of_its_node(stand: Stand, node: Index, links: Links) {
+  require stand.position == :on(node) and links.is_linked(node)
+  claim every list: Index {
+    walk = links.walk(list, stand.direction)
+    every at, other in walk {
+      if other == node { stand.ahead(links) == walk[at + 1..] }
+    }
+  }
+
+  ahead_is_the_rest(stand, links)
+}
+
 // A removal takes its own node out of what's ahead of a cursor, and nothing else.
-pub proof fn removal_skips_nothing(stand: Stand, node: Index, before: Links, after: Links) {
+internal proof fn removal_skips_nothing(stand: Stand, node: Index, before: Links, after: Links) {
   require stand.is_in(before) and after.is_without(node, before)
 
   spec resumed = stand.after_removal(node, before)

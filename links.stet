@@ -50,7 +50,7 @@ pub type Links {
     }
   }
 
-pub fn Links.new() -> Links {
+internal fn Links.new() -> Links {
   claim result.orders.size == 0 and result.node_count() == 0
   claim every node: Index { not result.is_linked(node) }
 
@@ -59,45 +59,45 @@ pub fn Links.new() -> Links {
 
 // ## Reading
 
-pub fn Links.size(self, list: Index) -> Size {
+internal fn Links.size(self, list: Index) -> Size {
   claim result == @orders[list].size
 
   @lists[list].size
 }
 
-pub fn Links.first(self, list: Index) -> Index? {
+internal fn Links.first(self, list: Index) -> Index? {
   claim result == @orders[list].first()
 
   @lists[list].first
 }
 
-pub fn Links.last(self, list: Index) -> Index? {
+internal fn Links.last(self, list: Index) -> Index? {
   claim result == @orders[list].last()
 
   @lists[list].last
 }
 
-pub fn Links.next(self, node: Index) -> Index? {
+internal fn Links.next(self, node: Index) -> Index? {
   claim if @is_linked(node) { result == @orders[@owner(node)].get(@position(node) + 1) }
 
   @nodes[node].next
 }
 
-pub fn Links.previous(self, node: Index) -> Index? {
+internal fn Links.previous(self, node: Index) -> Index? {
   claim if @is_linked(node) { result == @orders[@owner(node)].get(@position(node) - 1) }
 
   @nodes[node].previous
 }
 
 // The node that a walk in this direction starts with.
-pub fn Links.start(self, list: Index, direction: Direction) -> Index? {
+internal fn Links.start(self, list: Index, direction: Direction) -> Index? {
   claim if result is some(node) { @is_linked(node) }
   claim @walk_from(result, direction) == @walk(list, direction)
 
   if direction is :forward { @first(list) } else { @last(list) }
 }
 
-pub fn Links.neighbor(self, node: Index, direction: Direction) -> Index? {
+internal fn Links.neighbor(self, node: Index, direction: Direction) -> Index? {
   claim if @is_linked(node) and result is some(other) { @is_linked(other) }
   claim if @is_linked(node) {
     @walk_from(node, direction) == [node] + @walk_from(result, direction)
@@ -106,7 +106,7 @@ pub fn Links.neighbor(self, node: Index, direction: Direction) -> Index? {
   if direction is :forward { @next(node) } else { @previous(node) }
 }
 
-pub fn Links.list_of(self, node: Index) -> Index {
+internal fn Links.list_of(self, node: Index) -> Index {
   claim @is_linked(node) and result == @owner(node)
   claim every list, order in @orders { order.has(node) == (list == result) }
 
@@ -127,7 +127,7 @@ fn Links.gap(self, place: Place) -> Gap {
 // ## Adding and removing
 
 // Makes room for a list. A number that's been used before still has its empty list.
-pub fn Links.add_list(edit self, list: Index) {
+internal fn Links.add_list(edit self, list: Index) {
   require list <= @lists.size
   claim @orders == if list < old @orders.size { old @orders } else { old @orders + [[]] }
   claim @links_the_same_nodes(old self) and @has_the_same_places(old self)
@@ -139,7 +139,7 @@ pub fn Links.add_list(edit self, list: Index) {
 }
 
 // Links in a node that's in no list. It's either the next new one, or one that was removed.
-pub fn Links.insert(edit self, node: Index, place: Place) {
+internal fn Links.insert(edit self, node: Index, place: Place) {
   require node == @nodes.size or @nodes[node].tag is none
   spec at = (old self).offset(place)
   claim @orders == with_run(old @orders, (old self).list_at(place), at, [node])
@@ -162,7 +162,7 @@ pub fn Links.insert(edit self, node: Index, place: Place) {
   @orders = proof_only(with_run(@orders, gap.list, at, [node]))
 }
 
-pub fn Links.remove(edit self, node: Index) {
+internal fn Links.remove(edit self, node: Index) {
   spec at = (old self).position(node)
   claim @orders == without_run(old @orders, (old self).owner(node), at, at + 1)
   claim @node_count() == (old self).node_count()
@@ -181,7 +181,7 @@ pub fn Links.remove(edit self, node: Index) {
 // ## Moving ranges
 
 // Returns false if the range was at that place already.
-pub fn Links.splice(edit self, first: Index, last: Index, place: Place) -> Bool fails Refusal {
+internal fn Links.splice(edit self, first: Index, last: Index, place: Place) -> Bool fails Refusal {
   claim if (old self).objection(first, last, place) is some(reason) {
     fails reason and identical(self, old self)
   } else {
@@ -234,7 +234,7 @@ fn Place.is_beside(self, node: Index) -> Bool { self == :before(node) or self ==
 
 // Moves the nodes after a place to the empty list `rest`. Only the shorter side is retagged: if
 // that's the front, then it's the one that moves, and the two lists swap their nodes.
-pub fn Links.split(edit self, place: Place, rest: Index) {
+internal fn Links.split(edit self, place: Place, rest: Index) {
   require @size(rest) == 0
   spec list = (old self).list_at(place)
   spec at = (old self).offset(place)
@@ -268,7 +268,7 @@ pub fn Links.split(edit self, place: Place, rest: Index) {
 }
 
 // Moves all of `other` to the back of `list`. As in a split, only the shorter one is retagged.
-pub fn Links.join(edit self, list: Index, other: Index) {
+internal fn Links.join(edit self, list: Index, other: Index) {
   require list != other
   spec joined = (old @orders)[list] + (old @orders)[other]
   claim @orders == (old @orders).with_item_at(list, joined).with_item_at(other, [])
@@ -346,7 +346,7 @@ fn Links.move(edit self, range: Range, gap: Gap, at: ProofOnly<Int>) {
 // ## Sorting
 
 // Relinks a list's nodes in another order.
-pub fn Links.reorder(edit self, list: Index, nodes: [Index]) {
+internal fn Links.reorder(edit self, list: Index, nodes: [Index]) {
   proved require list < @orders.size and is_permutation(nodes, @orders[list])
   claim @orders == (old @orders).with_item_at(list, nodes)
   claim @links_the_same_nodes(old self)
@@ -358,7 +358,7 @@ pub fn Links.reorder(edit self, list: Index, nodes: [Index]) {
   @orders = proof_only(@orders.with_item_at(list, nodes))
 }
 
-pub fn Links.nodes_of(self, list: Index) -> List<Index> {
+internal fn Links.nodes_of(self, list: Index) -> List<Index> {
   claim result == @orders[list]
 
   var nodes = List<Index>(), upcoming = @first(list)

@@ -5,8 +5,11 @@
 
 import ./arena { Arena, Index }
 
-pub fn sort<T: Owned, E>(edit nodes: [Index], items: Arena<T>, before: fn(T, T) -> Bool fails E)
-    fails E {
+internal fn sort<T: Owned, E>(
+  edit nodes: [Index],
+  items: Arena<T>,
+  before: fn(T, T) -> Bool fails E,
+) fails E {
   proved require every node in nodes { items.is_used(node) }
   proved require every j in 0..nodes.size {
     every i in 0..j { nodes[i] != nodes[j] }
@@ -120,7 +123,7 @@ spec fn is_less<T: Owned>(a: Index, b: Index, items: Arena<T>, before: fn(T, T) 
 }
 
 // `before` doesn't contradict itself on these nodes' values, though some of them may tie.
-pub spec fn is_ranking<T: Owned>(
+internal spec fn is_ranking<T: Owned>(
   nodes: [Index],
   items: Arena<T>,
   before: fn(T, T) -> Bool,
@@ -134,7 +137,7 @@ spec fn are_among(nodes: [Index], original: [Index]) -> Bool {
   }
 }
 
-pub spec fn position(node: Index, original: [Index]) -> Int { original.find(node) else 0 }
+internal spec fn position(node: Index, original: [Index]) -> Int { original.find(node) else 0 }
 
 // Either a's value is the lesser, or the two tie and a was the earlier.
 spec fn precedes<T: Owned>(
@@ -148,7 +151,7 @@ spec fn precedes<T: Owned>(
     and (is_less(a, b, items, before) or position(a, original) < position(b, original))
 }
 
-pub spec fn is_stably_sorted<T: Owned>(
+internal spec fn is_stably_sorted<T: Owned>(
   nodes: [Index],
   original: [Index],
   items: Arena<T>,

@@ -8,29 +8,29 @@ part of cursors
 pub spec data Stand { position: Position, direction: Direction }
 
 // It's none unless the cursor is open.
-pub spec fn Cursors.stand(self, id: Index) -> Stand? {
+internal spec fn Cursors.stand(self, id: Index) -> Stand? {
   cursor = try @open.value(id)
   Stand { position: cursor.position, direction: cursor.direction }
 }
 
-pub spec fn Cursors.is_full(self) -> Bool { @open.is_full() }
+internal spec fn Cursors.is_full(self) -> Bool { @open.is_full() }
 
-pub spec fn Cursors.has_the_same_keys(self, before: Cursors) -> Bool {
+internal spec fn Cursors.has_the_same_keys(self, before: Cursors) -> Bool {
   every key: Key { @has(key) == before.has(key) }
 }
 
 // Every other cursor is where it was.
-pub spec fn Cursors.only_differs_at(self, id: Index, before: Cursors) -> Bool {
+internal spec fn Cursors.only_differs_at(self, id: Index, before: Cursors) -> Bool {
   every other: Index { other == id or @stand(other) == before.stand(other) }
 }
 
 // The node that a cursor is on.
-pub spec fn Stand.current(self) -> Index? {
+internal spec fn Stand.current(self) -> Index? {
   if @position is :on(node) { node } else { none }
 }
 
 // The links have the node or the list that a cursor is at.
-pub spec fn Stand.is_in(self, links: Links) -> Bool {
+internal spec fn Stand.is_in(self, links: Links) -> Bool {
   match @position {
     :on(node) | :due(node) => links.is_linked(node)
     :unstarted(list) | :waiting(list) => list < links.orders.size
@@ -56,7 +56,7 @@ spec fn Stand.past(self, node: Index, links: Links) -> Stand {
   Stand { ..self, position: beyond(node, @direction, links) }
 }
 
-pub spec fn Stand.after_step(self, links: Links) -> Stand {
+internal spec fn Stand.after_step(self, links: Links) -> Stand {
   ready = match @position {
     :unstarted(list) => facing(links.walk(list, @direction).first(), list)
     :on(node) => beyond(node, @direction, links)
@@ -66,7 +66,7 @@ pub spec fn Stand.after_step(self, links: Links) -> Stand {
   Stand { ..self, position: if ready is :due(node) { :on(node) } else { ready } }
 }
 
-pub spec fn Stand.after_turn(self, links: Links) -> Stand {
+internal spec fn Stand.after_turn(self, links: Links) -> Stand {
   turned = Stand { ..self, direction: if @direction is :forward { :backward } else { :forward } }
   match @position {
     :unstarted(list) => Stand { ..turned, position: :waiting(list) }
@@ -77,12 +77,12 @@ pub spec fn Stand.after_turn(self, links: Links) -> Stand {
 }
 
 // `links` still has the node.
-pub spec fn Stand.after_removal(self, node: Index, links: Links) -> Stand {
+internal spec fn Stand.after_removal(self, node: Index, links: Links) -> Stand {
   if @position == :on(node) or @position == :due(node) { @past(node, links) } else { self }
 }
 
 // `links` already has the nodes from `first` to `last` in their new place.
-pub spec fn Stand.after_arrival(self, first: Index, last: Index, links: Links) -> Stand {
+internal spec fn Stand.after_arrival(self, first: Index, last: Index, links: Links) -> Stand {
   list = links.owner(first)
   (near, far) = if @direction is :forward { (first, last) } else { (last, first) }
   is_at_end = links.walk(list, @direction).last() == far
@@ -93,22 +93,22 @@ pub spec fn Stand.after_arrival(self, first: Index, last: Index, links: Links) -
   }
 }
 
-pub spec fn Stand.after_list_removal(self, list: Index) -> Stand {
+internal spec fn Stand.after_list_removal(self, list: Index) -> Stand {
   is_in_list = @position == :unstarted(list) or @position == :waiting(list)
   if is_in_list { Stand { ..self, position: :stranded } } else { self }
 }
 
-pub spec fn Stand.is_in_list(self, list: Index, links: Links) -> Bool {
+internal spec fn Stand.is_in_list(self, list: Index, links: Links) -> Bool {
   @position is not :stranded and @list(links) == list
 }
 
 // `links` still has the list's nodes.
-pub spec fn Stand.after_losing(self, list: Index, links: Links) -> Stand {
+internal spec fn Stand.after_losing(self, list: Index, links: Links) -> Stand {
   if @is_in_list(list, links) { Stand { ..self, position: :stranded } } else { self }
 }
 
 // Each cursor is still open or closed, and has only changed in this way.
-pub spec fn Cursors.follows(self, before: Cursors, change: fn(Stand) -> Stand) -> Bool {
+internal spec fn Cursors.follows(self, before: Cursors, change: fn(Stand) -> Stand) -> Bool {
   @has_the_same_keys(before) and every id: Index {
     if before.stand(id) is some(stand) { @stand(id) == change(stand) } else { @stand(id) is none }
   }
@@ -158,7 +158,7 @@ spec fn Cursors.height_of(self, chain: Home) -> Int {
 }
 
 // Each chain leads through just the cursors that belong in it, once each.
-pub spec fn Cursors.are_chained(self) -> Bool { @are_chained_except(none) }
+internal spec fn Cursors.are_chained(self) -> Bool { @are_chained_except(none) }
 
 // The same, but for a cursor that's in no chain, since it's on its way in or out.
 spec fn Cursors.are_chained_except(self, loose: Index?) -> Bool {

@@ -38,14 +38,14 @@ pub type Cursors {
   stranded: Chain = Chain {},
 }
 
-pub fn Cursors.new() -> Cursors {
+internal fn Cursors.new() -> Cursors {
   claim result.are_chained() and every id: Index { result.stand(id) is none }
 
   Cursors { open: Arena.new() }
 }
 
 // Returns none if every Index is taken.
-pub fn Cursors.add(edit self, list: Index, direction: Direction) -> Key? {
+internal fn Cursors.add(edit self, list: Index, direction: Direction) -> Key? {
   proved require @are_chained()
   claim @are_chained() and (result is none) == (old self).is_full()
   claim if result is some(key) {
@@ -63,9 +63,9 @@ pub fn Cursors.add(edit self, list: Index, direction: Direction) -> Key? {
   key
 }
 
-pub fn Cursors.has(self, key: Key) -> Bool { @open.has(key) }
+internal fn Cursors.has(self, key: Key) -> Bool { @open.has(key) }
 
-pub fn Cursors.remove(edit self, id: Index) {
+internal fn Cursors.remove(edit self, id: Index) {
   proved require @are_chained() and @stand(id) is not none
   claim @are_chained() and @stand(id) is none and @only_differs_at(id, old self)
   claim every key: Key { @has(key) == (key.index != id and (old self).has(key)) }
@@ -76,13 +76,13 @@ pub fn Cursors.remove(edit self, id: Index) {
 
 // ## Walking
 
-pub fn Cursors.current(self, id: Index) -> Index? {
+internal fn Cursors.current(self, id: Index) -> Index? {
   if @open.at(id).position is :on(node) { node } else { none }
 }
 
-pub fn Cursors.direction(self, id: Index) -> Direction { @open.at(id).direction }
+internal fn Cursors.direction(self, id: Index) -> Direction { @open.at(id).direction }
 
-pub fn Cursors.step(edit self, id: Index, links: Links) -> Index? {
+internal fn Cursors.step(edit self, id: Index, links: Links) -> Index? {
   proved require @are_chained() and @stand(id) is some(stand) and stand.is_in(links)
   claim @are_chained() and @has_the_same_keys(old self) and @only_differs_at(id, old self)
   claim (old self).stand(id) is some(stand) and @stand(id) == stand.after_step(links)
@@ -103,7 +103,7 @@ pub fn Cursors.step(edit self, id: Index, links: Links) -> Index? {
   @current(id)
 }
 
-pub fn Cursors.seek(edit self, id: Index, node: Index) {
+internal fn Cursors.seek(edit self, id: Index, node: Index) {
   proved require @are_chained() and @stand(id) is not none
   claim @are_chained() and @has_the_same_keys(old self) and @only_differs_at(id, old self)
   claim (old self).stand(id) is some(stand) and @stand(id) == Stand { ..stand, position: :on(node) }
@@ -112,7 +112,7 @@ pub fn Cursors.seek(edit self, id: Index, node: Index) {
 }
 
 // A cursor that's between two nodes stays between them, and faces the other one.
-pub fn Cursors.turn(edit self, id: Index, links: Links) {
+internal fn Cursors.turn(edit self, id: Index, links: Links) {
   proved require @are_chained() and @stand(id) is some(stand) and stand.is_in(links)
   claim @are_chained() and @has_the_same_keys(old self) and @only_differs_at(id, old self)
   claim (old self).stand(id) is some(stand) and @stand(id) == stand.after_turn(links)
@@ -141,7 +141,7 @@ fn past(node: Index, direction: Direction, links: Links) -> Position {
 // ## Following the store's edits
 
 // Moves on the cursors of a node that's about to be unlinked.
-pub fn Cursors.leave_node(edit self, node: Index, links: Links) {
+internal fn Cursors.leave_node(edit self, node: Index, links: Links) {
   proved require @are_chained() and links.is_linked(node)
   claim @are_chained() and @follows(old self, stand => stand.after_removal(node, links))
   claim terminates
@@ -167,7 +167,7 @@ pub fn Cursors.leave_node(edit self, node: Index, links: Links) {
 
 // Some nodes have just been linked into a list. If that's at an end, the cursors that were waiting
 // there will step to them.
-pub fn Cursors.greet(edit self, first: Index, last: Index, links: Links) {
+internal fn Cursors.greet(edit self, first: Index, last: Index, links: Links) {
   proved require @are_chained() and links.is_linked(first)
   claim @are_chained() and @follows(old self, stand => stand.after_arrival(first, last, links))
 
@@ -178,7 +178,7 @@ pub fn Cursors.greet(edit self, first: Index, last: Index, links: Links) {
 }
 
 // Strands the cursors of an empty list that's about to be removed.
-pub fn Cursors.leave_list(edit self, list: Index) {
+internal fn Cursors.leave_list(edit self, list: Index) {
   proved require @are_chained()
   claim @are_chained() and @follows(old self, stand => stand.after_list_removal(list))
 

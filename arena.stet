@@ -27,14 +27,14 @@ pub type Arena<T: Owned> { slots: List<Slot<T>>, free: List<Index> }
   claim every slot in @slots { slot.value is none or slot.generation < retired }
   claim @slots.size <= 0xffff_ffff
 
-pub fn Arena.new() -> Arena<T> {
+internal fn Arena.new() -> Arena<T> {
   claim result.slot_count() == 0 and every index: Index { not result.is_used(index) }
 
   Arena { slots: [], free: [] }
 }
 
 // Returns none if every Index is taken.
-pub fn Arena.add(edit self, take value: T) -> Key? {
+internal fn Arena.add(edit self, take value: T) -> Key? {
   claim (result is none) == (old self).is_full()
   claim if result is some(key) {
     not (old self).is_used(key.index)
@@ -58,18 +58,18 @@ pub fn Arena.add(edit self, take value: T) -> Key? {
   Key { index, generation: 0 }
 }
 
-pub fn Arena.has(self, key: Key) -> Bool {
+internal fn Arena.has(self, key: Key) -> Bool {
   @slots.get(key.index) is some(slot)
     and slot.generation == key.generation
     and slot.value is not none
 }
 
-pub fn Arena.get(self, key: Key) -> edit T? {
+internal fn Arena.get(self, key: Key) -> edit T? {
   if @has(key) { try @slots[key.index].value } else { none }
 }
 
 // The keys of all the values, in the order of their slots.
-pub fn Arena.keys(self) -> List<Key> {
+internal fn Arena.keys(self) -> List<Key> {
   var keys = List<Key>()
   for index, slot in @slots {
     if slot.value is not none { keys.push(@key(Index(index))) }
@@ -79,15 +79,17 @@ pub fn Arena.keys(self) -> List<Key> {
 }
 
 // The key of a slot that's in use.
-pub fn Arena.key(self, index: Index) -> Key { Key { index, generation: @slots[index].generation } }
+internal fn Arena.key(self, index: Index) -> Key {
+  Key { index, generation: @slots[index].generation }
+}
 
 // The value of a slot that's in use.
-pub fn Arena.at(self, index: Index) -> edit T {
+internal fn Arena.at(self, index: Index) -> edit T {
   @slots[index].value else panic("only a slot that's in use is looked up by its index")
 }
 
 // Empties a slot that's in use, and returns its value.
-pub fn Arena.remove(edit self, index: Index) -> T {
+internal fn Arena.remove(edit self, index: Index) -> T {
   spec key = (old self).key(index)
   claim identical(some(result), (old self).get(key))
   claim not @is_used(index) and @has_expired(key) and @only_differs_at(index, old self)
@@ -102,15 +104,17 @@ pub fn Arena.remove(edit self, index: Index) -> T {
 
 // ## Terms for the claims
 
-pub spec fn Arena.slot_count(self) -> Int { @slots.size }
+internal spec fn Arena.slot_count(self) -> Int { @slots.size }
 
-pub spec fn Arena.is_used(self, index: Index) -> Bool {
+internal spec fn Arena.is_used(self, index: Index) -> Bool {
   @slots.get(index) is some(slot) and slot.value is not none
 }
 
-pub spec fn Arena.generation(self, index: Index) -> u32 { @slots.get(index)?.generation else 0 }
+internal spec fn Arena.generation(self, index: Index) -> u32 {
+  @slots.get(index)?.generation else 0
+}
 
-pub spec fn Arena.value(self, index: Index) -> T? {
+internal spec fn Arena.value(self, index: Index) -> T? {
   if @slots.get(index) is some(slot) { slot.value } else { none }
 }
 
@@ -120,17 +124,17 @@ spec fn Arena.is_available(self, index: Index) -> Bool {
   slot.value is none and slot.generation < retired
 }
 
-pub spec fn Arena.is_full(self) -> Bool {
+internal spec fn Arena.is_full(self) -> Bool {
   every index: Index { not @is_available(index) }
 }
 
 // The key's slot has moved on to a later generation.
-pub spec fn Arena.has_expired(self, key: Key) -> Bool {
+internal spec fn Arena.has_expired(self, key: Key) -> Bool {
   @slots.get(key.index) is some(slot) and slot.generation > key.generation
 }
 
 // All the other slots are as they were, and no key has come back to life.
-pub spec fn Arena.only_differs_at(self, index: Index, before: Arena<T>) -> Bool {
+internal spec fn Arena.only_differs_at(self, index: Index, before: Arena<T>) -> Bool {
   (every other: Index {
     other == index or identical(@slots.get(other), before.slots.get(other))
   })
