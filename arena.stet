@@ -80,16 +80,21 @@ internal fn Arena.keys(self) -> List<Key> {
 
 // The key of a slot that's in use.
 internal fn Arena.key(self, index: Index) -> Key {
+  proved require index < @slots.size
+
   Key { index, generation: @slots[index].generation }
 }
 
 // The value of a slot that's in use.
-internal fn Arena.at(self, index: Index) -> edit T {
+internal inline fn Arena.at(self, index: Index) -> edit T {
+  require index < @slots.size, @slots[index].value is not none
+
   @slots[index].value else panic("only a slot that's in use is looked up by its index")
 }
 
 // Empties a slot that's in use, and returns its value.
 internal fn Arena.remove(edit self, index: Index) -> T {
+  proved require @is_used(index)
   spec key = (old self).key(index)
   claim identical(some(result), (old self).get(key))
   claim not @is_used(index) and @has_expired(key) and @only_differs_at(index, old self)

@@ -77,10 +77,16 @@ internal fn Cursors.remove(edit self, id: Index) {
 // ## Walking
 
 internal fn Cursors.current(self, id: Index) -> Index? {
+  proved require @stand(id) is not none
+
   if @open.at(id).position is :on(node) { node } else { none }
 }
 
-internal fn Cursors.direction(self, id: Index) -> Direction { @open.at(id).direction }
+internal fn Cursors.direction(self, id: Index) -> Direction {
+  proved require @stand(id) is not none
+
+  @open.at(id).direction
+}
 
 internal fn Cursors.step(edit self, id: Index, links: Links) -> Index? {
   proved require @are_chained() and @stand(id) is some(stand) and stand.is_in(links)
@@ -131,8 +137,8 @@ internal fn Cursors.turn(edit self, id: Index, links: Links) {
 
 // Where a cursor is once it has left a node behind.
 fn past(node: Index, direction: Direction, links: Links) -> Position {
-  claim if links.is_linked(node) { result == beyond(node, direction, links) }
-  claim if links.is_linked(node) { result != :due(node) }
+  proved require links.is_linked(node)
+  claim result == beyond(node, direction, links) and result != :due(node)
 
   if links.neighbor(node, direction) is some(neighbor) { return :due(neighbor) }
   :waiting(links.list_of(node))

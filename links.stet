@@ -60,37 +60,43 @@ internal fn Links.new() -> Links {
 // ## Reading
 
 internal fn Links.size(self, list: Index) -> Size {
+  proved require list < @orders.size
   claim result == @orders[list].size
 
   @lists[list].size
 }
 
 internal fn Links.first(self, list: Index) -> Index? {
+  proved require list < @orders.size
   claim result == @orders[list].first()
 
   @lists[list].first
 }
 
 internal fn Links.last(self, list: Index) -> Index? {
+  proved require list < @orders.size
   claim result == @orders[list].last()
 
   @lists[list].last
 }
 
 internal fn Links.next(self, node: Index) -> Index? {
-  claim if @is_linked(node) { result == @orders[@owner(node)].get(@position(node) + 1) }
+  proved require @is_linked(node)
+  claim result == @orders[@owner(node)].get(@position(node) + 1)
 
   @nodes[node].next
 }
 
 internal fn Links.previous(self, node: Index) -> Index? {
-  claim if @is_linked(node) { result == @orders[@owner(node)].get(@position(node) - 1) }
+  proved require @is_linked(node)
+  claim result == @orders[@owner(node)].get(@position(node) - 1)
 
   @nodes[node].previous
 }
 
 // The node that a walk in this direction starts with.
 internal fn Links.start(self, list: Index, direction: Direction) -> Index? {
+  proved require list < @orders.size
   claim if result is some(node) { @is_linked(node) }
   claim @walk_from(result, direction) == @walk(list, direction)
 
@@ -98,22 +104,23 @@ internal fn Links.start(self, list: Index, direction: Direction) -> Index? {
 }
 
 internal fn Links.neighbor(self, node: Index, direction: Direction) -> Index? {
-  claim if @is_linked(node) and result is some(other) { @is_linked(other) }
-  claim if @is_linked(node) {
-    @walk_from(node, direction) == [node] + @walk_from(result, direction)
-  }
+  proved require @is_linked(node)
+  claim if result is some(other) { @is_linked(other) }
+  claim @walk_from(node, direction) == [node] + @walk_from(result, direction)
 
   if direction is :forward { @next(node) } else { @previous(node) }
 }
 
 internal fn Links.list_of(self, node: Index) -> Index {
-  claim @is_linked(node) and result == @owner(node)
+  proved require @is_linked(node)
+  claim result == @owner(node)
   claim every list, order in @orders { order.has(node) == (list == result) }
 
   @list_of_tag[@nodes[node].tag else panic("only a linked node is asked for its list")]
 }
 
 fn Links.gap(self, place: Place) -> Gap {
+  proved require @has_place(place)
   claim result.list == @list_at(place) and is_gap_at(result, @orders[result.list], @offset(place))
 
   match place {
@@ -140,6 +147,7 @@ internal fn Links.add_list(edit self, list: Index) {
 
 // Links in a node that's in no list. It's either the next new one, or one that was removed.
 internal fn Links.insert(edit self, node: Index, place: Place) {
+  proved require @has_place(place) and node <= @node_count() and not @is_linked(node)
   require node == @nodes.size or @nodes[node].tag is none
   spec at = (old self).offset(place)
   claim @orders == with_run(old @orders, (old self).list_at(place), at, [node])
@@ -163,6 +171,7 @@ internal fn Links.insert(edit self, node: Index, place: Place) {
 }
 
 internal fn Links.remove(edit self, node: Index) {
+  proved require @is_linked(node)
   spec at = (old self).position(node)
   claim @orders == without_run(old @orders, (old self).owner(node), at, at + 1)
   claim @node_count() == (old self).node_count()
@@ -182,6 +191,7 @@ internal fn Links.remove(edit self, node: Index) {
 
 // Returns false if the range was at that place already.
 internal fn Links.splice(edit self, first: Index, last: Index, place: Place) -> Bool fails Refusal {
+  proved require @is_linked(first) and @is_linked(last) and @has_place(place)
   claim if (old self).objection(first, last, place) is some(reason) {
     fails reason and identical(self, old self)
   } else {
@@ -201,6 +211,7 @@ internal fn Links.splice(edit self, first: Index, last: Index, place: Place) -> 
 
 // Walks from `first` to `last`, and fails unless they make a range that can be moved to `place`.
 fn Links.checked_range(self, first: Index, last: Index, place: Place) -> Range fails Refusal {
+  proved require @is_linked(first) and @is_linked(last)
   claim if @objection(first, last, place) is some(reason) { fails reason } else { succeeds }
   claim if succeeds {
     @has_range(result) and result.first == first and result.last == last
@@ -235,7 +246,8 @@ fn Place.is_beside(self, node: Index) -> Bool { self == :before(node) or self ==
 // Moves the nodes after a place to the empty list `rest`. Only the shorter side is retagged: if
 // that's the front, then it's the one that moves, and the two lists swap their nodes.
 internal fn Links.split(edit self, place: Place, rest: Index) {
-  require @size(rest) == 0
+  proved require @has_place(place) and rest < @orders.size and @orders[rest].size == 0
+  require @lists[rest].size == 0
   spec list = (old self).list_at(place)
   spec at = (old self).offset(place)
   spec order = (old @orders)[list]
@@ -269,6 +281,7 @@ internal fn Links.split(edit self, place: Place, rest: Index) {
 
 // Moves all of `other` to the back of `list`. As in a split, only the shorter one is retagged.
 internal fn Links.join(edit self, list: Index, other: Index) {
+  proved require list < @orders.size and other < @orders.size
   require list != other
   spec joined = (old @orders)[list] + (old @orders)[other]
   claim @orders == (old @orders).with_item_at(list, joined).with_item_at(other, [])
@@ -286,10 +299,13 @@ internal fn Links.join(edit self, list: Index, other: Index) {
 
 // All of a list, unless it's empty.
 fn Links.whole(self, list: Index) -> Range? {
+  proved require list < @orders.size
+
   Range { list, first: try @first(list), last: try @last(list), size: @size(list) }
 }
 
 fn Links.swap_nodes(edit self, a: Index, b: Index) {
+  proved require a < @orders.size and b < @orders.size
   claim @orders == (old @orders).with_item_at(a, (old @orders)[b]).with_item_at(b, (old @orders)[a])
   claim @nodes == old @nodes
 
@@ -359,6 +375,7 @@ internal fn Links.reorder(edit self, list: Index, nodes: [Index]) {
 }
 
 internal fn Links.nodes_of(self, list: Index) -> List<Index> {
+  proved require list < @orders.size
   claim result == @orders[list]
 
   var nodes = List<Index>(), upcoming = @first(list)
@@ -415,6 +432,9 @@ fn paste(
 
   connect(edit nodes, edit header, gap.previous, range.first)
   connect(edit nodes, edit header, range.last, gap.next)
+
+  // No node is there twice, so the size fits.
+  proof pigeonhole_in_range(plan.order + plan.run, node => Int(node), 0, nodes.size)
   header.size += range.size
 }
 
@@ -462,6 +482,9 @@ fn relink(edit nodes: List<Node>, edit header: Header, order: [Index]) {
 
 // Makes two nodes neighbors. None stands for the list's end on that side.
 fn connect(edit nodes: List<Node>, edit header: Header, left: Index?, right: Index?) {
+  proved require if left is some(node) { node < nodes.size }
+  proved require if right is some(node) { node < nodes.size }
+
   if left is some(node) { nodes[node].next = right } else { header.first = right }
   if right is some(node) { nodes[node].previous = left } else { header.last = left }
 }

@@ -21,8 +21,11 @@ internal fn sort<T: Owned, E>(
   }
 
   var scratch = copy nodes
-  sort_using(edit nodes, edit scratch, items, before, proof_only(old nodes))
+  sort_using(edit nodes, edit scratch, items, before, 56, proof_only(old nodes))
 }
+
+// How many more times a slice may have to be halved. None has over 2^56 items.
+type Levels = Int where 0 <= it <= 56
 
 // The two slices start with the same numbers. They trade roles at each level, which saves copying
 // each merge's result back. `original` is the whole list, as it was before the sort.
@@ -31,9 +34,10 @@ fn sort_using<T: Owned, E>(
   edit scratch: [Index],
   items: Arena<T>,
   before: fn(T, T) -> Bool fails E,
+  levels: Levels,
   original: ProofOnly<List<Index>>,
 ) fails E {
-  require scratch.size == nodes.size
+  require scratch.size == nodes.size and nodes.size <= 1 << levels
 
   proved require every node in original { items.is_used(node) }
   proved require scratch == nodes and are_among(nodes, original)
@@ -47,13 +51,13 @@ fn sort_using<T: Owned, E>(
   }
 
   claim terminates
+  decreases levels
 
   if nodes.size < 2 { return }
   middle = nodes.size / 2
 
-  // allow(deep-input): Each level halves the slices, so there are at most 33.
-  sort_using(edit scratch[..middle], edit nodes[..middle], items, before, original)
-  sort_using(edit scratch[middle..], edit nodes[middle..], items, before, original)
+  sort_using(edit scratch[..middle], edit nodes[..middle], items, before, levels - 1, original)
+  sort_using(edit scratch[middle..], edit nodes[middle..], items, before, levels - 1, original)
   proof permutation_has_same_items(scratch[..middle], (old nodes)[..middle])
   proof permutation_has_same_items(scratch[middle..], (old nodes)[middle..])
   merge(scratch[..middle], scratch[middle..], edit nodes, items, before, original)
@@ -93,7 +97,7 @@ fn merge<T: Owned, E>(
     }
 
     // A tie goes to the left, which is what makes the sort stable.
-    if before(items.at(right[j]), items.at(left[i])) {
+    if before(value_of(right[j], items), value_of(left[i], items)) {
       merged[i + j] = right[j]
       j += 1
     } else {
@@ -107,6 +111,13 @@ fn merge<T: Owned, E>(
   merged[left.size + j..].copy_from(right[j..])
   prove merged == done + left[i..] + right[j..]
   proof rests_complete(done, left, right, i, j)
+}
+
+// A guard in `merge` itself couldn't be proved from claims, since its closure is the user's.
+fn value_of<T: Owned>(node: Index, items: Arena<T>) -> read T {
+  proved require items.is_used(node)
+
+  items.at(node)
 }
 
 proof fn rests_complete(done: [Index], left: [Index], right: [Index], i: Int, j: Int) {

@@ -25,6 +25,13 @@ internal spec fn Links.position(self, node: Index) -> Int {
   if @is_linked(node) { @orders[@owner(node)].find(node) else 0 } else { 0 }
 }
 
+internal spec fn Links.has_place(self, place: Place) -> Bool {
+  match place {
+    :before(node) | :after(node) => @is_linked(node)
+    :front(list) | :back(list) => list < @orders.size
+  }
+}
+
 internal spec fn Links.list_at(self, place: Place) -> Index {
   match place {
     :before(node) | :after(node) => @owner(node)

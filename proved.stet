@@ -1,5 +1,10 @@
 // Laws about more than one call. This file is only here for its proofs, and can't be imported.
 
+// These cover every function of the package, including any that's added later. They're here and not
+// in splicelist.stet, so that a program which imports the package doesn't have to prove them again.
+must not panic
+must terminate
+
 import ./splicelist { CursorId, Direction, ItemId, ListId, Store }
 
 // Walking backward gives the reverse of walking forward: the two walks start at each other's ends,

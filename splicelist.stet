@@ -622,7 +622,11 @@ pub fn Store.direction(self, cursor: CursorId<T>) -> Direction fails Refusal {
 
 // ## Between handles and the numbers that the links use
 
-fn Store.item_id(self, node: Index) -> ItemId<T> { ItemId { key: @items.key(node) } }
+fn Store.item_id(self, node: Index) -> ItemId<T> {
+  proved require @items.is_used(node)
+
+  ItemId { key: @items.key(node) }
+}
 
 fn Store.node(self, item: ItemId<T>) -> Index fails Refusal {
   if not @has(item) { fail :no_such_item }
