@@ -183,6 +183,15 @@ internal fn Cursors.greet(edit self, first: Index, last: Index, links: Links) {
   if links.first(list) == first { @move_all(:waiting(list), :backward, :due(last)) }
 }
 
+// Strands the cursors of a node whose whole list is about to be removed. If they moved on instead,
+// each would be moved again for every later node.
+internal fn Cursors.strand_at(edit self, node: Index) {
+  proved require @are_chained()
+  claim @are_chained() and @follows(old self, stand => stand.after_move(:node(node), :stranded))
+
+  if node < @by_node.size { @move_all(:on(node), :forward, :stranded) }
+}
+
 // Strands the cursors of an empty list that's about to be removed.
 internal fn Cursors.leave_list(edit self, list: Index) {
   proved require @are_chained()

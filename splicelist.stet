@@ -116,9 +116,8 @@ pub fn Store.remove_list(edit self, list: ListId<T>) -> List<T> fails Refusal {
     invariant @cursors.has_the_same_keys(old @cursors)
     invariant every id: Index {
       match (old @cursors).stand(id) {
-        some(was) if was.is_in_list(index, old @links) => @cursors.stand(id) is some(stand)
-          and stand.direction == was.direction
-          and stand.is_in_list(index, @links)
+        some(was) if was.is_in_list(index, old @links) => @cursors.stand(id) == was
+          or @cursors.stand(id) == Stand { ..was, position: :stranded }
         else => @cursors.stand(id) == (old @cursors).stand(id)
       }
     }
@@ -129,6 +128,7 @@ pub fn Store.remove_list(edit self, list: ListId<T>) -> List<T> fails Refusal {
 
     decreases order.size - values.size
 
+    @cursors.strand_at(node)
     values.push(@remove_node(node))
   }
 

@@ -47,6 +47,17 @@ fn remove_under_cursors(edit store: Store<Int>, list: ListId<Int>, items: [ItemI
   }
 }
 
+// Gives every item a cursor, removes the whole list, and checks that no cursor finds anything.
+fn remove_list_under_cursors(edit store: Store<Int>, list: ListId<Int>) {
+  items = store.items(list).list()
+  cursors = items.map(_ => store.open_cursor(list))
+  for at, item in items { store.seek(cursors[at], item) }
+  if store.remove_list(list).size != count / 2 { panic("the wrong items were left") }
+  for cursor in cursors {
+    if store.step(cursor) is not none { panic("a cursor outlived its list") }
+  }
+}
+
 fn main() {
   var store = Store<Int>.new(), items = List<ItemId<Int>>(), rng = random.new(1)
   list = store.new_list()
@@ -88,7 +99,8 @@ fn main() {
     "remove half, with a cursor on every item",
     () => remove_under_cursors(edit store, list, items),
   )
-  timed("remove the list", () => {
-    if store.remove_list(list).size != count / 2 { panic("the wrong items were left") }
-  })
+  timed(
+    "remove the list, with a cursor on every item",
+    () => remove_list_under_cursors(edit store, list),
+  )
 }
