@@ -36,6 +36,35 @@ fn split_and_join(edit store: Store<Int>, list: ListId<Int>, items: [ItemId<Int>
   for at in reverse 1..pieces.size { store.join(pieces[at - 1], pieces[at]) }
 }
 
+// The same from the back, where it's the other side of each split and join that's the shorter.
+fn split_and_join_at_back(edit store: Store<Int>, list: ListId<Int>, items: [ItemId<Int>]) {
+  var pieces = List<ListId<Int>>()
+  for at in 10..count by 10 { pieces.push(store.split(:before(items[count - at]))) }
+  for piece in reverse pieces { store.join(list, piece) }
+}
+
+// Edits the front of a list while a crowd of cursors waits at its back, and a second crowd hasn't
+// started. Then checks that an arrival at the back reaches all of the first.
+fn edit_beside_idle_cursors(edit store: Store<Int>) {
+  list = store.new_list()
+  waiting = List.filled_by(count, _ => store.open_cursor(list))
+  unstarted = List.filled_by(count, _ => store.open_cursor(list))
+  first = store.insert(0, :back(list))
+  for cursor in waiting {
+    while store.step(cursor) is not none {}
+  }
+
+  for value in 0..count { _ = store.remove(store.insert(value, :front(list))) }
+  last = store.insert(1, :back(list))
+  for cursor in waiting {
+    if store.step(cursor) != last { panic("a waiting cursor missed an arrival") }
+  }
+
+  for cursor in unstarted {
+    if store.step(cursor) != first { panic("an unstarted cursor was moved") }
+  }
+}
+
 // Gives every item a cursor, removes the even items, and checks where each cursor resumes.
 fn remove_under_cursors(edit store: Store<Int>, list: ListId<Int>, items: [ItemId<Int>]) {
   cursors = items.map(_ => store.open_cursor(list))
@@ -85,6 +114,9 @@ fn main() {
   timed("split into tens and join", () => split_and_join(edit store, list, items))
   check_counts_up(store, list)
 
+  timed("the same from the back", () => split_and_join_at_back(edit store, list, items))
+  check_counts_up(store, list)
+
   timed("splice single items at random", () => {
     for _ in 0..count {
       (item, target) = (items[rng.below(count)], items[rng.below(count)])
@@ -103,4 +135,5 @@ fn main() {
     "remove the list, with a cursor on every item",
     () => remove_list_under_cursors(edit store, list),
   )
+  timed("edit beside two million idle cursors", () => edit_beside_idle_cursors(edit store))
 }
