@@ -70,8 +70,19 @@ internal fn Arena.get(self, key: Key) -> edit T? {
 
 // The keys of all the values, in the order of their slots.
 internal fn Arena.keys(self) -> List<Key> {
+  claim every key: Key { result.has(key) == @has(key) }
+  claim every j in 0..result.size {
+    every i in 0..j { result[i].index < result[j].index }
+  }
+
   var keys = List<Key>()
   for index, slot in @slots {
+    invariant every key: Key { keys.has(key) == (key.index < index and @has(key)) }
+    invariant every key in keys { key.index < index }
+    invariant every j in 0..keys.size {
+      every i in 0..j { keys[i].index < keys[j].index }
+    }
+
     if slot.value is not none { keys.push(@key(Index(index))) }
   }
 

@@ -87,7 +87,32 @@ pub fn values_are_those_of_the_items(store: Store<Int>, list: ListId<Int>) -> Li
   claim succeeds and result.size == store.size(list)
   claim succeeds and every at, item in store.walk(list, :forward) { store.get(item) == result[at] }
 
+  // Without these two steps, the proof needs the prover's longest search.
+  prove every item in store.walk(list, :forward) { store.has(item) }
+  proof values_of_live_items(store, store.walk(list, :forward))
   store.values(list).map(value => value)
+}
+
+proof fn values_of_live_items(store: Store<Int>, items: [ItemId<Int>]) {
+  require every item in items { store.has(item) }
+  claim store.values_of(items).size == items.size
+  claim every at, item in items { store.get(item) == store.values_of(items)[at] }
+
+  if items.size > 0 { values_of_live_items(store, items[1..]) }
+}
+
+// An edit through `get` changes that item's value, and no other value, order or cursor.
+pub fn edit_changes_one_value(edit store: Store<Int>, item: ItemId<Int>, value: Int) {
+  claim store.get(item) == if (old store).has(item) { some(value) } else { none }
+  claim every other: ItemId<Int> { other == item or store.get(other) == (old store).get(other) }
+  claim every list: ListId<Int> {
+    store.has_list(list) == (old store).has_list(list)
+      and store.walk(list, :forward) == (old store).walk(list, :forward)
+  }
+
+  claim every cursor: CursorId<Int> { store.ahead(cursor) == (old store).ahead(cursor) }
+
+  if edit store.get(item) is some(found) { found = value }
 }
 
 // Steps a cursor until it has nowhere to go.

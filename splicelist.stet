@@ -141,18 +141,33 @@ pub fn Store.remove_list(edit self, list: ListId<T>) -> List<T> fails Refusal {
 pub fn Store.has_list(self, list: ListId<T>) -> Bool { @lists.has(list.key) }
 
 // All the lists in the store, in no particular order.
-pub fn Store.all_lists(self) -> List<ListId<T>> { @lists.keys().map(key => ListId<T> { key }) }
+pub fn Store.all_lists(self) -> List<ListId<T>> {
+  claim every list: ListId<T> { result.has(list) == @has_list(list) }
+  claim every j in 0..result.size {
+    every i in 0..j { result[i] != result[j] }
+  }
+
+  @lists.keys().map(key => ListId<T> { key })
+}
 
 // The number of items in a list.
-pub fn Store.size(self, list: ListId<T>) -> Size fails Refusal { @links.size(@list_index(list)) }
+pub fn Store.size(self, list: ListId<T>) -> Size fails Refusal {
+  claim if @has_list(list) { succeeds } else { fails :no_such_list }
+
+  @links.size(@list_index(list))
+}
 
 // A list's first item, or none if it's empty.
 pub fn Store.first(self, list: ListId<T>) -> ItemId<T>? fails Refusal {
+  claim if @has_list(list) { succeeds } else { fails :no_such_list }
+
   @item_id(try @links.first(@list_index(list)))
 }
 
 // A list's last item, or none if it's empty.
 pub fn Store.last(self, list: ListId<T>) -> ItemId<T>? fails Refusal {
+  claim if @has_list(list) { succeeds } else { fails :no_such_list }
+
   @item_id(try @links.last(@list_index(list)))
 }
 
@@ -252,7 +267,7 @@ pub fn Store.get(self, item: ItemId<T>) -> edit T? { @items.get(item.key) }
 
 // The list that an item is in now.
 pub fn Store.list_of(self, item: ItemId<T>) -> ListId<T> fails Refusal {
-  claim fails == not @has(item)
+  claim if @has(item) { succeeds } else { fails :no_such_item }
 
   // The item is in that list once, and in no other.
   claim if succeeds {
@@ -266,11 +281,15 @@ pub fn Store.list_of(self, item: ItemId<T>) -> ListId<T> fails Refusal {
 
 // The item after this one, or none if it's the last in its list.
 pub fn Store.next(self, item: ItemId<T>) -> ItemId<T>? fails Refusal {
+  claim if @has(item) { succeeds } else { fails :no_such_item }
+
   @item_id(try @links.next(@node(item)))
 }
 
 // The item before this one, or none if it's the first in its list.
 pub fn Store.previous(self, item: ItemId<T>) -> ItemId<T>? fails Refusal {
+  claim if @has(item) { succeeds } else { fails :no_such_item }
+
   @item_id(try @links.previous(@node(item)))
 }
 
