@@ -15,8 +15,21 @@ internal spec fn Cursors.stand(self, id: Index) -> Stand? {
 
 internal spec fn Cursors.is_full(self) -> Bool { @open.is_full() }
 
+// The key is that of a cursor that's been closed.
+internal spec fn Cursors.has_expired(self, key: Key) -> Bool {
+  claim if result { not @has(key) }
+
+  @open.has_expired(key)
+}
+
+internal spec fn Cursors.revives_none_of(self, before: Cursors) -> Bool {
+  every key: Key {
+    if before.has_expired(key) { @has_expired(key) }
+  }
+}
+
 internal spec fn Cursors.has_the_same_keys(self, before: Cursors) -> Bool {
-  every key: Key { @has(key) == before.has(key) }
+  @revives_none_of(before) and every key: Key { @has(key) == before.has(key) }
 }
 
 // Every other cursor is where it was.

@@ -47,7 +47,7 @@ internal fn Cursors.new() -> Cursors {
 // Returns none if every Index is taken.
 internal fn Cursors.add(edit self, list: Index, direction: Direction) -> Key? {
   proved require @are_chained()
-  claim @are_chained() and (result is none) == (old self).is_full()
+  claim @are_chained() and (result is none) == (old self).is_full() and @revives_none_of(old self)
   claim if result is some(key) {
     @has(key)
       and (old self).stand(key.index) is none
@@ -69,6 +69,9 @@ internal fn Cursors.remove(edit self, id: Index) {
   proved require @are_chained() and @stand(id) is not none
   claim @are_chained() and @stand(id) is none and @only_differs_at(id, old self)
   claim every key: Key { @has(key) == (key.index != id and (old self).has(key)) }
+  claim @revives_none_of(old self) and every key: Key {
+    if key.index == id and (old self).has(key) { @has_expired(key) }
+  }
 
   @detach(id)
   _ = @open.remove(id)

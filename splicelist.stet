@@ -52,12 +52,18 @@ pub type Store<T: Owned> { items: Arena<T>, lists: Arena<Present>, links: Links,
     if @cursors.stand(id) is some(stand) { @has_position(stand.position) }
   }
   claim @cursors.are_chained()
-  // Whatever is done, an item that was removed stays removed.
+  // Whatever is done, an item or a list that was removed stays removed, and a cursor stays closed.
   claim every pub method except [get] {
     every key: Key {
       if (old @items).has_expired(key) { @items.has_expired(key) }
     }
   }
+  claim every pub method except [get] {
+    every key: Key {
+      if (old @lists).has_expired(key) { @lists.has_expired(key) }
+    }
+  }
+  claim every pub method except [get] { @cursors.revives_none_of(old @cursors) }
 
 // Makes a store with no lists.
 pub fn Store.new() -> Store<T> {
@@ -90,6 +96,7 @@ pub fn Store.remove_list(edit self, list: ListId<T>) -> List<T> fails Refusal {
   claim if (old self).has_list(list) { succeeds } else { fails :no_such_list }
   claim if fails { identical(self, old self) }
   claim not @has_list(list)
+  claim if succeeds { @lists.has_expired(list.key) }
   claim every other: ListId<T> { other == list or @keeps_list(other, old self) }
 
   // Its items are removed and their values returned, and no other item is touched.
@@ -537,6 +544,7 @@ pub fn Store.open_cursor(edit self, list: ListId<T>, direction: Direction = :for
 // Frees a cursor. Returns false if it had already been closed.
 pub fn Store.close_cursor(edit self, cursor: CursorId<T>) -> Bool {
   claim result == (old self).is_open(cursor) and not @is_open(cursor)
+  claim if result { @cursors.has_expired(cursor.key) }
   claim @only_changes(cursor, old self)
 
   if not @cursors.has(cursor.key) { return false }
