@@ -35,6 +35,21 @@ test "a comparison that contradicts itself loses nothing" (answers: [Bool; 16]) 
 
 data Undecided {}
 
+// The proof of the order is only for comparisons that can't fail.
+test "a comparison that could fail, but doesn't, gives a stable sort" (keys: List<u8>) {
+  var store = Store<(u8, Int)>.new()
+  list = store.new_list()
+  pairs = List.filled_by(keys.size, at => (keys[at] % 4, at))
+  for pair in pairs { _ = store.insert(pair, :back(list)) }
+
+  store.sort(list, (a, b) => {
+    if a.1 == b.1 { fail Undecided {} }  // No item is compared with itself.
+    a.0 < b.0
+  })
+
+  expect store.values(list).map(pair => (pair.0, pair.1)) == pairs.sorted()
+}
+
 test "a comparison that fails leaves the list as it was" {
   var store = Store<Char>.new(), answers_left = each(0..7)
   list = add_list(edit store, "fedcba")
