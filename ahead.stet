@@ -114,9 +114,5 @@ proof fn rest_without(walk: [Index], passed: Int, gone: Int) {
   claim walk[passed..].filter(node => node != walk[gone])
     == walk.without(gone)[passed - Int(gone < passed)..]
 
-  filter_all(walk[max(passed, gone + 1)..], node => node != walk[gone])
-  if passed <= gone {
-    filter_all(walk[passed..gone], node => node != walk[gone])
-    prove walk[passed..] == walk[passed..gone] + [walk[gone]] + walk[gone + 1..]
-  }
+  if passed <= gone { filter_all(walk[passed..gone], node => node != walk[gone]) }
 }

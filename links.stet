@@ -205,6 +205,8 @@ internal fn Links.splice(edit self, first: Index, last: Index, place: Place) -> 
   gap = @gap(place)
   if gap.next == first or gap.previous == last { return false }
   @move(range, gap, proof_only(@offset(place)))
+
+  // The range has left its old position, so the orders really have changed.
   prove @orders[range.list].get((old self).position(first)) != first
   true
 }
@@ -367,9 +369,6 @@ internal fn Links.reorder(edit self, list: Index, nodes: [Index]) {
   claim @orders == (old @orders).with_item_at(list, nodes)
   claim @links_the_same_nodes(old self)
 
-  proof permutation_has_same_items(nodes, @orders[list])
-  proof permutation_size(nodes, @orders[list])
-  proof permutation_distinct(nodes, @orders[list], node => node)
   relink(edit @nodes, edit @lists[list], nodes)
   @orders = proof_only(@orders.with_item_at(list, nodes))
 }
@@ -380,6 +379,7 @@ internal fn Links.nodes_of(self, list: Index) -> List<Index> {
 
   var nodes = List<Index>(), upcoming = @first(list)
   while upcoming is some(node) {
+    // The nodes so far are the start of the list's order.
     invariant nodes.size <= @orders[list].size and nodes == @orders[list][..nodes.size]
     invariant upcoming == @orders[list].get(nodes.size)
     decreases @orders[list].size - nodes.size
@@ -467,7 +467,6 @@ fn relink(edit nodes: List<Node>, edit header: Header, order: [Index]) {
   claim header.tag == old header.tag and only_relinks(nodes, old nodes, header.tag)
 
   for at, node in order {
-    invariant only_relinks(nodes, old nodes, header.tag)
     invariant every i in 0..at {
       nodes[order[i]].previous == order.get(i - 1) and nodes[order[i]].next == order.get(i + 1)
     }

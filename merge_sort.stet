@@ -58,8 +58,6 @@ fn sort_using<T: Owned, E>(
 
   sort_using(edit scratch[..middle], edit nodes[..middle], items, before, levels - 1, original)
   sort_using(edit scratch[middle..], edit nodes[middle..], items, before, levels - 1, original)
-  proof permutation_has_same_items(scratch[..middle], (old nodes)[..middle])
-  proof permutation_has_same_items(scratch[middle..], (old nodes)[middle..])
   merge(scratch[..middle], scratch[middle..], edit nodes, items, before, original)
 }
 

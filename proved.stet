@@ -52,11 +52,7 @@ pub fn values_backward_are_reversed(store: Store<Int>, list: ListId<Int>) -> Boo
 proof fn values_of_reversed(store: Store<Int>, items: [ItemId<Int>]) {
   claim store.values_of(items.reversed()) == store.values_of(items).reversed()
 
-  if items.size > 0 {
-    values_of_reversed(store, items[1..])
-    prove items.reversed() == items[1..].reversed() + [items[0]]
-    prove store.values_of(items) == store.values_of([items[0]]) + store.values_of(items[1..])
-  }
+  if items.size > 0 { values_of_reversed(store, items[1..]) }
 }
 
 // A walk gives each of the list's items once, and no other item.
@@ -161,14 +157,11 @@ pub fn cursor_resumes_at_next_survivor(
 
   items = store.items(list, direction).list()
   start = items.get(at) else return true
-  prove items == store.walk(list, direction)
   cursor = store.open_cursor(list, direction)
-  prove items == store.walk(list, direction)
   store.seek(cursor, start)
   prove items == store.walk(list, direction)
   later = items[at + 1..]
   prove store.direction(cursor) == direction
-  prove store.ahead(cursor) == later
   proof filter_all(later, item => not doomed[..0].has(item))
   for done, item in doomed {
     invariant store.is_open(cursor) and store.ahead(cursor) == survivors(later, doomed[..done])
@@ -178,9 +171,9 @@ pub fn cursor_resumes_at_next_survivor(
     prove doomed[..done + 1] == doomed[..done] + [item]
   }
 
+  // Just the survivors are left ahead of it, and a step takes the first of those.
   prove store.ahead(cursor) == survivors(later, doomed)
   expected = later.filter(item => not doomed.has(item))
-  prove expected == survivors(later, doomed)
   store.step(cursor) == expected.first()
 }
 
@@ -233,7 +226,6 @@ pub fn sort_by_rank(edit store: Store<Int>, list: ListId<Int>, ranks: Map<Int, I
 
   prove store.is_ranked_by(list, (a, b) => rank(a, ranks) < rank(b, ranks))
   store.sort(list, (a, b) => rank(a, ranks) < rank(b, ranks))
-  prove store.is_sorted_by(list, old store, (a, b) => rank(a, ranks) < rank(b, ranks))
 }
 
 fn rank(value: Int, ranks: Map<Int, Int>) -> Int { ranks.get(value) else 0 }

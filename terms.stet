@@ -184,7 +184,6 @@ proof fn ahead_lacks<T: Owned>(store: Store<T>, item: ItemId<T>) {
     store.ahead(cursor) == store.ahead(cursor).filter(other => other != item)
   } by {
     ahead_are_live(store, cursor)
-    filter_all(store.ahead(cursor), other => other != item)
   }
 }
 
@@ -203,7 +202,6 @@ proof fn ahead_after_removal<T: Owned>(item: ItemId<T>, before: Store<T>, after:
     after.ahead(cursor) == before.ahead(cursor).filter(other => other != item)
   } by {
     if before.stand(cursor) is some(stand) {
-      prove after.stand(cursor) == stand.after_removal(node, before.links)
       cursors.removal_skips_nothing(stand, node, before.links, after.links)
       handles_after_removal(stand.ahead(before.links), item, before, after)
     }
