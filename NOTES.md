@@ -12,10 +12,11 @@
 1. Every item is in exactly one list, once. No move, split, join or sort loses or repeats one.
 2. Walking a list backward gives the reverse of walking it forward.
 3. My handle finds my item wherever it's moved. Once the item is removed, the handle finds nothing,
-   and never some other item.
+   and never some other item. Nor does a removed list's handle, or a closed cursor's, work again.
 4. A splice into its own range is refused. A refused request says why, and changes nothing.
 5. A cursor whose item is removed resumes at the next survivor in its direction, and skips nothing.
 6. A sort puts the items in order, and equal ones stay in the order they had.
+7. No call panics or runs forever, whatever handles it's given.
 
 ## Other rules
 - A cursor whose item was removed belongs to the survivor from then on. It goes where that item is

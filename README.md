@@ -40,7 +40,7 @@ A *place* is `:before(item)`, `:after(item)`, `:front(list)` or `:back(list)`. A
 | Call | What it does | Time |
 |-|-|-|
 | `new_list()` | Adds an empty list | constant |
-| `remove_list(list)` | Removes a list and its items, and returns their values | its size |
+| `remove_list(list)` | Removes a list and its items, and returns their values | its size and its cursors |
 | `insert(value, place)` | Adds an item, and returns its handle | constant |
 | `remove(item)` | Removes an item, and returns its value | constant |
 | `get(item)` | The value, which you can change in place | constant |
@@ -88,21 +88,54 @@ same type, it may name some unrelated item.
   items out of the list that you're walking, step past each one before you move it.
 
 ## What's proved, and what's tested
-These are proved for every state of the store, with values of type Int, and for calls that return:
+These are proved for every state of the store. The claims are on the calls in splicelist.stet, and
+proved.stet has those about several calls.
+
+**Items and lists**
 - Every item is in exactly one list, once.
-- Stepping backward undoes stepping forward, and the two walks start at each other's ends.
-- A splice is refused exactly when it makes no sense, as it does if it's into its own range.
-  Otherwise it moves that range to that place, and changes no other order.
-- A split and a join keep every item in order. A sort loses and repeats nothing.
-- A refused insert, splice, split, join or sort changes nothing, nor does a comparison that fails.
-- Those calls and `remove` leave every other handle with its value. The handle of an item that was
-  taken out by `remove` never finds anything again.
+- `items`, `values` and a new cursor's steps each give a whole list in order, and backward they give
+  the reverse. `previous` undoes `next`. `all_lists` gives each list once.
+- An insert, a removal, a splice, a split or a join makes just the change that was asked for, and
+  leaves every other list as it was. `remove_list` returns its values in order.
+- A handle finds its value until its item is removed, wherever that's moved. An edit through `get`
+  changes just that value.
+- The handle of a removed item, a removed list or a closed cursor never works again.
 
-These are only tested, mostly by comparing a store with a plain model after every step of random runs:
-- All that cursors do, including where they resume.
-- That a sort's result is in order, and stable.
-- That `insert` and `remove` act at the right place. It's proved for the links beneath them.
-- `remove_list`'s result, the `for` loops, edits through `get`, and which reason a stale handle gets.
-- That no call panics. Indexes are checked at run time.
+**Refusals**
+- A request that makes sense is carried out. Any other gets the first refusal that applies, and
+  changes nothing. That includes a splice into its own range.
+- `:full` only comes when every slot is in use, or is retired after 2^32 - 1 uses.
 
-The times are only measured, and `:full` is too large to test.
+**Cursors**
+- A cursor is never on an item that's been removed. After any run of removals, its next step is to the
+  nearest survivor in its direction, and it skips nothing.
+- It stays with its item through every move. If it's waiting at an end, it steps to what arrives there.
+- A step, a seek or a turn moves no other cursor, and changes no list.
+
+**Sorting**
+- A sort loses and repeats nothing, and touches no other list. If its comparison fails, nothing changes.
+- If the comparison is consistent and can't fail, the items end up in order, and equal ones keep the
+  order they had.
+
+**Safety**
+- No call panics, and every call ends.
+
+### Where the proofs stop
+- They're for values of type Int, and for the comparisons in proved.stet: one by any table of ranks,
+  and one that can fail. The code is the same for other types. A panic or an endless loop in your own
+  comparison isn't ruled out, and nor is running out of memory.
+- Your build doesn't prove any of this again, so it still checks some indexes at run time.
+- Nothing stops a handle from being used with the wrong store.
+- The claims are written in the terms of terms.stet, orders.stet, chains.stet and ahead.stet, and of
+  `has`, `has_list` and `get`. A mistake there would change what they say. So the tests also compare a
+  store with a plain model, which shares none of that, after every step of random runs.
+
+### Only tested
+- Values of other types, including those that can't be copied.
+- That a comparison which could fail, but doesn't, gives a stable sort, and that one whose answers
+  change from call to call loses nothing.
+- The sentence that each refusal prints.
+- The times. test/large.stet runs the edits and walks on a million items, where one that took a step
+  for every item or every cursor wouldn't finish. It wouldn't notice one that was a few times slower.
+
+`:full` is too large to test, so it's only proved.
