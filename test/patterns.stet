@@ -1,0 +1,137 @@
+// Draws short patterns of calls, and repeats each many times in a long list that's crowded with
+// cursors. Every call is about an item or two, so a pattern takes a few milliseconds, unless one of
+// its calls does work for each item or each cursor, over and over. Then it takes many seconds.
+
+import random
+import splicelist { CursorId, Direction, ItemId, ListId, Place, Store }
+
+const crowd = 30_000
+const rounds = 30_000
+const patterns = 400
+const time_limit = 2s
+
+type End = front | back
+
+type Call =
+  | insert(End)
+  | remove(End)
+  | move_to_other_end(End)
+  | lend(End)
+  | take_back(End)
+  | split_and_join(End)
+  | sort_if_short
+  | remove_list
+  | step
+  | turn
+  | seek(End)
+  | reopen(Direction)
+
+fn all_calls() -> List<Call> {
+  var calls: List<Call> = [:sort_if_short, :remove_list, :step, :turn]
+  for direction in Direction.all { calls.push(:reopen(direction)) }
+  for end in End.all {
+    calls += [:insert(end), :remove(end), :move_to_other_end(end), :lend(end), :take_back(end)]
+    calls += [:split_and_join(end), :seek(end)]
+  }
+
+  calls
+}
+
+// Items are lent to `other`. The calls that need a cursor take turns through `cursors`.
+type Scene {
+  store: Store<Int>,
+  list: ListId<Int>,
+  other: ListId<Int>,
+  cursors: List<CursorId<Int>>,
+  turns: Int = 0,
+}
+
+// Facing each way, there's a cursor on every item, and as many again both unstarted and waiting.
+fn Scene.new() -> Scene {
+  var store = Store<Int>.new(), cursors = List<CursorId<Int>>()
+  list = store.new_list()
+  other = store.new_list()
+  for value in 0..crowd {
+    item = store.insert(value, :back(list))
+    for direction in Direction.all {
+      (on_item, waiting) = (store.open_cursor(list, direction), store.open_cursor(list, direction))
+      store.seek(on_item, item)
+      store.turn(waiting)
+      cursors += [on_item, waiting, store.open_cursor(list, direction)]
+    }
+  }
+
+  Scene { store, list, other, cursors }
+}
+
+fn Scene.item_at(self, end: End) -> ItemId<Int>? {
+  if end is :front { @store.first(@list) } else { @store.last(@list) }
+}
+
+fn Scene.place_at(self, end: End) -> Place<Int> {
+  if end is :front { :front(@list) } else { :back(@list) }
+}
+
+fn Scene.make(edit self, call: Call) {
+  @turns += 1
+  at = @turns % @cursors.size
+  match call {
+    :insert(end) => _ = @store.insert(0, @place_at(end))
+    :remove(end) => _ = @store.remove(@item_at(end) else return)
+    :move_to_other_end(end) => {
+      item = @item_at(end) else return
+      @store.splice(item, item, @place_at(if end is :front { :back } else { :front }))
+    }
+    :lend(end) => {
+      item = @item_at(end) else return
+      @store.splice(item, item, :back(@other))
+    }
+    :take_back(end) => {
+      item = @store.first(@other) else return
+      @store.splice(item, item, @place_at(end))
+    }
+    :split_and_join(end) => {
+      item = @item_at(end) else return
+      rest = @store.split(if end is :front { :after(item) } else { :before(item) })
+      @store.join(@list, rest)
+      _ = @store.remove_list(rest)
+    }
+    :sort_if_short => if @store.size(@list) <= 3 { @store.sort(@list, (a, b) => a < b) }
+    :remove_list => {
+      _ = @store.remove_list(@list)
+      @list = @store.new_list()
+    }
+    :step => _ = @store.step(@cursors[at])
+    :turn => @store.turn(@cursors[at])
+    :seek(end) => @store.seek(@cursors[at], @item_at(end) else return)
+    :reopen(direction) => {
+      _ = @store.close_cursor(@cursors[at])
+      @cursors[at] = @store.open_cursor(@list, direction)
+    }
+  }
+}
+
+fn is_quick(pattern: [Call], original: Scene) -> Bool {
+  var scene = copy original
+  start = Clock.monotonic()
+  for _ in 0..rounds {
+    for call in pattern { scene.make(call) }
+    if Clock.monotonic() - start > time_limit { return false }
+  }
+
+  true
+}
+
+fn main() -> u8 {
+  var rng = random.new(1)
+  (scene, calls) = (Scene(), all_calls())
+  for _ in 0..patterns {
+    pattern = List.filled_by(1 + rng.below(4), _ => calls[rng.below(calls.size)])
+    if not is_quick(pattern, scene) {
+      Console.print("{rounds} rounds of {pattern} took over {time_limit}")
+      return 1
+    }
+  }
+
+  0
+}
