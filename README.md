@@ -40,7 +40,7 @@ A *place* is `:before(item)`, `:after(item)`, `:front(list)` or `:back(list)`. A
 | Call | What it does | Time |
 |-|-|-|
 | `new_list()` | Adds an empty list | constant |
-| `remove_list(list)` | Removes a list and its items, and returns their values | its size and its cursors |
+| `remove_list(list)` | Removes a list and its items, and returns their values | its size |
 | `insert(value, place)` | Adds an item, and returns its handle | constant |
 | `remove(item)` | Removes an item, and returns its value | constant |
 | `get(item)` | The value, which you can change in place | constant |
@@ -57,10 +57,11 @@ A *place* is `:before(item)`, `:after(item)`, `:front(list)` or `:back(list)`. A
 | `current(cursor)`, `direction(cursor)` | The item that it's on, and the way it faces | constant |
 | `seek(cursor, item)`, `turn(cursor)` | Puts it on an item, or turns it around | constant |
 
-Those times are amortized. An edit also takes a step for each cursor that it displaces, and none for
-the other cursors. Finding that a range is backward takes a walk to the list's end. On a million
-items, test/large.stet measured about 20 ns for an insert or a cursor's step, 100 ns to splice one
-item at random, and a quarter of a second for a sort. A store reuses its memory, but never shrinks.
+Those times are amortized. Cursors that are at the same spot are moved together, so even a crowd of
+them only adds the logarithm of its size to a call. Finding that a range is backward takes a walk to
+the list's end. On a million items, test/large.stet measured about 20 ns for an insert or a cursor's
+step, 100 ns to splice one item at random, and a quarter of a second for a sort. A store reuses its
+memory, but never shrinks.
 
 ## Refusals
 `get` and `remove` return none for an item that's been removed. A request that makes no sense fails
@@ -136,6 +137,7 @@ proved.stet has those about several calls.
   change from call to call loses nothing.
 - The sentence that each refusal prints.
 - The times. test/large.stet runs the edits and walks on a million items, where one that took a step
-  for every item or every cursor wouldn't finish. It wouldn't notice one that was a few times slower.
+  for every item or every cursor wouldn't finish. test/patterns.stet repeats drawn patterns of calls
+  among crowds of cursors. Neither would notice a call that was a few times slower.
 
 `:full` is too large to test, so it's only proved.

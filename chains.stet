@@ -4,13 +4,10 @@ part of cursors
 
 // ## Where the cursors are
 
-// All that a user can tell of a cursor.
-pub spec data Stand { position: Position, direction: Direction }
-
 // It's none unless the cursor is open.
 internal spec fn Cursors.stand(self, id: Index) -> Stand? {
   cursor = try @open.value(id)
-  Stand { position: cursor.position, direction: cursor.direction }
+  @stand_of_tag.get(cursor.tag) else Stand { position: :stranded, direction: :forward }
 }
 
 internal spec fn Cursors.is_full(self) -> Bool { @open.is_full() }
@@ -129,45 +126,28 @@ internal spec fn Cursors.follows(self, before: Cursors, change: fn(Stand) -> Sta
 
 // ## How the chains stand for the positions
 
-// Names one of the chains.
-spec type Home = node(Index) | unstarted(Index) | at_back(Index) | at_front(Index) | stranded
-
 // How far a cursor is from the end of its chain. It's never lowered, so a chain may skip some.
 spec data Height { value: Int }
 
-// The chain that a cursor belongs in.
-spec fn home(position: Position, direction: Direction) -> Home {
-  match position {
-    :on(node) | :due(node) => :node(node)
-    :unstarted(list) => :unstarted(list)
-    :waiting(list) => if direction is :forward { :at_back(list) } else { :at_front(list) }
-    :stranded => :stranded
+spec fn Stand.after_move(self, from: Position, to: Position, direction: Direction) -> Stand {
+  if @position == from and @direction == direction {
+    Stand { position: to, direction }
+  } else {
+    self
   }
 }
 
-spec fn Cursor.home(self) -> Home { home(@position, @direction) }
-
-spec fn Stand.after_move(self, chain: Home, target: Position) -> Stand {
-  if home(@position, @direction) == chain { Stand { ..self, position: target } } else { self }
+spec fn Stand.after_swap(self, a: Stand, b: Stand) -> Stand {
+  if self == a { b } else if self == b { a } else { self }
 }
 
-spec fn Cursors.first_in(self, chain: Home) -> Index? {
-  match chain {
-    :node(node) => (try @by_node.get(node)).first
-    :unstarted(list) => (try @by_list.get(list)).unstarted.first
-    :at_back(list) => (try @by_list.get(list)).at_back.first
-    :at_front(list) => (try @by_list.get(list)).at_front.first
-    :stranded => @stranded.first
-  }
+spec fn Cursors.height(self, id: Index) -> Int {
+  if @open.value(id) is some(cursor) { cursor.height.value } else { 0 }
 }
 
 // It's 0 for an empty chain, and gets smaller whenever a chain's first cursor leaves.
-spec fn Cursors.height_of(self, chain: Home) -> Int {
-  if @first_in(chain) is some(id) and @open.value(id) is some(cursor) {
-    cursor.height.value
-  } else {
-    0
-  }
+spec fn Cursors.height_of(self, stand: Stand) -> Int {
+  if @first_at(stand) is some(id) { @height(id) } else { 0 }
 }
 
 // Each chain leads through just the cursors that belong in it, once each.
@@ -175,54 +155,74 @@ internal spec fn Cursors.are_chained(self) -> Bool { @are_chained_except(none) }
 
 // The same, but for a cursor that's in no chain, since it's on its way in or out.
 spec fn Cursors.are_chained_except(self, loose: Index?) -> Bool {
-  (every chain: Home { @starts_well(chain, loose) })
+  (every stand: Stand { @starts_well(stand, loose) })
     and (every id: Index { id == loose or @is_well_linked(id, loose) })
-    and every a: Index {
+    and (every a: Index {
       every b: Index { a == loose or b == loose or @leads_toward(a, b) }
-    }
+    })
+    and @has_sound_tags(loose)
 }
 
-spec fn Cursors.starts_well(self, chain: Home, loose: Index?) -> Bool {
-  id = @first_in(chain) else return true
+spec fn Cursors.starts_well(self, stand: Stand, loose: Index?) -> Bool {
+  id = @first_at(stand) else return true
   id != loose
     and @open.value(id) is some(first)
-    and first.home() == chain
+    and @stand(id) == stand
     and first.previous_in_chain is none
 }
 
 // The cursor is no higher than its chain's first, and its neighbors link back to it.
 spec fn Cursors.is_well_linked(self, id: Index, loose: Index?) -> Bool {
   cursor = @open.value(id) else return true
+  stand = @stand_of_tag.get(cursor.tag) else return false
   is_linked_back = if cursor.previous_in_chain is some(other) {
     other != loose and @open.value(other) is some(previous) and previous.next_in_chain == id
   } else {
-    @first_in(cursor.home()) == id
+    @first_at(stand) == id
   }
 
   is_linked_on = if cursor.next_in_chain is some(other) {
     other != loose
       and @open.value(other) is some(next)
       and next.previous_in_chain == id
-      and next.home() == cursor.home()
+      and next.tag == cursor.tag
       and next.height.value < cursor.height.value
   } else {
     true
   }
 
-  0 < cursor.height.value <= @height_of(cursor.home()) and is_linked_back and is_linked_on
+  0 < cursor.height.value <= @height_of(stand)
+    and @tag_at(stand) == cursor.tag
+    and is_linked_back
+    and is_linked_on
 }
 
 // If two cursors belong in one chain and a is the higher, then a's link doesn't jump over b.
 spec fn Cursors.leads_toward(self, a: Index, b: Index) -> Bool {
   upper = @open.value(a) else return true
   lower = @open.value(b) else return true
-  if a == b or upper.home() != lower.home() or upper.height.value < lower.height.value {
-    return true
-  }
+  if a == b or upper.tag != lower.tag or upper.height.value < lower.height.value { return true }
 
   upper.next_in_chain is some(other)
     and @open.value(other) is some(next)
     and next.height.value >= lower.height.value
+}
+
+// No tag is handed out while a chain has it, and none is lost, so walking doesn't use up memory.
+spec fn Cursors.has_sound_tags(self, loose: Index?) -> Bool {
+  (every tag in @spare_tags {
+    tag < @stand_of_tag.size and every id: Index { id == loose or @open.value(id)?.tag != tag }
+  })
+    and (every j in 0..@spare_tags.size {
+      every i in 0..j { @spare_tags[i] != @spare_tags[j] }
+    })
+    and every tag, stand in @stand_of_tag {
+      @tag_at(stand) == tag or any spare in @spare_tags { spare == tag }
+    }
+}
+
+spec fn Cursors.tag_at(self, stand: Stand) -> Int? {
+  Int((try @open.value(try @first_at(stand))).tag)
 }
 
 // No other cursor's height has changed.

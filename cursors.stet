@@ -1,5 +1,5 @@
-// The registered cursors of a store. Those that are at the same position are chained together, so
-// an edit only visits the cursors that it affects, however many are open.
+// The registered cursors of a store. Those with the same position and direction are chained
+// together, so an edit can move them all at once, and doesn't visit the others.
 
 part ahead, chains
 
@@ -13,9 +13,13 @@ pub type Position =
   | waiting(Index)    // Past the whole of this list.
   | stranded          // Its list was removed.
 
+// All that a user can tell of a cursor.
+pub data Stand { position: Position, direction: Direction }
+
+// The cursors of a chain all carry its tag. They don't name their stand itself, so that two chains
+// can swap their cursors without visiting them.
 type Cursor {
-  position: Position,
-  direction: Direction,
+  tag: Size = 0,
   previous_in_chain: Index? = none,
   next_in_chain: Index? = none,
   height: ProofOnly<Height> = proof_only(Height { value: 0 }),
@@ -23,19 +27,22 @@ type Cursor {
 
 type Chain { first: Index? = none }
 
-// The cursors that are in a list, but not at any of its nodes.
-type ListChains {
-  unstarted: Chain = Chain {},
-  at_back: Chain = Chain {},
-  at_front: Chain = Chain {},
-}
+// The cursors that are at one position.
+type Chains { forward: Chain = Chain {}, backward: Chain = Chain {} }
 
-// The two tables only grow as far as a cursor has gone, so a store without cursors has neither.
+type NodeChains { on: Chains = Chains {}, due: Chains = Chains {} }
+
+type ListChains { unstarted: Chains = Chains {}, waiting: Chains = Chains {} }
+
+// `by_node` and `by_list` only grow as far as a cursor has gone, so a store without cursors has
+// neither. An empty chain has no tag.
 pub type Cursors {
   open: Arena<Cursor>,
-  by_node: List<Chain> = [],
+  stand_of_tag: List<Stand> = [],
+  spare_tags: List<Size> = [],
+  by_node: List<NodeChains> = [],
   by_list: List<ListChains> = [],
-  stranded: Chain = Chain {},
+  stranded: Chains = Chains {},
 }
 
 internal fn Cursors.new() -> Cursors {
@@ -58,8 +65,8 @@ internal fn Cursors.add(edit self, list: Index, direction: Direction) -> Key? {
     identical(self, old self)
   }
 
-  key = try @open.add(Cursor { position: :unstarted(list), direction })
-  @attach(key.index)
+  key = try @open.add(Cursor {})
+  @attach(key.index, Stand { position: :unstarted(list), direction })
   key
 }
 
@@ -79,16 +86,23 @@ internal fn Cursors.remove(edit self, id: Index) {
 
 // ## Walking
 
-internal fn Cursors.current(self, id: Index) -> Index? {
-  proved require @stand(id) is not none
+fn Cursors.stand_of(self, id: Index) -> Stand {
+  proved require @are_chained() and @stand(id) is not none
+  claim @stand(id) == result
 
-  if @open.at(id).position is :on(node) { node } else { none }
+  @stand_of_tag[@open.at(id).tag]
+}
+
+internal fn Cursors.current(self, id: Index) -> Index? {
+  proved require @are_chained() and @stand(id) is not none
+
+  if @stand_of(id).position is :on(node) { node } else { none }
 }
 
 internal fn Cursors.direction(self, id: Index) -> Direction {
-  proved require @stand(id) is not none
+  proved require @are_chained() and @stand(id) is not none
 
-  @open.at(id).direction
+  @stand_of(id).direction
 }
 
 internal fn Cursors.step(edit self, id: Index, links: Links) -> Index? {
@@ -97,7 +111,7 @@ internal fn Cursors.step(edit self, id: Index, links: Links) -> Index? {
   claim (old self).stand(id) is some(stand) and @stand(id) == stand.after_step(links)
   claim @stand(id) is some(stand) and result == stand.current()
 
-  Cursor { position, direction, .. } = @open.at(id)
+  Stand { position, direction } = @stand_of(id)
   upcoming: Position = match position {
     :unstarted(list) => if links.start(list, direction) is some(node) {
       :due(node)
@@ -108,7 +122,11 @@ internal fn Cursors.step(edit self, id: Index, links: Links) -> Index? {
     :due(_) | :waiting(_) | :stranded => position
   }
 
-  @move(id, if upcoming is :due(node) { :on(node) } else { upcoming }, direction)
+  @move(id, Stand {
+    position: if upcoming is :due(node) { :on(node) } else { upcoming },
+    direction,
+  })
+
   @current(id)
 }
 
@@ -117,7 +135,7 @@ internal fn Cursors.seek(edit self, id: Index, node: Index) {
   claim @are_chained() and @has_the_same_keys(old self) and @only_differs_at(id, old self)
   claim (old self).stand(id) is some(stand) and @stand(id) == Stand { ..stand, position: :on(node) }
 
-  @move(id, :on(node), @direction(id))
+  @move(id, Stand { position: :on(node), direction: @direction(id) })
 }
 
 // A cursor that's between two nodes stays between them, and faces the other one.
@@ -126,7 +144,7 @@ internal fn Cursors.turn(edit self, id: Index, links: Links) {
   claim @are_chained() and @has_the_same_keys(old self) and @only_differs_at(id, old self)
   claim (old self).stand(id) is some(stand) and @stand(id) == stand.after_turn(links)
 
-  position = @open.at(id).position
+  position = @stand_of(id).position
   direction: Direction = if @direction(id) is :forward { :backward } else { :forward }
   turned: Position = match position {
     :unstarted(list) => :waiting(list)
@@ -135,13 +153,13 @@ internal fn Cursors.turn(edit self, id: Index, links: Links) {
     :on(_) | :stranded => position
   }
 
-  @move(id, turned, direction)
+  @move(id, Stand { position: turned, direction })
 }
 
 // Where a cursor is once it has left a node behind.
 fn past(node: Index, direction: Direction, links: Links) -> Position {
   proved require links.is_linked(node)
-  claim result == beyond(node, direction, links) and result != :due(node)
+  claim result == beyond(node, direction, links) and result != :due(node) and result != :on(node)
 
   if links.neighbor(node, direction) is some(neighbor) { return :due(neighbor) }
   :waiting(links.list_of(node))
@@ -153,25 +171,13 @@ fn past(node: Index, direction: Direction, links: Links) -> Position {
 internal fn Cursors.leave_node(edit self, node: Index, links: Links) {
   proved require @are_chained() and links.is_linked(node)
   claim @are_chained() and @follows(old self, stand => stand.after_removal(node, links))
-  claim terminates
 
   if node >= @by_node.size { return }
-  while @by_node[node].first is some(id) {
-    invariant @are_chained() and @has_the_same_keys(old self) and node < @by_node.size
-    invariant every other: Index {
-      @stand(other) == (old self).stand(other)
-        or ((old self).stand(other) is some(stand)
-          and @stand(other) == stand.after_removal(node, links))
-    }
-
-    decreases @height_of(:node(node))
-
-    prove @stand(id) is some(stand)
-      and (stand.position == :on(node) or stand.position == :due(node))
-    prove @stand(id) == (old self).stand(id)
-    direction = @direction(id)
-    @move(id, past(node, direction, links), direction)
-  }
+  (next, previous) = (past(node, :forward, links), past(node, :backward, links))
+  @move_all(:on(node), next, :forward)
+  @move_all(:due(node), next, :forward)
+  @move_all(:on(node), previous, :backward)
+  @move_all(:due(node), previous, :backward)
 }
 
 // Some nodes have just been linked into a list. If that's at an end, the cursors that were waiting
@@ -182,17 +188,8 @@ internal fn Cursors.greet(edit self, first: Index, last: Index, links: Links) {
 
   list = links.list_of(first)
   if list >= @by_list.size { return }
-  if links.last(list) == last { @move_all(:waiting(list), :forward, :due(first)) }
-  if links.first(list) == first { @move_all(:waiting(list), :backward, :due(last)) }
-}
-
-// Strands the cursors of a node whose whole list is about to be removed. If they moved on instead,
-// each would be moved again for every later node.
-internal fn Cursors.strand_at(edit self, node: Index) {
-  proved require @are_chained()
-  claim @are_chained() and @follows(old self, stand => stand.after_move(:node(node), :stranded))
-
-  if node < @by_node.size { @move_all(:on(node), :forward, :stranded) }
+  if links.last(list) == last { @move_all(:waiting(list), :due(first), :forward) }
+  if links.first(list) == first { @move_all(:waiting(list), :due(last), :backward) }
 }
 
 // Strands the cursors of an empty list that's about to be removed.
@@ -200,28 +197,40 @@ internal fn Cursors.leave_list(edit self, list: Index) {
   proved require @are_chained()
   claim @are_chained() and @follows(old self, stand => stand.after_list_removal(list))
 
-  if list >= @by_list.size { return }
-
-  // The unstarted ones share a chain, whichever way they face.
-  @move_all(:unstarted(list), :forward, :stranded)
-  @move_all(:waiting(list), :forward, :stranded)
-  @move_all(:waiting(list), :backward, :stranded)
+  @move_all(:unstarted(list), :stranded, :forward)
+  @move_all(:waiting(list), :stranded, :forward)
+  @move_all(:unstarted(list), :stranded, :backward)
+  @move_all(:waiting(list), :stranded, :backward)
 }
 
 // ## The chains
 
-// Returns the chain that a cursor belongs in, after making room for it.
-fn Cursors.chain(edit self, position: Position, direction: Direction) -> edit Chain {
-  match position {
-    :on(node) | :due(node) => {
-      @by_node.grow_to(Int(node) + 1, Chain {})
-      @by_node[node]
-    }
-    :unstarted(list) => @list_chains(list).unstarted
-    :waiting(list) if direction is :forward => @list_chains(list).at_back
-    :waiting(list) => @list_chains(list).at_front
+fn Cursors.first_at(self, stand: Stand) -> Index? {
+  chains = match stand.position {
+    :on(node) => (try @by_node.get(node)).on
+    :due(node) => (try @by_node.get(node)).due
+    :unstarted(list) => (try @by_list.get(list)).unstarted
+    :waiting(list) => (try @by_list.get(list)).waiting
     :stranded => @stranded
   }
+
+  chains.facing(stand.direction).first
+}
+
+// Returns the chain for a stand, after making room for it.
+fn Cursors.chain(edit self, stand: Stand) -> edit Chain {
+  match stand.position {
+    :on(node) => @node_chains(node).on.facing(stand.direction)
+    :due(node) => @node_chains(node).due.facing(stand.direction)
+    :unstarted(list) => @list_chains(list).unstarted.facing(stand.direction)
+    :waiting(list) => @list_chains(list).waiting.facing(stand.direction)
+    :stranded => @stranded.facing(stand.direction)
+  }
+}
+
+fn Cursors.node_chains(edit self, node: Index) -> edit NodeChains {
+  @by_node.grow_to(Int(node) + 1, NodeChains {})
+  @by_node[node]
 }
 
 fn Cursors.list_chains(edit self, list: Index) -> edit ListChains {
@@ -229,52 +238,113 @@ fn Cursors.list_chains(edit self, list: Index) -> edit ListChains {
   @by_list[list]
 }
 
-// Moves all the cursors of one chain to a position that's in another.
-fn Cursors.move_all(edit self, source: Position, direction: Direction, target: Position) {
-  spec chain = home(source, direction)
-  proved require @are_chained()
-    and home(target, :forward) != chain
-    and home(target, :backward) != chain
-  claim @are_chained() and @follows(old self, stand => stand.after_move(chain, target))
+fn Chains.facing(self, direction: Direction) -> edit Chain {
+  if direction is :forward { @forward } else { @backward }
+}
+
+fn Cursors.set_first(edit self, stand: Stand, first: Index?) {
+  claim @first_at(stand) == first
+  claim every other: Stand {
+    other == stand or @first_at(other) == (old self).first_at(other)
+  }
+
+  claim identical(@open, old @open)
+  claim @stand_of_tag == old @stand_of_tag and @spare_tags == old @spare_tags
+
+  @chain(stand).first = first
+}
+
+// Moves the cursors that face one way from one position to another. Only the shorter of the two
+// chains is visited, so a crowd that's pushed along by one edit after another isn't.
+fn Cursors.move_all(edit self, from: Position, to: Position, direction: Direction) {
+  proved require @are_chained() and from != to
+  claim @are_chained() and @follows(old self, stand => stand.after_move(from, to, direction))
   claim terminates
 
-  while @chain(source, direction).first is some(id) {
+  (source, target) = (Stand { position: from, direction }, Stand { position: to, direction })
+  if @is_longer(source, target) { @swap_chains(source, target) }
+  while @first_at(source) is some(id) {
     invariant @are_chained() and @has_the_same_keys(old self)
     invariant every other: Index {
-      @stand(other) == (old self).stand(other)
-        or ((old self).stand(other) is some(stand)
-          and @stand(other) == stand.after_move(chain, target))
+      if (old self).stand(other) == source or (old self).stand(other) == target {
+        @stand(other) == source or @stand(other) == target
+      } else {
+        @stand(other) == (old self).stand(other)
+      }
     }
 
-    decreases @height_of(chain)
+    decreases @height_of(source)
 
-    @move(id, target, @direction(id))
+    @move(id, target)
   }
 }
 
-fn Cursors.move(edit self, id: Index, position: Position, direction: Direction) {
-  proved require @are_chained() and @open.is_used(id)
-  claim @are_chained() and @has_the_same_keys(old self)
-  claim @stand(id) == Stand { position, direction } and @only_differs_at(id, old self)
-  claim @keeps_heights_except(id, old self) and @by_node.size >= old @by_node.size
+// Whether there are more cursors at a than at b. It stops at the end of the shorter chain.
+fn Cursors.is_longer(self, a: Stand, b: Stand) -> Bool {
+  proved require @are_chained()
+  claim terminates
 
-  @detach(id)
-  @open.at(id) = Cursor { position, direction }
-  @attach(id)
+  var in_a = @first_at(a) else return false
+  var in_b = @first_at(b) else return true
+  loop {
+    invariant @open.is_used(in_a) and @open.is_used(in_b)
+    decreases @height(in_a)
+
+    in_a = @open.at(in_a).next_in_chain else return false
+    in_b = @open.at(in_b).next_in_chain else return true
+  }
 }
 
-fn Cursors.attach(edit self, id: Index) {
-  proved require @are_chained_except(id)
-  proved require @open.value(id) is some(cursor) and cursor.previous_in_chain is none
+fn Cursors.swap_chains(edit self, a: Stand, b: Stand) {
+  proved require @are_chained() and a != b
+  claim @are_chained() and @follows(old self, stand => stand.after_swap(a, b))
+
+  (in_a, in_b) = (@first_at(a), @first_at(b))
+  @set_first(a, in_b)
+  @set_first(b, in_a)
+  if in_a is some(id) { @stand_of_tag[@open.at(id).tag] = b }
+  if in_b is some(id) { @stand_of_tag[@open.at(id).tag] = a }
+}
+
+fn Cursors.move(edit self, id: Index, stand: Stand) {
+  proved require @are_chained() and @open.is_used(id)
   claim @are_chained() and @has_the_same_keys(old self)
-  claim every other: Index { @stand(other) == (old self).stand(other) }
+  claim @stand(id) == stand and @only_differs_at(id, old self)
   claim @keeps_heights_except(id, old self)
 
-  Cursor { position, direction, .. } = @open.at(id)
-  @open.at(id).height = proof_only(Height { value: @height_of(home(position, direction)) + 1 })
-  next = replace(edit @chain(position, direction).first, id)
-  @open.at(id).next_in_chain = next
+  @detach(id)
+  @attach(id, stand)
+}
+
+fn Cursors.attach(edit self, id: Index, stand: Stand) {
+  proved require @are_chained_except(id) and @open.is_used(id)
+  claim @are_chained() and @has_the_same_keys(old self)
+  claim @stand(id) == stand and @only_differs_at(id, old self)
+  claim @keeps_heights_except(id, old self)
+
+  next = @first_at(stand)
+  tag = if next is some(other) { @open.at(other).tag } else { @unused_tag(stand) }
+  @open.at(id) = Cursor {
+    tag,
+    next_in_chain: next,
+    height: proof_only(Height { value: @height_of(stand) + 1 }),
+  }
+
   if next is some(other) { @open.at(other).previous_in_chain = id }
+  @set_first(stand, id)
+}
+
+// Gives a stand a tag that no chain has.
+fn Cursors.unused_tag(edit self, stand: Stand) -> Size {
+  proved require every tag in @spare_tags { tag < @stand_of_tag.size }
+
+  if @spare_tags.pop() is some(tag) {
+    @stand_of_tag[tag] = stand
+    return tag
+  }
+
+  @stand_of_tag.push(stand)
+  @stand_of_tag.size - 1
 }
 
 fn Cursors.detach(edit self, id: Index) {
@@ -283,11 +353,12 @@ fn Cursors.detach(edit self, id: Index) {
   claim every other: Index { @stand(other) == (old self).stand(other) }
   claim @keeps_heights_except(id, old self)
 
-  Cursor { position, direction, previous_in_chain, next_in_chain, .. } = @open.at(id)
+  Cursor { tag, previous_in_chain, next_in_chain, .. } = @open.at(id)
   if next_in_chain is some(other) { @open.at(other).previous_in_chain = previous_in_chain }
   if previous_in_chain is some(other) {
     @open.at(other).next_in_chain = next_in_chain
   } else {
-    @chain(position, direction).first = next_in_chain
+    @set_first(@stand_of_tag[tag], next_in_chain)
+    if next_in_chain is none { @spare_tags.push(tag) }
   }
 }

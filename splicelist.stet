@@ -123,8 +123,9 @@ pub fn Store.remove_list(edit self, list: ListId<T>) -> List<T> fails Refusal {
     invariant @cursors.has_the_same_keys(old @cursors)
     invariant every id: Index {
       match (old @cursors).stand(id) {
-        some(was) if was.is_in_list(index, old @links) => @cursors.stand(id) == was
-          or @cursors.stand(id) == Stand { ..was, position: :stranded }
+        some(was) if was.is_in_list(index, old @links) => @cursors.stand(id) is some(now)
+          and now.direction == was.direction
+          and now.is_in_list(index, @links)
         else => @cursors.stand(id) == (old @cursors).stand(id)
       }
     }
@@ -135,8 +136,14 @@ pub fn Store.remove_list(edit self, list: ListId<T>) -> List<T> fails Refusal {
 
     decreases order.size - values.size
 
-    @cursors.strand_at(node)
     values.push(@remove_node(node))
+  }
+
+  // With no item left to be at, the list's cursors are all at its ends.
+  prove every id: Index {
+    if @cursors.stand(id) is some(now) {
+      now.after_list_removal(index) == now.after_losing(index, @links)
+    }
   }
 
   @cursors.leave_list(index)
@@ -260,6 +267,15 @@ pub fn Store.remove(edit self, item: ItemId<T>) -> T? {
 
 fn Store.remove_node(edit self, node: Index) -> T {
   proved require @items.is_used(node)
+
+  // No cursor leaves its list, or turns.
+  claim every id: Index {
+    if (old @cursors).stand(id) is some(was) {
+      @cursors.stand(id) is some(now) and now.direction == was.direction and every list: Index {
+        now.is_in_list(list, @links) == was.is_in_list(list, old @links)
+      }
+    }
+  }
 
   @cursors.leave_node(node, @links)
   @links.remove(node)
