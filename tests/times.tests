@@ -14,3 +14,12 @@ test "a list is emptied one item at a time, with a cursor on every item" {
   arrival = store.insert(0, :back(list))
   for cursor in cursors { expect store.step(cursor) == arrival }
 }
+
+test "two neighbors of a long list are refused as a backward range, again and again" {
+  var store = Store<Int>.new()
+  list = store.new_list()
+  items = List.filled_by(300_000, value => store.insert(value, :back(list)))
+  for at in 1..items.size {
+    expect store.splice(items[at], items[at - 1], :back(list)) fails :range_is_backward
+  }
+}
