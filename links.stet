@@ -3,6 +3,7 @@
 
 part orders
 
+import cost
 import ./arena { Index }
 import ./refusal { Refusal }
 
@@ -201,7 +202,11 @@ internal fn Links.splice(edit self, first: Index, last: Index, place: Place) -> 
   claim @links_the_same_nodes(old self)
   claim if succeeds { result == (@orders != old @orders) }
 
+  // Whatever the answer, the work goes by the range, however long the lists are.
+  claim cost.steps() <= 2 * (old self).distance(first, last) + 1
+
   range = @checked_range(first, last, place)
+  prove range.size == @distance(first, last) + 1
   gap = @gap(place)
   if gap.next == first or gap.previous == last { return false }
   @move(range, gap, proof_only(@offset(place)))
@@ -219,7 +224,7 @@ fn Links.checked_range(self, first: Index, last: Index, place: Place) -> Range f
     @has_range(result) and result.first == first and result.last == last
   }
 
-  claim terminates
+  claim cost.steps() <= @distance(first, last)
 
   list = @list_of(first)
   if @list_of(last) != list { fail :range_spans_lists }
