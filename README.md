@@ -48,7 +48,7 @@ A *place* is `:before(item)`, `:after(item)`, `:front(list)` or `:back(list)`. A
 | `has_list(list)`, `size(list)`, `first(list)`, `last(list)` | What a list holds | constant |
 | `all_lists()` | Every list in the store | the most there have been |
 | `items(list, direction)`, `values(list, direction)` | Handles or values, for a `for` loop | constant for each |
-| `splice(first, last, place)` | Moves a range, with both ends included | the range's size |
+| `splice(first, last, place)` | Moves a range, with both ends included | the range's size, even if it's backward |
 | `split(place)` | Returns a new list with all that came after the place | the shorter part |
 | `join(list, other)` | Moves all of `other` to the back of `list`, and leaves it empty | the shorter list |
 | `sort(list, before)` | A stable merge sort that only changes links | n log n |
@@ -58,10 +58,9 @@ A *place* is `:before(item)`, `:after(item)`, `:front(list)` or `:back(list)`. A
 | `seek(cursor, item)`, `turn(cursor)` | Puts it on an item, or turns it around | constant |
 
 Those times are amortized. Cursors that are at the same spot are moved together, so even a crowd of
-them only adds the logarithm of its size to a call. Finding that a range is backward takes a walk to
-the list's end. On a million items, test/large.stet measured about 20 ns for an insert or a cursor's
-step, 100 ns to splice one item at random, and a quarter of a second for a sort. A store reuses its
-memory, but never shrinks.
+them only adds the logarithm of its size to a call. On a million items, test/large.stet measured about
+20 ns for an insert or a cursor's step, 100 ns to splice one item at random, and a quarter of a second
+for a sort. A store reuses its memory, but never shrinks.
 
 ## Refusals
 `get` and `remove` return none for an item that's been removed. A request that makes no sense fails
@@ -120,6 +119,8 @@ proved.stet has those about several calls.
 
 **Safety**
 - No call panics, and every call ends.
+- Checking and relinking a splice's range take steps in proportion to the distance between its ends,
+  even if it's refused.
 
 ### Where the proofs stop
 - They're for values of type Int, and for the comparisons in proved.stet: one by any table of ranks,
@@ -136,8 +137,8 @@ proved.stet has those about several calls.
 - That a comparison which could fail, but doesn't, gives a stable sort, and that one whose answers
   change from call to call loses nothing.
 - The sentence that each refusal prints.
-- The times. test/large.stet runs the edits and walks on a million items, where one that took a step
-  for every item or every cursor wouldn't finish. test/patterns.stet repeats drawn patterns of calls
-  among crowds of cursors. Neither would notice a call that was a few times slower.
+- The other times. test/large.stet runs the edits and walks on a million items, where one that took a
+  step for every item or every cursor wouldn't finish. test/patterns.stet repeats drawn patterns of
+  calls among crowds of cursors. Neither would notice a call that was a few times slower.
 
 `:full` is too large to test, so it's only proved.

@@ -231,13 +231,20 @@ fn Links.checked_range(self, first: Index, last: Index, place: Place) -> Range f
 
   spec order = @orders[list]
   spec start = @position(first)
+  spec end = @position(last)
   var node = first, size: Size = 1, holds_place = place.is_beside(first)
+
+  // A second walk goes the other way, to find a backward range without reaching the list's end.
+  var behind = @previous(first)
   while node != last {
     invariant size >= 1 and start + size <= order.size and node == order[start + size - 1]
-    invariant not start <= @position(last) < start + size - 1
+    invariant behind == order.get(start - size)
+    invariant end <= start - size or end >= start + size - 1
     invariant holds_place == any at in start..start + size { place.is_beside(order[at]) }
     decreases order.size - size
 
+    if behind == last { fail :range_is_backward }
+    if behind is some(earlier) { behind = @previous(earlier) }
     node = @next(node) else fail :range_is_backward
     size += 1
     if place.is_beside(node) { holds_place = true }
