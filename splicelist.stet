@@ -67,6 +67,10 @@ pub type Store<T: Owned> { items: Arena<T>, lists: Arena<Present>, links: Links,
 
 // Makes a store with no lists.
 pub fn Store.new() -> Store<T> {
+  claim every list: ListId<T> { not result.has_list(list) }
+  claim every item: ItemId<T> { not result.has(item) }
+  claim every cursor: CursorId<T> { not result.is_open(cursor) }
+
   Store { items: Arena.new(), lists: Arena.new(), links: Links.new(), cursors: Cursors.new() }
 }
 
@@ -174,6 +178,7 @@ pub fn Store.size(self, list: ListId<T>) -> Size fails Refusal {
 // A list's first item, or none if it's empty.
 pub fn Store.first(self, list: ListId<T>) -> ItemId<T>? fails Refusal {
   claim if @has_list(list) { succeeds } else { fails :no_such_list }
+  claim if succeeds { result == @walk(list, :forward).first() }
 
   @item_id(try @links.first(@list_index(list)))
 }
@@ -181,6 +186,7 @@ pub fn Store.first(self, list: ListId<T>) -> ItemId<T>? fails Refusal {
 // A list's last item, or none if it's empty.
 pub fn Store.last(self, list: ListId<T>) -> ItemId<T>? fails Refusal {
   claim if @has_list(list) { succeeds } else { fails :no_such_list }
+  claim if succeeds { result == @walk(list, :forward).last() }
 
   @item_id(try @links.last(@list_index(list)))
 }
