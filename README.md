@@ -110,6 +110,7 @@ proved.stet has those about several calls.
 - A cursor is never on an item that's been removed. After any run of removals, its next step is to the
   nearest survivor in its direction, and it skips nothing.
 - It stays with its item through every move. If it's waiting at an end, it steps to what arrives there.
+- After a turn, just the items that were behind it are ahead of it.
 - A step, a seek or a turn moves no other cursor, and changes no list.
 
 **Sorting**

@@ -73,6 +73,28 @@ internal proof fn removal_skips_nothing(stand: Stand, node: Index, before: Links
   }
 }
 
+// The two sides of a cursor, and the node that it's on, make up its whole list.
+internal proof fn turn_trades_sides(stand: Stand, links: Links) {
+  require stand.is_in(links)
+
+  spec turned = stand.after_turn(links)
+  spec here = if stand.current() is some(node) { [node] } else { [] }
+  claim every list: Index {
+    if stand.is_in_list(list, links) {
+      links.walk(list, turned.direction)
+        == stand.ahead(links).reversed() + here + turned.ahead(links)
+    }
+  }
+
+  if stand.position is :stranded { return }
+  if stand.position is :due(node) { beyond_is_the_next(node, turned.direction, links) }
+  ahead_is_the_rest(stand, links)
+  ahead_is_the_rest(turned, links)
+  prove turned.list(links) == stand.list(links)
+  prove turned.passed(links) + stand.passed(links)
+    == links.walk(stand.list(links), stand.direction).size + here.size
+}
+
 // ## A cursor's place as a list and a count
 
 spec fn Stand.list(self, links: Links) -> Index {

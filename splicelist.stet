@@ -655,6 +655,20 @@ pub fn Store.turn(edit self, cursor: CursorId<T>) fails Refusal {
     fails :no_such_cursor and identical(self, old self)
   }
 
+  // It faces the other way on the same item, and what was behind it is now ahead of it.
+  claim if succeeds {
+    @direction(cursor) != (old self).direction(cursor)
+      and @current(cursor) == (old self).current(cursor)
+  }
+
+  claim every list: ListId<T> {
+    if succeeds and (old self).is_in_list(cursor, list) {
+      here = if @current(cursor) is some(item) { [item] } else { [] }
+      @walk(list, @direction(cursor)) == (old self).ahead(cursor).reversed() + here + @ahead(cursor)
+    }
+  }
+
+  proof if @stand(cursor) is some(stand) { cursors.turn_trades_sides(stand, @links) }
   @cursors.turn(@cursor_index(cursor), @links)
 }
 
