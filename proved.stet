@@ -127,20 +127,17 @@ fn rest_of_walk(edit store: Store<Int>, cursor: CursorId<Int>) -> List<ItemId<In
   seen
 }
 
-// A cursor makes the same walk as `items`, and a backward one makes the reverse.
+// A cursor makes the same walk as `items`, in either direction.
 pub fn cursor_walks_the_list(
   edit store: Store<Int>,
   list: ListId<Int>,
   direction: Direction,
-) -> Bool {
+) -> List<ItemId<Int>> {
   require store.has_list(list)
-  claim fails :full or (succeeds and result)
+  claim fails :full or (succeeds and result == (old store).walk(list, direction))
 
-  items = store.items(list).list()
-  prove items == store.walk(list, :forward)
-  prove store.walk(list, :backward) == items.reversed()
   cursor = store.open_cursor(list, direction)
-  rest_of_walk(edit store, cursor) == if direction is :forward { items } else { items.reversed() }
+  rest_of_walk(edit store, cursor)
 }
 
 // Put a cursor on any item, and remove any items, in any order, whether or not its own is among
@@ -151,16 +148,16 @@ pub fn cursor_resumes_at_next_survivor(
   direction: Direction,
   at: Size,
   doomed: [ItemId<Int>],
-) -> Bool {
+) -> ItemId<Int>? {
   require store.has_list(list)
-  claim fails :full or (succeeds and result)
+  proved require at < store.walk(list, direction).size
+  spec later = (old store).walk(list, direction)[at + 1..]
+  claim fails :full or (succeeds and result == survivors(later, doomed).first())
 
   items = store.items(list, direction).list()
-  start = items.get(at) else return true
-  cursor = store.open_cursor(list, direction)
-  store.seek(cursor, start)
   prove items == store.walk(list, direction)
-  later = items[at + 1..]
+  cursor = store.open_cursor(list, direction)
+  store.seek(cursor, items[at])
   prove store.direction(cursor) == direction
   proof filter_all(later, item => not doomed[..0].has(item))
   for done, item in doomed {
@@ -173,18 +170,20 @@ pub fn cursor_resumes_at_next_survivor(
 
   // Just the survivors are left ahead of it, and a step takes the first of those.
   prove store.ahead(cursor) == survivors(later, doomed)
-  expected = later.filter(item => not doomed.has(item))
-  store.step(cursor) == expected.first()
+  store.step(cursor)
 }
 
-// A worker that has caught up doesn't miss the next job.
+// If a job is added after a worker has caught up, and nothing else is done, its next step is to
+// that job.
 pub fn waiting_cursor_sees_an_arrival(
   edit store: Store<Int>,
   list: ListId<Int>,
   direction: Direction,
-) -> Bool {
+  job: Int,
+) -> ItemId<Int>? {
   require store.has_list(list)
-  claim fails :full or (succeeds and result)
+  claim fails :full
+    or (succeeds and result is some(item) and not (old store).has(item) and store.get(item) == job)
 
   cursor = store.open_cursor(list, direction)
   while store.step(cursor) is not none {
@@ -192,11 +191,12 @@ pub fn waiting_cursor_sees_an_arrival(
       and store.has_list(list)
       and store.direction(cursor) == direction
     invariant store.is_in_list(cursor, list)
+    invariant every item: ItemId<Int> { store.has(item) == (old store).has(item) }
     decreases store.ahead(cursor).size
   }
 
-  job = store.insert(0, if direction is :forward { :back(list) } else { :front(list) })
-  store.step(cursor) == job
+  _ = store.insert(job, if direction is :forward { :back(list) } else { :front(list) })
+  store.step(cursor)
 }
 
 spec fn survivors(items: [ItemId<Int>], doomed: [ItemId<Int>]) -> [ItemId<Int>] {
