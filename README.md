@@ -77,8 +77,12 @@ of these that applies.
 | `:same_list` | A list was to be joined to itself |
 | `:full` | The store already has 2^32 - 1 items, lists or cursors |
 
-Use a handle only with the store that gave it out, or a copy of that store. In another store of the
-same type, it may name some unrelated item.
+Use a handle only with the store that gave it out, or with a copy that was made afterward. In any
+other store of the same type, it may name some unrelated item. That includes an earlier copy, so if you
+undo by going back to one, throw away the handles that were given out since.
+
+If a sort's comparison can itself fail with a `Refusal`, as one that reads a store can, then only
+`catch _` can follow the call. To see the reason, put the sort in a function of your own and catch that.
 
 ## Cursors
 - A new cursor is before its list's first item in its direction, so begin with a `step`.
@@ -86,6 +90,8 @@ same type, it may name some unrelated item.
 - At the end of the list, `step` returns none, and the cursor waits for items to arrive there.
 - It goes with its item through a splice, a split, a join or a sort, even to another list. So to move
   items out of the list that you're walking, step past each one before you move it.
+- The survivor or the first arrival counts as its item at once, before it has stepped there. So it
+  follows that item to another list too, and passes over what's inserted or sorted in front of it.
 
 ## What's proved, and what's tested
 These are proved for every state of the store. The claims are on the calls in splicelist.stet, and
@@ -109,7 +115,8 @@ proved.stet has those about several calls.
 **Cursors**
 - A cursor is never on an item that's been removed. After any run of removals, its next step is to the
   nearest survivor in its direction, and it skips nothing.
-- It stays with its item through every move. If it's waiting at an end, it steps to what arrives there.
+- It stays with its item through every move. If it's waiting at an end, the first item to arrive there
+  becomes its next.
 - After a turn, just the items that were behind it are ahead of it.
 - A step, a seek or a turn moves no other cursor, and changes no list.
 
@@ -128,7 +135,7 @@ proved.stet has those about several calls.
   and one that can fail. The code is the same for other types. A panic or an endless loop in your own
   comparison isn't ruled out, and nor is running out of memory.
 - Your build doesn't prove any of this again, so it still checks some indexes at run time.
-- Nothing stops a handle from being used with the wrong store.
+- Nothing stops a handle from being used with the wrong store, or with an earlier copy of its own.
 - The claims are written in the terms of terms.stet, orders.stet, chains.stet and ahead.stet, and of
   `has`, `has_list` and `get`. A mistake there would change what they say. So the tests also compare a
   store with a plain model, which shares none of that, after every step of random runs.

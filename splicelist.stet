@@ -12,7 +12,7 @@ import ./merge_sort
 import ./refusal
 
 // The handle of an item. Nothing ties a handle to one store, so use it only with the store that
-// gave it out, or with a copy of that store.
+// gave it out, or with a copy that was made afterward.
 pub type ItemId<T> { key: Key }
 
 // The handle of a list.
@@ -576,7 +576,8 @@ pub fn Store.close_cursor(edit self, cursor: CursorId<T>) -> Bool {
 
 // Moves a cursor to the next item in its direction and returns that, or none at the list's end,
 // where it waits for more items to arrive. If the cursor's item was removed, the next one is the
-// nearest survivor. If it was moved, even to another list, the cursor went with it.
+// nearest survivor. A cursor goes wherever its item is moved, even to another list, and once it has
+// a survivor or an arrival to resume at, that's its item.
 pub fn Store.step(edit self, cursor: CursorId<T>) -> ItemId<T>? fails Refusal {
   claim if (old self).stand(cursor) is some(stand) {
     succeeds and @stand(cursor) == stand.after_step(@links) and @only_changes(cursor, old self)

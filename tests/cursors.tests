@@ -160,3 +160,44 @@ test "a cursor that turns after its item was removed resumes on the other side" 
   store.turn(cursor)
   expect rest_of_walk(edit store, cursor) == expected
 }
+
+// The next three are the cases behind an open question in NOTES.md.
+
+test "a worker that had caught up follows the job that arrived, if that's moved to another lane" {
+  var store = Store<Char>.new()
+  (lane, other) = (add_list(edit store, ""), add_list(edit store, "xy"))
+  worker = store.open_cursor(lane)
+  expect store.step(worker) is none
+
+  a = store.insert('a', :back(lane))
+  _ = store.insert('b', :back(lane))
+  store.splice(a, a, :front(other))
+  expect rest_of_walk(edit store, worker) == "axy"
+}
+
+test "a worker that had caught up passes over what's put before the job that arrived" {
+  var store = Store<Char>.new()
+  lane = add_list(edit store, "")
+  worker = store.open_cursor(lane)
+  expect store.step(worker) is none
+
+  _ = store.insert('b', :back(lane))
+  if each(true, false) {
+    _ = store.insert('a', :front(lane))
+  } else {
+    _ = store.insert('a', :back(lane))
+    store.sort(lane, (left, right) => left < right)
+  }
+
+  expect rest_of_walk(edit store, worker) == "b"
+}
+
+test "a cursor whose item was removed follows the survivor, if that's moved to another list" {
+  var store = Store<Char>.new()
+  cursor = store.open_cursor(add_list(edit store, "abc"))
+  other = add_list(edit store, "xy")
+  _ = store.remove(try store.step(cursor))
+
+  store.splice(item(store, 'b'), item(store, 'b'), :front(other))
+  expect rest_of_walk(edit store, cursor) == "bxy"
+}

@@ -84,3 +84,14 @@ test "another store's handle is refused if its slot isn't in use here" {
   expect store.insert("b", :front(list)) fails :no_such_list
   expect store.step(cursor) fails :no_such_cursor
 }
+
+test "a handle that was given out before a store was copied works in both, independently" {
+  var store = Store<Text>.new()
+  list = store.new_list()
+  item = store.insert("a", :back(list))
+  cursor = store.open_cursor(list)
+
+  var snapshot = copy store
+  expect store.remove(item) == "a" and store.step(cursor) is none
+  expect snapshot.get(item) == "a" and snapshot.step(cursor) == item
+}
