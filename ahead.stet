@@ -88,9 +88,7 @@ internal proof fn turn_trades_sides(stand: Stand, links: Links) {
 
   if stand.position is :stranded { return }
   if stand.position is :due(node) { beyond_is_the_next(node, turned.direction, links) }
-  ahead_is_the_rest(stand, links)
   ahead_is_the_rest(turned, links)
-  prove turned.list(links) == stand.list(links)
   prove turned.passed(links) + stand.passed(links)
     == links.walk(stand.list(links), stand.direction).size + here.size
 }

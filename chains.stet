@@ -4,7 +4,7 @@ part of cursors
 
 // ## Where the cursors are
 
-// It's none unless the cursor is open.
+// It's none unless the cursor is open. The fallback is for one that has yet to be given a tag.
 internal spec fn Cursors.stand(self, id: Index) -> Stand? {
   cursor = try @open.value(id)
   @stand_of_tag.get(cursor.tag) else Stand { position: :stranded, direction: :forward }

@@ -255,7 +255,7 @@ fn Cursors.set_first(edit self, stand: Stand, first: Index?) {
 }
 
 // Moves the cursors that face one way from one position to another. Only the shorter of the two
-// chains is visited, so a crowd that's pushed along by one edit after another isn't.
+// chains is visited, so it costs little to push a crowd along by one edit after another.
 fn Cursors.move_all(edit self, from: Position, to: Position, direction: Direction) {
   proved require @are_chained() and from != to
   claim @are_chained() and @follows(old self, stand => stand.after_move(from, to, direction))
@@ -287,7 +287,6 @@ fn Cursors.is_longer(self, a: Stand, b: Stand) -> Bool {
   var in_a = @first_at(a) else return false
   var in_b = @first_at(b) else return true
   loop {
-    invariant @open.is_used(in_a) and @open.is_used(in_b)
     decreases @height(in_a)
 
     in_a = @open.at(in_a).next_in_chain else return false
