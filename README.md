@@ -127,8 +127,6 @@ proved.stet has those about several calls.
 
 **Safety**
 - No call panics, and every call ends.
-- Checking and relinking a splice's range take steps in proportion to the distance between its ends,
-  even if it's refused.
 
 ### Where the proofs stop
 - They're for values of type Int, and for the comparisons in proved.stet: one by any table of ranks,
@@ -145,8 +143,8 @@ proved.stet has those about several calls.
 - That a comparison which could fail, but doesn't, gives a stable sort, and that one whose answers
   change from call to call loses nothing.
 - The sentence that each refusal prints.
-- The other times. test/large.stet runs the edits and walks on a million items, where one that took a
-  step for every item or every cursor wouldn't finish. test/patterns.stet repeats drawn patterns of
-  calls among crowds of cursors. Neither would notice a call that was a few times slower.
+- The times. test/large.stet runs the edits and walks on a million items, where one that took a step
+  for every item or every cursor wouldn't finish. test/patterns.stet repeats drawn patterns of calls,
+  even refused ones, among crowds of cursors. Neither would notice a call that was a few times slower.
 
 `:full` is too large to test, so it's only proved.

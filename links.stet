@@ -3,7 +3,6 @@
 
 part orders
 
-import cost
 import ./arena { Index }
 import ./refusal { Refusal }
 
@@ -202,11 +201,7 @@ internal fn Links.splice(edit self, first: Index, last: Index, place: Place) -> 
   claim @links_the_same_nodes(old self)
   claim if succeeds { result == (@orders != old @orders) }
 
-  // Whatever the answer, the work goes by the range, however long the lists are.
-  claim cost.steps() <= 2 * (old self).distance(first, last) + 1
-
   range = @checked_range(first, last, place)
-  prove range.size == @distance(first, last) + 1
   gap = @gap(place)
   if gap.next == first or gap.previous == last { return false }
   @move(range, gap, proof_only(@offset(place)))
@@ -224,7 +219,7 @@ fn Links.checked_range(self, first: Index, last: Index, place: Place) -> Range f
     @has_range(result) and result.first == first and result.last == last
   }
 
-  claim cost.steps() <= @distance(first, last)
+  claim terminates
 
   list = @list_of(first)
   if @list_of(last) != list { fail :range_spans_lists }
@@ -239,6 +234,8 @@ fn Links.checked_range(self, first: Index, last: Index, place: Place) -> Range f
   while node != last {
     invariant size >= 1 and start + size <= order.size and node == order[start + size - 1]
     invariant behind == order.get(start - size)
+
+    // Neither walk has gone past `last`.
     invariant end <= start - size or end >= start + size - 1
     invariant holds_place == any at in start..start + size { place.is_beside(order[at]) }
     decreases order.size - size

@@ -25,11 +25,6 @@ internal spec fn Links.position(self, node: Index) -> Int {
   if @is_linked(node) { @orders[@owner(node)].find(node) else 0 } else { 0 }
 }
 
-// How many links lead from one node to another. It's 0 unless they're in the same list.
-spec fn Links.distance(self, a: Index, b: Index) -> Int {
-  if @owner(a) == @owner(b) { (@position(a) - @position(b)).abs() } else { 0 }
-}
-
 internal spec fn Links.has_place(self, place: Place) -> Bool {
   match place {
     :before(node) | :after(node) => @is_linked(node)

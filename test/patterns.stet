@@ -7,10 +7,13 @@ import splicelist { CursorId, Direction, ItemId, ListId, Place, Store }
 
 const crowd = 30_000
 const rounds = 30_000
-const patterns = 400
+const patterns = 600
 const time_limit = 2s
 
 type End = front | back
+
+// Where a range is to go. Most splices to these are refused.
+type Target = own_item | own_end | other_list
 
 type Call =
   | insert(End)
@@ -18,6 +21,7 @@ type Call =
   | move_to_other_end(End)
   | lend(End)
   | take_back(End)
+  | splice_neighbors(End, Direction, Target)
   | split_and_join(End)
   | sort_if_short
   | remove_list
@@ -32,6 +36,9 @@ fn all_calls() -> List<Call> {
   for end in End.all {
     calls += [:insert(end), :remove(end), :move_to_other_end(end), :lend(end), :take_back(end)]
     calls += [:split_and_join(end), :seek(end)]
+    for direction in Direction.all {
+      for target in Target.all { calls.push(:splice_neighbors(end, direction, target)) }
+    }
   }
 
   calls
@@ -89,6 +96,18 @@ fn Scene.make(edit self, call: Call) {
     :take_back(end) => {
       item = @store.first(@other) else return
       @store.splice(item, item, @place_at(end))
+    }
+    :splice_neighbors(end, direction, target) => {
+      item = @item_at(end) else return
+      neighbor = (if end is :front { @store.next(item) } else { @store.previous(item) }) else return
+      (first, last) = if direction is :forward { (item, neighbor) } else { (neighbor, item) }
+      place: Place<Int> = match target {
+        :own_item => :before(item)
+        :own_end => @place_at(end)
+        :other_list => :back(@other)
+      }
+
+      @store.splice(first, last, place) catch :range_is_backward | :place_in_range {}
     }
     :split_and_join(end) => {
       item = @item_at(end) else return
