@@ -141,13 +141,26 @@ spec fn Stand.after_swap(self, a: Stand, b: Stand) -> Stand {
   if self == a { b } else if self == b { a } else { self }
 }
 
+// The first cursor in a stand's chain.
+spec fn Cursors.first_in(self, stand: Stand) -> Index? {
+  chains = match stand.position {
+    :on(node) => (try @by_node.get(node)).on
+    :due(node) => (try @by_node.get(node)).due
+    :unstarted(list) => (try @by_list.get(list)).unstarted
+    :waiting(list) => (try @by_list.get(list)).waiting
+    :stranded => @stranded
+  }
+
+  if stand.direction is :forward { chains.forward.first } else { chains.backward.first }
+}
+
 spec fn Cursors.height(self, id: Index) -> Int {
   if @open.value(id) is some(cursor) { cursor.height.value } else { 0 }
 }
 
 // It's 0 for an empty chain, and gets smaller whenever a chain's first cursor leaves.
 spec fn Cursors.height_of(self, stand: Stand) -> Int {
-  if @first_at(stand) is some(id) { @height(id) } else { 0 }
+  if @first_in(stand) is some(id) { @height(id) } else { 0 }
 }
 
 // Each chain leads through just the cursors that belong in it, once each.
@@ -164,7 +177,7 @@ spec fn Cursors.are_chained_except(self, loose: Index?) -> Bool {
 }
 
 spec fn Cursors.starts_well(self, stand: Stand, loose: Index?) -> Bool {
-  id = @first_at(stand) else return true
+  id = @first_in(stand) else return true
   id != loose
     and @open.value(id) is some(first)
     and @stand(id) == stand
@@ -178,7 +191,7 @@ spec fn Cursors.is_well_linked(self, id: Index, loose: Index?) -> Bool {
   is_linked_back = if cursor.previous_in_chain is some(other) {
     other != loose and @open.value(other) is some(previous) and previous.next_in_chain == id
   } else {
-    @first_at(stand) == id
+    @first_in(stand) == id
   }
 
   is_linked_on = if cursor.next_in_chain is some(other) {
@@ -222,7 +235,7 @@ spec fn Cursors.has_sound_tags(self, loose: Index?) -> Bool {
 }
 
 spec fn Cursors.tag_at(self, stand: Stand) -> Int? {
-  Int((try @open.value(try @first_at(stand))).tag)
+  Int((try @open.value(try @first_in(stand))).tag)
 }
 
 // No other cursor's height has changed.

@@ -205,7 +205,11 @@ internal fn Cursors.leave_list(edit self, list: Index) {
 
 // ## The chains
 
+// The claims use `first_in`, since one that called this would be no use under `must not panic` in a
+// program that imports the package.
 fn Cursors.first_at(self, stand: Stand) -> Index? {
+  claim result == @first_in(stand)
+
   chains = match stand.position {
     :on(node) => (try @by_node.get(node)).on
     :due(node) => (try @by_node.get(node)).due
@@ -243,9 +247,9 @@ fn Chains.facing(self, direction: Direction) -> edit Chain {
 }
 
 fn Cursors.set_first(edit self, stand: Stand, first: Index?) {
-  claim @first_at(stand) == first
+  claim @first_in(stand) == first
   claim every other: Stand {
-    other == stand or @first_at(other) == (old self).first_at(other)
+    other == stand or @first_in(other) == (old self).first_in(other)
   }
 
   claim identical(@open, old @open)
