@@ -132,7 +132,8 @@ proved.stet has those about several calls.
 - They're for values of type Int, and for the comparisons in proved.stet: one by any table of ranks,
   and one that can fail. The code is the same for other types. A panic or an endless loop in your own
   comparison isn't ruled out, and nor is running out of memory.
-- Your build doesn't prove any of this again, so it still checks some indexes at run time.
+- Your build doesn't prove any of this again, so it still checks some indexes at run time. If it says
+  `must not panic`, it does prove what that needs, for your types, which takes about a minute at first.
 - Nothing stops a handle from being used with the wrong store, or with an earlier copy of its own.
 - The claims are written in the terms of terms.stet, orders.stet, chains.stet and ahead.stet, and of
   `has`, `has_list` and `get`. A mistake there would change what they say. So the tests also compare a

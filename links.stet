@@ -203,7 +203,18 @@ internal fn Links.splice(edit self, first: Index, last: Index, place: Place) -> 
 
   range = @checked_range(first, last, place)
   gap = @gap(place)
-  if gap.next == first or gap.previous == last { return false }
+  if gap.next == first or gap.previous == last {
+    spec start = @position(first)
+    spec end = @position(last) + 1
+
+    // An importer's build doesn't find the proof without these two steps.
+    prove gap.list == range.list and (@offset(place) == start or @offset(place) == end)
+
+    // The range is put back where it was.
+    proof move_to_own_edge(@orders, range.list, start, end, @offset(place))
+    return false
+  }
+
   @move(range, gap, proof_only(@offset(place)))
 
   // The range has left its old position, so the orders really have changed.

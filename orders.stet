@@ -168,6 +168,17 @@ internal spec fn moved(
   with_run(without_run(orders, source, start, end), target, new_at, orders[source][start..end])
 }
 
+// A run that's moved to either of its own edges stays where it was.
+proof fn move_to_own_edge(orders: [List<Index>], list: Int, start: Int, end: Int, at: Int) {
+  require 0 <= list < orders.size and 0 <= start < end <= orders[list].size
+  require at == start or at == end
+  claim moved(orders, list, start, end, list, at) == orders
+
+  order = orders[list]
+  others = order[..start] + order[end..]
+  prove others[..start] + order[start..end] + others[start..] == order
+}
+
 internal spec fn Links.spliced(self, first: Index, last: Index, place: Place) -> [List<Index>] {
   moved(
     @orders,
