@@ -89,6 +89,8 @@ internal proof fn turn_trades_sides(stand: Stand, links: Links) {
   if stand.position is :stranded { return }
   if stand.position is :due(node) { beyond_is_the_next(node, turned.direction, links) }
   ahead_is_the_rest(turned, links)
+
+  // Each node is behind it one way or the other, and one that it's on is behind it both ways.
   prove turned.passed(links) + stand.passed(links)
     == links.walk(stand.list(links), stand.direction).size + here.size
 }

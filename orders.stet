@@ -173,10 +173,6 @@ proof fn move_to_own_edge(orders: [List<Index>], list: Int, start: Int, end: Int
   require 0 <= list < orders.size and 0 <= start < end <= orders[list].size
   require at == start or at == end
   claim moved(orders, list, start, end, list, at) == orders
-
-  order = orders[list]
-  others = order[..start] + order[end..]
-  prove others[..start] + order[start..end] + others[start..] == order
 }
 
 internal spec fn Links.spliced(self, first: Index, last: Index, place: Place) -> [List<Index>] {
