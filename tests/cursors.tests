@@ -161,7 +161,7 @@ test "a cursor that turns after its item was removed resumes on the other side" 
   expect rest_of_walk(edit store, cursor) == expected
 }
 
-// The next three are the cases behind an open question in NOTES.md.
+// The next three show that an ordinary cursor belongs to its survivor or its arrival.
 
 test "a worker that had caught up follows the job that arrived, if that's moved to another lane" {
   var store = Store<Char>.new()
