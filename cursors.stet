@@ -105,29 +105,50 @@ internal fn Cursors.direction(self, id: Index) -> Direction {
   @stand_of(id).direction
 }
 
+internal fn Cursors.list_of(self, id: Index, links: Links) -> Index? {
+  proved require @are_chained() and @stand(id) is some(stand) and stand.is_in(links)
+
+  match @stand_of(id).position {
+    :on(node) | :due(node) => links.list_of(node)
+    :unstarted(list) | :waiting(list) => list
+    :stranded => none
+  }
+}
+
+internal fn Cursors.up_next(self, id: Index, links: Links) -> Index? {
+  proved require @are_chained() and @stand(id) is some(stand) and stand.is_in(links)
+  claim @stand(id) is some(stand) and result == stand.after_step(links).current()
+
+  if @stand_of(id).next_position(links) is :on(node) { node } else { none }
+}
+
 internal fn Cursors.step(edit self, id: Index, links: Links) -> Index? {
   proved require @are_chained() and @stand(id) is some(stand) and stand.is_in(links)
   claim @are_chained() and @has_the_same_keys(old self) and @only_differs_at(id, old self)
   claim (old self).stand(id) is some(stand) and @stand(id) == stand.after_step(links)
   claim @stand(id) is some(stand) and result == stand.current()
 
-  Stand { position, direction } = @stand_of(id)
-  upcoming: Position = match position {
-    :unstarted(list) => if links.start(list, direction) is some(node) {
+  stand = @stand_of(id)
+  @move(id, Stand { ..stand, position: stand.next_position(links) })
+  @current(id)
+}
+
+// Where a step would take a cursor.
+fn Stand.next_position(self, links: Links) -> Position {
+  proved require @is_in(links)
+  claim result == @after_step(links).position
+
+  upcoming: Position = match @position {
+    :unstarted(list) => if links.start(list, @direction) is some(node) {
       :due(node)
     } else {
       :waiting(list)
     }
-    :on(node) => past(node, direction, links)
-    :due(_) | :waiting(_) | :stranded => position
+    :on(node) => past(node, @direction, links)
+    :due(_) | :waiting(_) | :stranded => @position
   }
 
-  @move(id, Stand {
-    position: if upcoming is :due(node) { :on(node) } else { upcoming },
-    direction,
-  })
-
-  @current(id)
+  if upcoming is :due(node) { :on(node) } else { upcoming }
 }
 
 internal fn Cursors.seek(edit self, id: Index, node: Index) {

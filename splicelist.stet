@@ -616,6 +616,30 @@ pub fn Store.current(self, cursor: CursorId<T>) -> ItemId<T>? fails Refusal {
   @item_id(try @cursors.current(@cursor_index(cursor)))
 }
 
+// The item that a cursor's next step would give, or none.
+pub fn Store.up_next(self, cursor: CursorId<T>) -> ItemId<T>? fails Refusal {
+  claim if @is_open(cursor) {
+    succeeds and result == @ahead(cursor).first()
+  } else {
+    fails :no_such_cursor
+  }
+
+  proof if @stand(cursor) is some(stand) { cursors.step_takes_the_first(stand, @links) }
+  @item_id(try @cursors.up_next(@cursor_index(cursor), @links))
+}
+
+// The list that a cursor is in, or none if that has been removed.
+pub fn Store.list_of_cursor(self, cursor: CursorId<T>) -> ListId<T>? fails Refusal {
+  claim if @is_open(cursor) { succeeds } else { fails :no_such_cursor }
+  claim if succeeds {
+    every list: ListId<T> {
+      (result == list) == (@has_list(list) and @is_in_list(cursor, list))
+    }
+  }
+
+  ListId { key: @lists.key(try @cursors.list_of(@cursor_index(cursor), @links)) }
+}
+
 // Puts a cursor on an item of any list, as if it had just stepped there.
 pub fn Store.seek(edit self, cursor: CursorId<T>, item: ItemId<T>) fails Refusal {
   claim if (old self).stand(cursor) is some(stand) {

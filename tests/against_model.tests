@@ -163,7 +163,9 @@ fn Pair.compare_cursors(self) {
     id = @cursors[number]
     expect store.direction(id) == cursor.direction
     expect store.current(id) == if cursor.stand is :on(item) { some(@items[item]) } else { none }
-    expect store.step(id) == plain.step(number).map(item => @items[item])
+    expect store.list_of_cursor(id) == plain.list_of_cursor(number).map(list => @lists[list])
+    next = plain.step(number).map(item => @items[item])
+    expect store.up_next(id) == next and store.step(id) == next
   }
 }
 

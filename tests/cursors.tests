@@ -85,6 +85,21 @@ test "a cursor goes with its item to another list" {
   expect store.current(cursor) == a and rest_of_walk(edit store, cursor) == "bxy"
 }
 
+test "a cursor says what's up next and which list it's in, without moving" {
+  var store = Store<Char>.new()
+  (list, other) = (add_list(edit store, "ab"), add_list(edit store, "x"))
+  cursor = store.open_cursor(list)
+  a = item(store, 'a')
+  expect store.up_next(cursor) == a and store.list_of_cursor(cursor) == list
+  expect store.step(cursor) == a
+
+  store.splice(a, a, :front(other))
+  expect store.up_next(cursor) == item(store, 'x') and store.list_of_cursor(cursor) == other
+
+  _ = store.remove_list(other)
+  expect store.up_next(cursor) is none and store.list_of_cursor(cursor) is none
+}
+
 test "a cursor whose list is removed doesn't wander into a later list" {
   var store = Store<Char>.new()
   list = add_list(edit store, "ab")
@@ -105,6 +120,8 @@ test "a closed cursor is refused, even once its memory is reused" {
   open = store.open_cursor(list)
   expect store.step(closed) fails :no_such_cursor
   expect store.current(closed) fails :no_such_cursor
+  expect store.up_next(closed) fails :no_such_cursor
+  expect store.list_of_cursor(closed) fails :no_such_cursor
   expect not store.close_cursor(closed) and rest_of_walk(edit store, open) == "ab"
 }
 

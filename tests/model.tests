@@ -157,6 +157,13 @@ pub fn Model.step(edit self, number: Int) -> Int? {
   if cursor.stand is :on(item) { item } else { none }
 }
 
+pub fn Model.list_of_cursor(self, number: Int) -> Int? {
+  match @cursor(number).stand {
+    :on(item) | :about_to_reach(item) => @spot_of(item).list
+    :at_start(list) | :at_finish(list) => if @lists.has(list) { list } else { none }
+  }
+}
+
 pub fn Model.seek(edit self, number: Int, item: Int) {
   _ = (@cursor(number), @spot_of(item))
   @cursors[number].stand = :on(item)
