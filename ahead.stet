@@ -8,7 +8,7 @@ internal spec fn Stand.ahead(self, links: Links) -> [Index] {
 
   match @position {
     :unstarted(list) => links.walk(list, @direction)
-    :on(node) => {
+    :on(node) | :just_past(node) => {
       rest = links.walk_from(node, @direction)
       rest[min(1, rest.size)..]
     }
@@ -99,7 +99,7 @@ internal proof fn turn_trades_sides(stand: Stand, links: Links) {
 
 spec fn Stand.list(self, links: Links) -> Index {
   match @position {
-    :on(node) | :due(node) => links.owner(node)
+    :on(node) | :just_past(node) | :due(node) => links.owner(node)
     :unstarted(list) | :waiting(list) => list
     :stranded => 0
   }
@@ -109,7 +109,7 @@ spec fn Stand.list(self, links: Links) -> Index {
 spec fn Stand.passed(self, links: Links) -> Int {
   match @position {
     :unstarted(_) | :stranded => 0
-    :on(node) => links.steps_to(node, @direction) + 1
+    :on(node) | :just_past(node) => links.steps_to(node, @direction) + 1
     :due(node) => links.steps_to(node, @direction)
     :waiting(list) => links.walk(list, @direction).size
   }
@@ -125,7 +125,7 @@ proof fn ahead_is_the_rest(stand: Stand, links: Links) {
 proof fn beyond_is_the_next(node: Index, direction: Direction, links: Links) {
   require links.is_linked(node)
 
-  spec stand = Stand { position: beyond(node, direction, links), direction }
+  spec stand = Stand { position: beyond(node, direction, links), direction, kind: :ordinary }
   claim stand.is_in(links) and stand.list(links) == links.owner(node)
   claim stand.passed(links) == links.steps_to(node, direction) + 1
 }

@@ -7,7 +7,8 @@ part of cursors
 // It's none unless the cursor is open. The fallback is for one that has yet to be given a tag.
 internal spec fn Cursors.stand(self, id: Index) -> Stand? {
   cursor = try @open.value(id)
-  @stand_of_tag.get(cursor.tag) else Stand { position: :stranded, direction: :forward }
+  @stand_of_tag.get(cursor.tag)
+    else Stand { position: :stranded, direction: :forward, kind: :ordinary }
 }
 
 internal spec fn Cursors.is_full(self) -> Bool { @open.is_full() }
@@ -42,10 +43,23 @@ internal spec fn Stand.current(self) -> Index? {
 // The links have the node or the list that a cursor is at.
 internal spec fn Stand.is_in(self, links: Links) -> Bool {
   match @position {
-    :on(node) | :due(node) => links.is_linked(node)
+    :on(node) | :just_past(node) | :due(node) => links.is_linked(node)
     :unstarted(list) | :waiting(list) => list < links.orders.size
     :stranded => true
   }
+}
+
+internal spec fn Stand.suits_its_kind(self) -> Bool {
+  match @position {
+    :just_past(_) => @kind is :lane
+    :due(_) | :waiting(_) => @kind is :ordinary
+    :unstarted(_) | :on(_) | :stranded => true
+  }
+}
+
+// The node that a lane cursor is on, or just past.
+spec fn Stand.lane_node(self) -> Index? {
+  if @kind is :lane and @position is :on(node) | :just_past(node) { node } else { none }
 }
 
 // ## What each call does to a cursor
@@ -55,32 +69,54 @@ spec fn facing(node: Index?, list: Index) -> Position {
   if node is some(next) { :due(next) } else { :waiting(list) }
 }
 
-// Where a cursor is once it has left a node behind.
-spec fn beyond(node: Index, direction: Direction, links: Links) -> Position {
+// The node that a walk meets after this one.
+spec fn following(node: Index, direction: Direction, links: Links) -> Index? {
   order = links.orders.get(links.owner(node)) else []
   stride = if direction is :forward { 1 } else { -1 }
-  facing(order.get(links.position(node) + stride), links.owner(node))
+  order.get(links.position(node) + stride)
+}
+
+// Where an ordinary cursor is once it has left a node behind.
+spec fn beyond(node: Index, direction: Direction, links: Links) -> Position {
+  facing(following(node, direction, links), links.owner(node))
 }
 
 spec fn Stand.past(self, node: Index, links: Links) -> Stand {
   Stand { ..self, position: beyond(node, @direction, links) }
 }
 
+// A lane cursor that has this node just behind it, or if there's none, has the whole list ahead.
+spec fn Stand.with_behind(self, node: Index?, list: Index) -> Stand {
+  Stand {
+    ..self,
+    position: if node is some(behind) { :just_past(behind) } else { :unstarted(list) },
+  }
+}
+
+spec fn Stand.in_gap(self, gap: Gap) -> Stand {
+  @with_behind(if @direction is :forward { gap.previous } else { gap.next }, gap.list)
+}
+
 internal spec fn Stand.after_step(self, links: Links) -> Stand {
   ready = match @position {
     :unstarted(list) => facing(links.walk(list, @direction).first(), list)
-    :on(node) => beyond(node, @direction, links)
+    :on(node) | :just_past(node) => beyond(node, @direction, links)
     :due(_) | :waiting(_) | :stranded => @position
   }
 
-  Stand { ..self, position: if ready is :due(node) { :on(node) } else { ready } }
+  if ready is :due(node) { return Stand { ..self, position: :on(node) } }
+  if @kind is :ordinary { return Stand { ..self, position: ready } }
+  if @position is :on(node) { Stand { ..self, position: :just_past(node) } } else { self }
 }
 
 internal spec fn Stand.after_turn(self, links: Links) -> Stand {
   turned = Stand { ..self, direction: if @direction is :forward { :backward } else { :forward } }
   match @position {
+    :unstarted(list) if @kind is :lane =>
+      turned.with_behind(links.walk(list, @direction).first(), list)
     :unstarted(list) => Stand { ..turned, position: :waiting(list) }
     :waiting(list) => Stand { ..turned, position: :unstarted(list) }
+    :just_past(node) => turned.with_behind(following(node, @direction, links), links.owner(node))
     :due(node) => turned.past(node, links)
     :on(_) | :stranded => turned
   }
@@ -88,6 +124,10 @@ internal spec fn Stand.after_turn(self, links: Links) -> Stand {
 
 // `links` still has the node.
 internal spec fn Stand.after_removal(self, node: Index, links: Links) -> Stand {
+  if @kind is :lane {
+    return if @lane_node() == node { @in_gap(links.gap_left_by(node, node)) } else { self }
+  }
+
   if @position == :on(node) or @position == :due(node) { @past(node, links) } else { self }
 }
 
@@ -96,7 +136,7 @@ internal spec fn Stand.after_arrival(self, first: Index, last: Index, links: Lin
   list = links.owner(first)
   (near, far) = if @direction is :forward { (first, last) } else { (last, first) }
   is_at_end = links.walk(list, @direction).last() == far
-  if @position == :waiting(list) and is_at_end {
+  if @kind is :ordinary and @position == :waiting(list) and is_at_end {
     Stand { ..self, position: :due(near) }
   } else {
     self
@@ -104,7 +144,7 @@ internal spec fn Stand.after_arrival(self, first: Index, last: Index, links: Lin
 }
 
 internal spec fn Stand.after_list_removal(self, list: Index) -> Stand {
-  is_in_list = @position == :unstarted(list) or @position == :waiting(list)
+  is_in_list = @position == :unstarted(list) or (@kind is :ordinary and @position == :waiting(list))
   if is_in_list { Stand { ..self, position: :stranded } } else { self }
 }
 
@@ -129,9 +169,15 @@ internal spec fn Cursors.follows(self, before: Cursors, change: fn(Stand) -> Sta
 // How far a cursor is from the end of its chain. It's never lowered, so a chain may skip some.
 spec data Height { value: Int }
 
-spec fn Stand.after_move(self, from: Position, to: Position, direction: Direction) -> Stand {
-  if @position == from and @direction == direction {
-    Stand { position: to, direction }
+spec fn Stand.after_move(
+  self,
+  from: Position,
+  to: Position,
+  direction: Direction,
+  kind: Kind,
+) -> Stand {
+  if @position == from and @direction == direction and @kind == kind {
+    Stand { ..self, position: to }
   } else {
     self
   }
@@ -143,12 +189,14 @@ spec fn Stand.after_swap(self, a: Stand, b: Stand) -> Stand {
 
 // The first cursor in a stand's chain.
 spec fn Cursors.first_in(self, stand: Stand) -> Index? {
+  of_kind = if stand.kind is :lane { @lane } else { @ordinary }
   chains = match stand.position {
-    :on(node) => (try @by_node.get(node)).on
-    :due(node) => (try @by_node.get(node)).due
-    :unstarted(list) => (try @by_list.get(list)).unstarted
-    :waiting(list) => (try @by_list.get(list)).waiting
-    :stranded => @stranded
+    :unstarted(list) => try of_kind.unstarted.get(list)
+    :on(node) => try of_kind.on.get(node)
+    :just_past(node) => try of_kind.just_past.get(node)
+    :due(node) => try of_kind.due.get(node)
+    :waiting(list) => try of_kind.waiting.get(list)
+    :stranded => of_kind.stranded
   }
 
   if stand.direction is :forward { chains.forward.first } else { chains.backward.first }

@@ -1,20 +1,25 @@
-// The registered cursors of a store. Those with the same position and direction are chained
+// The registered cursors of a store. Those with the same position, direction and kind are chained
 // together, so an edit can move them all at once, and doesn't visit the others.
 
-part ahead, chains
+part ahead, chains, lanes
 
 import ./arena { Arena, Index, Key }
-import ./links { Direction, Links, steps_after_removal, walks_after_removal }
+import ./links { Direction, Gap, Links, steps_after_removal, walks_after_removal }
 
+// An ordinary cursor goes wherever its node goes, and a lane cursor stays in its list.
+pub type Kind = ordinary | lane
+
+// Between nodes, an ordinary cursor is due or waiting, and a lane cursor is just past one.
 pub type Position =
   | unstarted(Index)  // Before the whole of this list.
   | on(Index)         // It last stepped to this node.
+  | just_past(Index)  // In the gap that has this node behind it.
   | due(Index)        // Its next step is to this node.
   | waiting(Index)    // Past the whole of this list.
   | stranded          // Its list was removed.
 
 // All that a user can tell of a cursor.
-pub data Stand { position: Position, direction: Direction }
+pub data Stand { position: Position, direction: Direction, kind: Kind }
 
 // The cursors of a chain all carry its tag. They don't name their stand itself, so that two chains
 // can swap their cursors without visiting them.
@@ -30,19 +35,24 @@ type Chain { first: Index? = none }
 // The cursors that are at one position.
 type Chains { forward: Chain = Chain {}, backward: Chain = Chain {} }
 
-type NodeChains { on: Chains = Chains {}, due: Chains = Chains {} }
+// The chains of one kind of cursor, by node or by list. Each of these only grows as far as a cursor
+// has gone, so a kind that isn't used takes no room.
+type Table {
+  unstarted: List<Chains> = [],
+  on: List<Chains> = [],
+  just_past: List<Chains> = [],
+  due: List<Chains> = [],
+  waiting: List<Chains> = [],
+  stranded: Chains = Chains {},
+}
 
-type ListChains { unstarted: Chains = Chains {}, waiting: Chains = Chains {} }
-
-// `by_node` and `by_list` only grow as far as a cursor has gone, so a store without cursors has
-// neither. An empty chain has no tag.
+// An empty chain has no tag.
 pub type Cursors {
   open: Arena<Cursor>,
   stand_of_tag: List<Stand> = [],
   spare_tags: List<Size> = [],
-  by_node: List<NodeChains> = [],
-  by_list: List<ListChains> = [],
-  stranded: Chains = Chains {},
+  ordinary: Table = Table {},
+  lane: Table = Table {},
 }
 
 internal fn Cursors.new() -> Cursors {
@@ -52,13 +62,13 @@ internal fn Cursors.new() -> Cursors {
 }
 
 // Returns none if every Index is taken.
-internal fn Cursors.add(edit self, list: Index, direction: Direction) -> Key? {
+internal fn Cursors.add(edit self, list: Index, direction: Direction, kind: Kind) -> Key? {
   proved require @are_chained()
   claim @are_chained() and (result is none) == (old self).is_full() and @revives_none_of(old self)
   claim if result is some(key) {
     @has(key)
       and (old self).stand(key.index) is none
-      and @stand(key.index) == Stand { position: :unstarted(list), direction }
+      and @stand(key.index) == Stand { position: :unstarted(list), direction, kind }
       and @only_differs_at(key.index, old self)
       and every other: Key { other == key or @has(other) == (old self).has(other) }
   } else {
@@ -66,7 +76,7 @@ internal fn Cursors.add(edit self, list: Index, direction: Direction) -> Key? {
   }
 
   key = try @open.add(Cursor {})
-  @attach(key.index, Stand { position: :unstarted(list), direction })
+  @attach(key.index, Stand { position: :unstarted(list), direction, kind })
   key
 }
 
@@ -105,11 +115,17 @@ internal fn Cursors.direction(self, id: Index) -> Direction {
   @stand_of(id).direction
 }
 
+internal fn Cursors.kind(self, id: Index) -> Kind {
+  proved require @are_chained() and @stand(id) is not none
+
+  @stand_of(id).kind
+}
+
 internal fn Cursors.list_of(self, id: Index, links: Links) -> Index? {
   proved require @are_chained() and @stand(id) is some(stand) and stand.is_in(links)
 
   match @stand_of(id).position {
-    :on(node) | :due(node) => links.list_of(node)
+    :on(node) | :just_past(node) | :due(node) => links.list_of(node)
     :unstarted(list) | :waiting(list) => list
     :stranded => none
   }
@@ -138,17 +154,18 @@ fn Stand.next_position(self, links: Links) -> Position {
   proved require @is_in(links)
   claim result == @after_step(links).position
 
-  upcoming: Position = match @position {
-    :unstarted(list) => if links.start(list, @direction) is some(node) {
-      :due(node)
-    } else {
-      :waiting(list)
+  match @position {
+    :unstarted(list) => {
+      if links.start(list, @direction) is some(next) { return :on(next) }
+      if @kind is :lane { @position } else { :waiting(list) }
     }
-    :on(node) => past(node, @direction, links)
-    :due(_) | :waiting(_) | :stranded => @position
+    :on(node) | :just_past(node) => {
+      if links.neighbor(node, @direction) is some(next) { return :on(next) }
+      if @kind is :lane { :just_past(node) } else { :waiting(links.list_of(node)) }
+    }
+    :due(node) => :on(node)
+    :waiting(_) | :stranded => @position
   }
-
-  if upcoming is :due(node) { :on(node) } else { upcoming }
 }
 
 internal fn Cursors.seek(edit self, id: Index, node: Index) {
@@ -156,7 +173,7 @@ internal fn Cursors.seek(edit self, id: Index, node: Index) {
   claim @are_chained() and @has_the_same_keys(old self) and @only_differs_at(id, old self)
   claim (old self).stand(id) is some(stand) and @stand(id) == Stand { ..stand, position: :on(node) }
 
-  @move(id, Stand { position: :on(node), direction: @direction(id) })
+  @move(id, Stand { ..@stand_of(id), position: :on(node) })
 }
 
 // A cursor that's between two nodes stays between them, and faces the other one.
@@ -165,19 +182,21 @@ internal fn Cursors.turn(edit self, id: Index, links: Links) {
   claim @are_chained() and @has_the_same_keys(old self) and @only_differs_at(id, old self)
   claim (old self).stand(id) is some(stand) and @stand(id) == stand.after_turn(links)
 
-  position = @stand_of(id).position
-  direction: Direction = if @direction(id) is :forward { :backward } else { :forward }
+  Stand { position, direction, kind } = @stand_of(id)
+  opposite: Direction = if direction is :forward { :backward } else { :forward }
   turned: Position = match position {
+    :unstarted(list) if kind is :lane => gap_past(links.start(list, direction), list)
     :unstarted(list) => :waiting(list)
     :waiting(list) => :unstarted(list)
-    :due(node) => past(node, direction, links)
+    :just_past(node) => gap_past(links.neighbor(node, direction), links.list_of(node))
+    :due(node) => past(node, opposite, links)
     :on(_) | :stranded => position
   }
 
-  @move(id, Stand { position: turned, direction })
+  @move(id, Stand { position: turned, direction: opposite, kind })
 }
 
-// Where a cursor is once it has left a node behind.
+// Where an ordinary cursor is once it has left a node behind.
 fn past(node: Index, direction: Direction, links: Links) -> Position {
   proved require links.is_linked(node)
   claim result == beyond(node, direction, links) and result != :due(node) and result != :on(node)
@@ -193,12 +212,25 @@ internal fn Cursors.leave_node(edit self, node: Index, links: Links) {
   proved require @are_chained() and links.is_linked(node)
   claim @are_chained() and @follows(old self, stand => stand.after_removal(node, links))
 
-  if node >= @by_node.size { return }
+  if @ordinary.reaches(node) { @move_past(node, links) }
+  if @lane.reaches(node) { @leave_in_gap(node, links.gap_around(node, node)) }
+}
+
+// Sends the ordinary cursors of a node on to its neighbors.
+fn Cursors.move_past(edit self, node: Index, links: Links) {
+  proved require @are_chained() and links.is_linked(node)
+  claim @are_chained()
+  claim @follows(old self, stand => if stand.kind is :lane {
+    stand
+  } else {
+    stand.after_removal(node, links)
+  })
+
   (next, previous) = (past(node, :forward, links), past(node, :backward, links))
-  @move_all(:on(node), next, :forward)
-  @move_all(:due(node), next, :forward)
-  @move_all(:on(node), previous, :backward)
-  @move_all(:due(node), previous, :backward)
+  @move_all(:on(node), next, :forward, :ordinary)
+  @move_all(:due(node), next, :forward, :ordinary)
+  @move_all(:on(node), previous, :backward, :ordinary)
+  @move_all(:due(node), previous, :backward, :ordinary)
 }
 
 // Some nodes have just been linked into a list. If that's at an end, the cursors that were waiting
@@ -208,9 +240,9 @@ internal fn Cursors.greet(edit self, first: Index, last: Index, links: Links) {
   claim @are_chained() and @follows(old self, stand => stand.after_arrival(first, last, links))
 
   list = links.list_of(first)
-  if list >= @by_list.size { return }
-  if links.last(list) == last { @move_all(:waiting(list), :due(first), :forward) }
-  if links.first(list) == first { @move_all(:waiting(list), :due(last), :backward) }
+  if list >= @ordinary.waiting.size { return }
+  if links.last(list) == last { @move_all(:waiting(list), :due(first), :forward, :ordinary) }
+  if links.first(list) == first { @move_all(:waiting(list), :due(last), :backward, :ordinary) }
 }
 
 // Strands the cursors of an empty list that's about to be removed.
@@ -218,10 +250,12 @@ internal fn Cursors.leave_list(edit self, list: Index) {
   proved require @are_chained()
   claim @are_chained() and @follows(old self, stand => stand.after_list_removal(list))
 
-  @move_all(:unstarted(list), :stranded, :forward)
-  @move_all(:waiting(list), :stranded, :forward)
-  @move_all(:unstarted(list), :stranded, :backward)
-  @move_all(:waiting(list), :stranded, :backward)
+  @move_all(:unstarted(list), :stranded, :forward, :ordinary)
+  @move_all(:waiting(list), :stranded, :forward, :ordinary)
+  @move_all(:unstarted(list), :stranded, :backward, :ordinary)
+  @move_all(:waiting(list), :stranded, :backward, :ordinary)
+  @move_all(:unstarted(list), :stranded, :forward, :lane)
+  @move_all(:unstarted(list), :stranded, :backward, :lane)
 }
 
 // ## The chains
@@ -231,12 +265,14 @@ internal fn Cursors.leave_list(edit self, list: Index) {
 fn Cursors.first_at(self, stand: Stand) -> Index? {
   claim result == @first_in(stand)
 
+  of_kind = if stand.kind is :lane { @lane } else { @ordinary }
   chains = match stand.position {
-    :on(node) => (try @by_node.get(node)).on
-    :due(node) => (try @by_node.get(node)).due
-    :unstarted(list) => (try @by_list.get(list)).unstarted
-    :waiting(list) => (try @by_list.get(list)).waiting
-    :stranded => @stranded
+    :unstarted(list) => try of_kind.unstarted.get(list)
+    :on(node) => try of_kind.on.get(node)
+    :just_past(node) => try of_kind.just_past.get(node)
+    :due(node) => try of_kind.due.get(node)
+    :waiting(list) => try of_kind.waiting.get(list)
+    :stranded => of_kind.stranded
   }
 
   chains.facing(stand.direction).first
@@ -244,23 +280,25 @@ fn Cursors.first_at(self, stand: Stand) -> Index? {
 
 // Returns the chain for a stand, after making room for it.
 fn Cursors.chain(edit self, stand: Stand) -> edit Chain {
+  edit of_kind = if stand.kind is :lane { @lane } else { @ordinary }
   match stand.position {
-    :on(node) => @node_chains(node).on.facing(stand.direction)
-    :due(node) => @node_chains(node).due.facing(stand.direction)
-    :unstarted(list) => @list_chains(list).unstarted.facing(stand.direction)
-    :waiting(list) => @list_chains(list).waiting.facing(stand.direction)
-    :stranded => @stranded.facing(stand.direction)
+    :unstarted(list) => chains_at(edit of_kind.unstarted, list).facing(stand.direction)
+    :on(node) => chains_at(edit of_kind.on, node).facing(stand.direction)
+    :just_past(node) => chains_at(edit of_kind.just_past, node).facing(stand.direction)
+    :due(node) => chains_at(edit of_kind.due, node).facing(stand.direction)
+    :waiting(list) => chains_at(edit of_kind.waiting, list).facing(stand.direction)
+    :stranded => of_kind.stranded.facing(stand.direction)
   }
 }
 
-fn Cursors.node_chains(edit self, node: Index) -> edit NodeChains {
-  @by_node.grow_to(Int(node) + 1, NodeChains {})
-  @by_node[node]
+fn chains_at(edit column: List<Chains>, index: Index) -> edit Chains {
+  column.grow_to(Int(index) + 1, Chains {})
+  column[index]
 }
 
-fn Cursors.list_chains(edit self, list: Index) -> edit ListChains {
-  @by_list.grow_to(Int(list) + 1, ListChains {})
-  @by_list[list]
+// If this is false, no cursor of the table's kind names the node.
+fn Table.reaches(self, node: Index) -> Bool {
+  node < @on.size or node < @just_past.size or node < @due.size
 }
 
 fn Chains.facing(self, direction: Direction) -> edit Chain {
@@ -279,14 +317,15 @@ fn Cursors.set_first(edit self, stand: Stand, first: Index?) {
   @chain(stand).first = first
 }
 
-// Moves the cursors that face one way from one position to another. Only the shorter of the two
-// chains is visited, so it costs little to push a crowd along by one edit after another.
-fn Cursors.move_all(edit self, from: Position, to: Position, direction: Direction) {
+// Moves the cursors of one direction and kind from one position to another. Only the shorter of the
+// two chains is visited, so it costs little to push a crowd along by one edit after another.
+fn Cursors.move_all(edit self, from: Position, to: Position, direction: Direction, kind: Kind) {
   proved require @are_chained() and from != to
-  claim @are_chained() and @follows(old self, stand => stand.after_move(from, to, direction))
+  claim @are_chained() and @follows(old self, stand => stand.after_move(from, to, direction, kind))
   claim terminates
 
-  (source, target) = (Stand { position: from, direction }, Stand { position: to, direction })
+  source = Stand { position: from, direction, kind }
+  target = Stand { ..source, position: to }
   if @is_longer(source, target) { @swap_chains(source, target) }
   while @first_at(source) is some(id) {
     invariant @are_chained() and @has_the_same_keys(old self)

@@ -20,7 +20,7 @@ type Node { previous: Index? = none, next: Index? = none, tag: Index? = none }
 type Header { tag: Index, first: Index? = none, last: Index? = none, size: Size = 0 }
 
 // The space between two neighbors in a list. At an end of the list, one of them is none.
-data Gap { list: Index, previous: Index?, next: Index? }
+pub data Gap { list: Index, previous: Index?, next: Index? }
 
 // Some neighboring nodes of a list, from `first` to `last` with both included.
 data Range { list: Index, first: Index, last: Index, size: Size }
@@ -129,6 +129,14 @@ fn Links.gap(self, place: Place) -> Gap {
     :front(list) => Gap { list, previous: none, next: @first(list) }
     :back(list) => Gap { list, previous: @last(list), next: none }
   }
+}
+
+// The gap that would close if the nodes from `first` to `last` were taken out.
+internal fn Links.gap_around(self, first: Index, last: Index) -> Gap {
+  proved require @is_linked(first) and @is_linked(last)
+  claim result == @gap_left_by(first, last)
+
+  Gap { list: @list_of(first), previous: @previous(first), next: @next(last) }
 }
 
 // ## Adding and removing

@@ -49,6 +49,13 @@ internal spec fn Links.offset(self, place: Place) -> Int {
   }
 }
 
+// The gap that would close if the nodes from `first` to `last` were taken out.
+internal spec fn Links.gap_left_by(self, first: Index, last: Index) -> Gap {
+  list = @owner(first)
+  order = @orders.get(list) else []
+  Gap { list, previous: order.get(@position(first) - 1), next: order.get(@position(last) + 1) }
+}
+
 // Any lists that have been added are empty, and the others are as they were.
 internal spec fn Links.has_the_same_places(self, before: Links) -> Bool {
   (every list: Index {

@@ -10,6 +10,7 @@ pub type Refusal =
   | place_in_range
   | same_list
   | full
+  | outside_lane
 
 pub Refusal is Shown {
   fn text(self) -> Text {
@@ -24,6 +25,7 @@ pub Refusal is Shown {
       :place_in_range => "a range can't be moved next to one of its own items"
       :same_list => "a list can't be joined to itself"
       :full => "the store has run out of handles"
+      :outside_lane => "a lane cursor can only be put on an item of its own list"
     }
   }
 }

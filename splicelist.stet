@@ -49,7 +49,9 @@ pub type Store<T: Owned> { items: Arena<T>, lists: Arena<Present>, links: Links,
   }
   // A cursor is at an item or in a list that exists, and is in the chain for that position.
   claim every id: Index {
-    if @cursors.stand(id) is some(stand) { @has_position(stand.position) }
+    if @cursors.stand(id) is some(stand) {
+      @has_position(stand.position) and stand.suits_its_kind()
+    }
   }
   claim @cursors.are_chained()
   // Whatever is done, an item or a list that was removed stays removed, and a cursor stays closed.
@@ -541,7 +543,8 @@ pub Values<T: Owned> is Iterator {
 // ## Walking a list while it changes
 
 // Registers a cursor, whose first step will be to the list's first item in that direction. It stays
-// in the store until it's closed.
+// in the store until it's closed. It goes wherever its item is moved, even to another list, and
+// once it has a survivor or an arrival to resume at, that's its item.
 pub fn Store.open_cursor(edit self, list: ListId<T>, direction: Direction = :forward) -> CursorId<T>
     fails Refusal {
   claim if not (old self).has_list(list) {
@@ -555,12 +558,40 @@ pub fn Store.open_cursor(edit self, list: ListId<T>, direction: Direction = :for
   claim if fails { identical(self, old self) }
   claim if succeeds {
     not (old self).is_open(result)
-      and @stand(result) == Stand { position: :unstarted(list.key.index), direction }
+      and @stand(result)
+        == Stand { position: :unstarted(list.key.index), direction, kind: :ordinary }
       and @ahead(result) == @walk(list, direction)
       and @only_changes(result, old self)
   }
 
-  CursorId { key: @cursors.add(@list_index(list), direction) else fail :full }
+  CursorId { key: @cursors.add(@list_index(list), direction, :ordinary) else fail :full }
+}
+
+// Registers a lane cursor, which starts as any other does, but belongs to this list for life. If
+// its item is moved or removed, it stays in the gap, and whatever arrives in its gap is ahead of
+// it.
+pub fn Store.open_lane_cursor(
+  edit self,
+  list: ListId<T>,
+  direction: Direction = :forward,
+) -> CursorId<T> fails Refusal {
+  claim if not (old self).has_list(list) {
+    fails :no_such_list
+  } else if (old @cursors).is_full() {
+    fails :full
+  } else {
+    succeeds
+  }
+
+  claim if fails { identical(self, old self) }
+  claim if succeeds {
+    not (old self).is_open(result)
+      and @stand(result) == Stand { position: :unstarted(list.key.index), direction, kind: :lane }
+      and @ahead(result) == @walk(list, direction)
+      and @only_changes(result, old self)
+  }
+
+  CursorId { key: @cursors.add(@list_index(list), direction, :lane) else fail :full }
 }
 
 // Frees a cursor. Returns false if it had already been closed.
@@ -576,8 +607,7 @@ pub fn Store.close_cursor(edit self, cursor: CursorId<T>) -> Bool {
 
 // Moves a cursor to the next item in its direction and returns that, or none at the list's end,
 // where it waits for more items to arrive. If the cursor's item was removed, the next one is the
-// nearest survivor. A cursor goes wherever its item is moved, even to another list, and once it has
-// a survivor or an arrival to resume at, that's its item.
+// nearest survivor, or for a lane cursor, anything that has arrived in the gap since.
 pub fn Store.step(edit self, cursor: CursorId<T>) -> ItemId<T>? fails Refusal {
   claim if (old self).stand(cursor) is some(stand) {
     succeeds and @stand(cursor) == stand.after_step(@links) and @only_changes(cursor, old self)
@@ -601,7 +631,7 @@ pub fn Store.step(edit self, cursor: CursorId<T>) -> ItemId<T>? fails Refusal {
 }
 
 // The item that a cursor is on. It's none before the first step, past the list's end, and from when
-// the item is removed until the next step.
+// the item is removed until the next step. A lane cursor also loses an item that's moved.
 pub fn Store.current(self, cursor: CursorId<T>) -> ItemId<T>? fails Refusal {
   claim if @stand(cursor) is some(stand) {
     succeeds
@@ -640,13 +670,16 @@ pub fn Store.list_of_cursor(self, cursor: CursorId<T>) -> ListId<T>? fails Refus
   ListId { key: @lists.key(try @cursors.list_of(@cursor_index(cursor), @links)) }
 }
 
-// Puts a cursor on an item of any list, as if it had just stepped there.
+// Puts a cursor on an item, as if it had just stepped there. That can be in any list, unless it's a
+// lane cursor.
 pub fn Store.seek(edit self, cursor: CursorId<T>, item: ItemId<T>) fails Refusal {
   claim if (old self).stand(cursor) is some(stand) {
-    if @has(item) {
-      succeeds and @stand(cursor) == Stand { ..stand, position: :on(item.key.index) }
-    } else {
+    if not @has(item) {
       fails :no_such_item
+    } else if stand.kind is :lane and not stand.is_in_list(@links.owner(item.key.index), @links) {
+      fails :outside_lane
+    } else {
+      succeeds and @stand(cursor) == Stand { ..stand, position: :on(item.key.index) }
     }
   } else {
     fails :no_such_cursor
@@ -668,7 +701,12 @@ pub fn Store.seek(edit self, cursor: CursorId<T>, item: ItemId<T>) fails Refusal
     }
   }
 
-  @cursors.seek(@cursor_index(cursor), @node(item))
+  (id, node) = (@cursor_index(cursor), @node(item))
+  if @cursors.kind(id) is :lane and @cursors.list_of(id, @links) != @links.list_of(node) {
+    fail :outside_lane
+  }
+
+  @cursors.seek(id, node)
   proof ahead_follows(self, cursor, item)
 }
 

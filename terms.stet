@@ -139,7 +139,7 @@ spec fn Store.objection(self, first: ItemId<T>, last: ItemId<T>, place: Place<T>
 
 spec fn Store.has_position(self, position: Position) -> Bool {
   match position {
-    :on(node) | :due(node) => @items.is_used(node)
+    :on(node) | :just_past(node) | :due(node) => @items.is_used(node)
     :unstarted(list) | :waiting(list) => @lists.is_used(list)
     :stranded => true
   }

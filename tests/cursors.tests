@@ -1,12 +1,5 @@
-import splicelist { CursorId, Direction, Store }
-import ./letters { add_list, item }
-
-// The letters that a cursor steps to, until it reaches an end.
-fn rest_of_walk(edit store: Store<Char>, cursor: CursorId<Char>) -> Text {
-  var letters = ""
-  while store.step(cursor) is some(id) { letters.push_char(store.get(id) else panic("it's gone")) }
-  letters
-}
+import splicelist { Direction, Store }
+import ./letters { add_list, item, rest_of_walk }
 
 test "cursors walk in either direction, each at its own pace" {
   var store = Store<Char>.new()

@@ -1,6 +1,6 @@
 // Lists of letters, for tests that spell out what a list holds.
 
-import splicelist { ItemId, ListId, Store }
+import splicelist { CursorId, ItemId, ListId, Store }
 
 pub fn add_list(edit store: Store<Char>, letters: Str) -> ListId<Char> {
   list = store.new_list()
@@ -23,4 +23,11 @@ pub fn spelled(store: Store<Char>, list: ListId<Char>) -> Text {
   for letter in store.values(list, :backward) { backward = "{letter}{backward}" }
   expect forward == backward and store.size(list) == forward.char_count()
   forward
+}
+
+// The letters that a cursor steps to, until it reaches an end.
+pub fn rest_of_walk(edit store: Store<Char>, cursor: CursorId<Char>) -> Text {
+  var letters = ""
+  while store.step(cursor) is some(id) { letters.push_char(store.get(id) else panic("it's gone")) }
+  letters
 }

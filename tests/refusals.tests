@@ -14,5 +14,6 @@ test "each refusal prints as its own reason" {
     :place_in_range => "a range can't be moved next to one of its own items"
     :same_list => "a list can't be joined to itself"
     :full => "the store has run out of handles"
+    :outside_lane => "a lane cursor can only be put on an item of its own list"
   }
 }

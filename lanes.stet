@@ -1,0 +1,27 @@
+// How lane cursors follow the store's edits. One that's in a gap names the node behind it, so
+// whatever arrives in the gap is ahead of it, and it only has to move when nodes leave or are
+// sorted.
+
+part of cursors
+
+// The gap that has this node behind it. With none, that's the one at the list's start.
+fn gap_past(behind: Index?, list: Index) -> Position {
+  if behind is some(node) { :just_past(node) } else { :unstarted(list) }
+}
+
+// Moves the lane cursors that name a node to the gap between `previous` and `next`.
+fn Cursors.leave_in_gap(edit self, node: Index, gap: Gap) {
+  proved require @are_chained() and gap.previous != node and gap.next != node
+  claim @are_chained()
+  claim @follows(old self, stand => if stand.lane_node() == node {
+    stand.in_gap(gap)
+  } else {
+    stand
+  })
+
+  (forward, backward) = (gap_past(gap.previous, gap.list), gap_past(gap.next, gap.list))
+  @move_all(:on(node), forward, :forward, :lane)
+  @move_all(:just_past(node), forward, :forward, :lane)
+  @move_all(:on(node), backward, :backward, :lane)
+  @move_all(:just_past(node), backward, :backward, :lane)
+}

@@ -1,0 +1,68 @@
+import splicelist { Direction, Place, Store }
+import ./letters { add_list, item, rest_of_walk, spelled }
+
+test "a lane cursor walks to the gap at the end, and back again" {
+  var store = Store<Char>.new()
+  (direction, there, back) = each((Direction.forward, "ABC", "CBA"), (:backward, "CBA", "ABC"))
+  worker = store.open_lane_cursor(add_list(edit store, "ABC"), direction)
+  expect store.current(worker) is none and store.direction(worker) == direction
+  expect rest_of_walk(edit store, worker) == there
+  expect store.current(worker) is none and store.step(worker) is none
+
+  store.turn(worker)
+  expect rest_of_walk(edit store, worker) == back
+}
+
+test "urgent jobs that arrive in a lane cursor's gap land ahead of it" {
+  var store = Store<Char>.new()
+  lane = add_list(edit store, "ABC")
+  worker = store.open_lane_cursor(lane)
+  a = try store.step(worker)
+  expect store.remove(try store.step(worker)) == 'B'
+
+  x = store.insert('X', :after(a))
+  _ = store.insert('Y', :before(x))
+  expect spelled(store, lane) == "AYXC" and rest_of_walk(edit store, worker) == "YXC"
+
+  z = store.insert('Z', :after(item(store, 'C')))
+  expect store.step(worker) == z
+}
+
+test "a lane cursor is only put on an item of its own list" {
+  var store = Store<Char>.new()
+  worker = store.open_lane_cursor(add_list(edit store, "AB"))
+  _ = add_list(edit store, "XY")
+  (a, b, x, y) = (item(store, 'A'), item(store, 'B'), item(store, 'X'), item(store, 'Y'))
+  expect store.step(worker) == a
+  _ = store.remove(y)
+
+  expect store.seek(worker, y) fails :no_such_item
+  expect store.seek(worker, x) fails :outside_lane
+  expect store.current(worker) == a
+  store.seek(worker, b)
+  expect store.current(worker) == b
+
+  expect store.close_cursor(worker)
+  expect store.seek(worker, each(x, y)) fails :no_such_cursor
+  expect store.up_next(worker) fails :no_such_cursor
+  expect store.list_of_cursor(worker) fails :no_such_cursor
+}
+
+test "once its list is removed, a lane cursor never finds anything again" {
+  var store = Store<Char>.new()
+  lane = add_list(edit store, "AB")
+  (worker, player) = (store.open_lane_cursor(lane), store.open_cursor(lane))
+  for cursor in [worker, player] { expect store.step(cursor) == item(store, 'A') }
+
+  _ = store.remove_list(lane)
+  later = add_list(edit store, "X")
+  for cursor in [worker, player] {
+    expect store.list_of_cursor(cursor) is none and store.up_next(cursor) is none
+    expect store.step(cursor) is none
+  }
+
+  expect store.seek(worker, item(store, 'X')) fails :outside_lane
+  store.seek(player, item(store, 'X'))
+  expect store.list_of_cursor(player) == later
+  expect store.open_lane_cursor(lane) fails :no_such_list
+}
