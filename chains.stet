@@ -131,6 +131,21 @@ internal spec fn Stand.after_removal(self, node: Index, links: Links) -> Stand {
   if @position == :on(node) or @position == :due(node) { @past(node, links) } else { self }
 }
 
+// `links` still has the nodes from `first` to `last` in their old place.
+internal spec fn Stand.after_departure(self, first: Index, last: Index, links: Links) -> Stand {
+  is_left = @lane_node() is some(node) and links.is_between(first, node, last)
+  if is_left { @in_gap(links.gap_left_by(first, last)) } else { self }
+}
+
+// `links` already has the back of `list` in `rest`.
+internal spec fn Stand.after_split(self, list: Index, rest: Index, links: Links) -> Stand {
+  if @kind is :lane and @is_in_list(rest, links) { @at_back(list, links) } else { self }
+}
+
+spec fn Stand.at_back(self, list: Index, links: Links) -> Stand {
+  @in_gap(Gap { list, previous: links.walk(list, :forward).last(), next: none })
+}
+
 // `links` already has the nodes from `first` to `last` in their new place.
 internal spec fn Stand.after_arrival(self, first: Index, last: Index, links: Links) -> Stand {
   list = links.owner(first)

@@ -25,3 +25,15 @@ fn Cursors.leave_in_gap(edit self, node: Index, gap: Gap) {
   @move_all(:on(node), backward, :backward, :lane)
   @move_all(:just_past(node), backward, :backward, :lane)
 }
+
+// A list has just lost some nodes from its back. Any of its lane cursors that went with them are
+// brought back to the gap there.
+internal fn Cursors.recall(edit self, roster: [Index], list: Index, links: Links) {
+  gap = links.gap(:back(list))
+  for id in roster {
+    if @list_of(id, links) == list { continue }
+    stand = @stand_of(id)
+    behind = if stand.direction is :forward { gap.previous } else { gap.next }
+    @move(id, Stand { ..stand, position: gap_past(behind, list) })
+  }
+}

@@ -119,7 +119,7 @@ internal fn Links.list_of(self, node: Index) -> Index {
   @list_of_tag[@nodes[node].tag else panic("only a linked node is asked for its list")]
 }
 
-fn Links.gap(self, place: Place) -> Gap {
+internal fn Links.gap(self, place: Place) -> Gap {
   proved require @has_place(place)
   claim result.list == @list_at(place) and is_gap_at(result, @orders[result.list], @offset(place))
 

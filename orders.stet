@@ -49,6 +49,14 @@ internal spec fn Links.offset(self, place: Place) -> Int {
   }
 }
 
+// The three nodes are in one list, in this order, though they needn't all be different.
+internal spec fn Links.is_between(self, first: Index, node: Index, last: Index) -> Bool {
+  @is_linked(node)
+    and @owner(first) == @owner(node)
+    and @owner(node) == @owner(last)
+    and @position(first) <= @position(node) <= @position(last)
+}
+
 // The gap that would close if the nodes from `first` to `last` were taken out.
 internal spec fn Links.gap_left_by(self, first: Index, last: Index) -> Gap {
   list = @owner(first)

@@ -10,6 +10,7 @@ import ./cursors { Cursors, Position, Stand }
 import ./links { Links }
 import ./merge_sort
 import ./refusal
+import ./rosters { Rosters }
 
 // The handle of an item. Nothing ties a handle to one store, so use it only with the store that
 // gave it out, or with a copy that was made afterward.
@@ -39,7 +40,13 @@ type Present {}
 
 // Any number of lists of T. An item's index in `items` is also its node's number in `links`, and
 // the same goes for a list.
-pub type Store<T: Owned> { items: Arena<T>, lists: Arena<Present>, links: Links, cursors: Cursors }
+pub type Store<T: Owned> {
+  items: Arena<T>,
+  lists: Arena<Present>,
+  links: Links,
+  cursors: Cursors,
+  rosters: Rosters,
+}
   // The links have room for every slot of the two arenas.
   claim @links.node_count() == @items.slot_count() and @links.orders.size == @lists.slot_count()
   // The items are exactly the nodes that are linked, and only a list that exists has any.
@@ -73,7 +80,13 @@ pub fn Store.new() -> Store<T> {
   claim every item: ItemId<T> { not result.has(item) }
   claim every cursor: CursorId<T> { not result.is_open(cursor) }
 
-  Store { items: Arena.new(), lists: Arena.new(), links: Links.new(), cursors: Cursors.new() }
+  Store {
+    items: Arena.new(),
+    lists: Arena.new(),
+    links: Links.new(),
+    cursors: Cursors.new(),
+    rosters: Rosters.new(),
+  }
 }
 
 // ## Lists
@@ -153,6 +166,7 @@ pub fn Store.remove_list(edit self, list: ListId<T>) -> List<T> fails Refusal {
   }
 
   @cursors.leave_list(index)
+  @rosters.clear(index)
   _ = @lists.remove(index)
   values
 }
@@ -364,7 +378,7 @@ pub fn Store.splice(edit self, first: ItemId<T>, last: ItemId<T>, place: Place<T
 }
 
 // Cuts a list in two, and returns a new list with all that came after the place. It takes time in
-// proportion to the shorter part.
+// proportion to the shorter part, and a step for each lane cursor of a list that loses items.
 pub fn Store.split(edit self, place: Place<T>) -> ListId<T> fails Refusal {
   claim if not (old self).has_place(place) {
     fails no_such(place)
@@ -375,7 +389,14 @@ pub fn Store.split(edit self, place: Place<T>) -> ListId<T> fails Refusal {
   }
 
   claim if fails { identical(self, old self) }
-  claim identical(@items, old @items) and identical(@cursors, old @cursors)
+  claim identical(@items, old @items)
+
+  // Ordinary cursors stay with their items and lists. Lane cursors that were beyond the place are
+  // left at the back of their list.
+  spec source = (old @links).list_at(in_links(place))
+  claim if succeeds {
+    @cursors.follows(old @cursors, stand => stand.after_split(source, result.key.index, @links))
+  }
 
   // The list that held the place keeps what came before it, the new one has the rest, and the
   // others stay as they were.
@@ -394,12 +415,17 @@ pub fn Store.split(edit self, place: Place<T>) -> ListId<T> fails Refusal {
 
   cut = @link_place(place)
   rest = @new_list()
+  gap = @links.gap(cut)
   @links.split(cut, rest.key.index)
+  if gap.next is not none {
+    @cursors.recall(@rosters.of_list(gap.list), gap.list, @links)
+  }
+
   rest
 }
 
 // Moves all the items of `other` to the back of `list`, and leaves `other` empty. It takes time in
-// proportion to the shorter list.
+// proportion to the shorter list, and a step for each lane cursor of `other` if that has items.
 pub fn Store.join(edit self, list: ListId<T>, other: ListId<T>) fails Refusal {
   claim if fails { identical(self, old self) }
   claim identical(@items, old @items) and identical(@lists, old @lists)
@@ -419,10 +445,10 @@ pub fn Store.join(edit self, list: ListId<T>, other: ListId<T>) fails Refusal {
     @order(list) == (old self).order(list) + (old self).order(other) and @order(other).size == 0
   }
 
-  // Cursors stay with their items and lists.
+  // Ordinary cursors stay with their items and lists. The lane cursors of `other` are left in it.
   spec added = (old self).order(other)
   claim if succeeds and added.size > 0 {
-    @greets(added[0], added[added.size - 1], old self)
+    @follows_move(added[0], added[added.size - 1], old self)
   } else {
     identical(@cursors, old @cursors)
   }
@@ -432,6 +458,7 @@ pub fn Store.join(edit self, list: ListId<T>, other: ListId<T>) fails Refusal {
   first = @links.first(source) else return
   last = @links.last(source) else panic("a list with a first item has a last one")
   @links.join(target, source)
+  @cursors.recall(@rosters.of_list(source), source, @links)
   @cursors.greet(first, last, @links)
 }
 
@@ -591,7 +618,10 @@ pub fn Store.open_lane_cursor(
       and @only_changes(result, old self)
   }
 
-  CursorId { key: @cursors.add(@list_index(list), direction, :lane) else fail :full }
+  index = @list_index(list)
+  key = @cursors.add(index, direction, :lane) else fail :full
+  @rosters.add(key.index, index)
+  CursorId { key }
 }
 
 // Frees a cursor. Returns false if it had already been closed.
@@ -602,6 +632,7 @@ pub fn Store.close_cursor(edit self, cursor: CursorId<T>) -> Bool {
 
   if not @cursors.has(cursor.key) { return false }
   @cursors.remove(cursor.key.index)
+  @rosters.remove(cursor.key.index)
   true
 }
 

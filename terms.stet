@@ -118,13 +118,10 @@ spec fn Store.is_list_at(self, list: ListId<T>, place: Place<T>) -> Bool {
 
 // The three items are in one list, in this order, though they needn't all be different.
 spec fn Store.is_between(self, first: ItemId<T>, item: ItemId<T>, last: ItemId<T>) -> Bool {
-  (a, b, c) = (first.key.index, item.key.index, last.key.index)
   @has(first)
     and @has(item)
     and @has(last)
-    and @links.owner(a) == @links.owner(b)
-    and @links.owner(b) == @links.owner(c)
-    and @links.position(a) <= @links.position(b) <= @links.position(c)
+    and @links.is_between(first.key.index, item.key.index, last.key.index)
 }
 
 // Why a splice makes no sense, if it doesn't.
@@ -165,6 +162,15 @@ pub spec fn Store.ahead(self, cursor: CursorId<T>) -> [ItemId<T>] {
 // and the others are where they were.
 spec fn Store.greets(self, first: Index, last: Index, before: Store<T>) -> Bool {
   @cursors.follows(before.cursors, stand => stand.after_arrival(first, last, @links))
+}
+
+// These nodes have just been moved. Their lane cursors were left in the gap, the ordinary cursors
+// that were waiting for them are due at them, and the others are where they were.
+spec fn Store.follows_move(self, first: Index, last: Index, before: Store<T>) -> Bool {
+  @cursors.follows(
+    before.cursors,
+    stand => stand.after_departure(first, last, before.links).after_arrival(first, last, @links),
+  )
 }
 
 // No item, no list and no other cursor has changed.

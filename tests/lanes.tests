@@ -66,3 +66,39 @@ test "once its list is removed, a lane cursor never finds anything again" {
   expect store.list_of_cursor(player) == later
   expect store.open_lane_cursor(lane) fails :no_such_list
 }
+
+test "lane cursors stay in their lists through a split and a join" {
+  var store = Store<Char>.new()
+  lane = add_list(edit store, "ABCD")
+  worker = store.open_lane_cursor(lane)
+  for letter in "ABC".chars { expect store.step(worker) == item(store, letter) }
+
+  rest = store.split(:before(item(store, 'B')))
+  expect spelled(store, rest) == "BCD"
+  expect store.list_of_cursor(worker) == lane and store.up_next(worker) is none
+
+  visitor = store.open_lane_cursor(rest)
+  expect store.step(visitor) == item(store, 'B')
+  store.join(lane, rest)
+  expect rest_of_walk(edit store, worker) == "BCD"
+  expect store.list_of_cursor(visitor) == rest and store.step(visitor) is none
+
+  x = store.insert('X', :front(rest))
+  expect store.step(visitor) == x
+}
+
+test "a list that reuses a removed one's memory has none of its lane cursors" {
+  var store = Store<Char>.new()
+  removed = add_list(edit store, "A")
+  (stranded, closed) = (store.open_lane_cursor(removed), store.open_lane_cursor(removed))
+  _ = store.remove_list(removed)
+
+  lane = add_list(edit store, "XY")
+  workers = List.filled_by(2, _ => store.open_lane_cursor(lane))
+  for worker in workers { store.seek(worker, item(store, 'Y')) }
+  expect store.close_cursor(closed)
+
+  _ = store.split(:front(lane))
+  expect store.list_of_cursor(stranded) is none
+  for worker in workers { expect store.list_of_cursor(worker) == lane }
+}
