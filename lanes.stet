@@ -26,6 +26,17 @@ fn Cursors.leave_in_gap(edit self, node: Index, gap: Gap) {
   @move_all(:just_past(node), backward, :backward, :lane)
 }
 
+// Leaves behind the lane cursors of a range that's about to be moved.
+internal fn Cursors.leave_range(edit self, range: Range, links: Links) {
+  gap = links.gap_around(range.first, range.last)
+  var upcoming: Index? = range.first
+  for _ in 0..range.size {
+    node = upcoming else panic("a range has as many nodes as its size")
+    @leave_in_gap(node, gap)
+    upcoming = links.next(node)
+  }
+}
+
 // A list has just lost some nodes from its back. Any of its lane cursors that went with them are
 // brought back to the gap there.
 internal fn Cursors.recall(edit self, roster: [Index], list: Index, links: Links) {

@@ -23,7 +23,7 @@ type Header { tag: Index, first: Index? = none, last: Index? = none, size: Size 
 pub data Gap { list: Index, previous: Index?, next: Index? }
 
 // Some neighboring nodes of a list, from `first` to `last` with both included.
-data Range { list: Index, first: Index, last: Index, size: Size }
+pub data Range { list: Index, first: Index, last: Index, size: Size }
 
 // `orders` has each list's nodes from front to back. It's only there for the proofs, and the terms
 // that the claims use are defined in orders.stet.
@@ -197,17 +197,18 @@ internal fn Links.remove(edit self, node: Index) {
 
 // ## Moving ranges
 
-// Returns false if the range was at that place already.
-internal fn Links.splice(edit self, first: Index, last: Index, place: Place) -> Bool fails Refusal {
+// The range that a splice has to move. It's none if the range is at that place already.
+internal fn Links.range_to_splice(self, first: Index, last: Index, place: Place) -> Range?
+    fails Refusal {
   proved require @is_linked(first) and @is_linked(last) and @has_place(place)
-  claim if (old self).objection(first, last, place) is some(reason) {
-    fails reason and identical(self, old self)
-  } else {
-    succeeds and @orders == (old self).spliced(first, last, place)
+  claim if @objection(first, last, place) is some(reason) { fails reason } else { succeeds }
+  claim if succeeds {
+    if result is some(range) {
+      range.first == first and range.last == last and @can_move(range, place)
+    } else {
+      @spliced(first, last, place) == @orders
+    }
   }
-
-  claim @links_the_same_nodes(old self)
-  claim if succeeds { result == (@orders != old @orders) }
 
   range = @checked_range(first, last, place)
   gap = @gap(place)
@@ -220,14 +221,21 @@ internal fn Links.splice(edit self, first: Index, last: Index, place: Place) -> 
 
     // The range is put back where it was.
     proof move_to_own_edge(@orders, range.list, start, end, @offset(place))
-    return false
+    return none
   }
 
-  @move(range, gap, proof_only(@offset(place)))
+  range
+}
+
+internal fn Links.splice(edit self, range: Range, place: Place) {
+  proved require @can_move(range, place)
+  claim @orders == (old self).spliced(range.first, range.last, place) and @orders != old @orders
+  claim @links_the_same_nodes(old self)
+
+  @move(range, @gap(place), proof_only(@offset(place)))
 
   // The range has left its old position, so the orders really have changed.
-  prove @orders[range.list].get((old self).position(first)) != first
-  true
+  prove @orders[range.list].get((old self).position(range.first)) != range.first
 }
 
 // Walks from `first` to `last`, and fails unless they make a range that can be moved to `place`.

@@ -251,8 +251,16 @@ spec fn is_all_of(range: Range, run: [Index]) -> Bool {
   is_range_at(range, run, 0) and range.size == run.size
 }
 
-spec fn Links.has_range(self, range: Range) -> Bool {
+internal spec fn Links.has_range(self, range: Range) -> Bool {
   range.list < @orders.size and is_range_at(range, @orders[range.list], @position(range.first))
+}
+
+// The place is neither inside the range nor at its edge.
+internal spec fn Links.can_move(self, range: Range, place: Place) -> Bool {
+  start = @position(range.first)
+  @has_range(range)
+    and @has_place(place)
+    and not (@list_at(place) == range.list and start <= @offset(place) <= start + range.size)
 }
 
 spec fn is_gap_at(gap: Gap, order: [Index], at: Int) -> Bool {

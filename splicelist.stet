@@ -359,11 +359,12 @@ pub fn Store.splice(edit self, first: ItemId<T>, last: ItemId<T>, place: Place<T
     @links.orders == (old @links).spliced(start, end, in_links(place))
   }
 
-  // Cursors stay with their items and lists. A range only arrives at an end if it wasn't there.
+  // Ordinary cursors stay with their items and lists, and lane cursors are left in the gap. A range
+  // that stays where it was neither leaves nor arrives.
   claim if @links.orders == old @links.orders {
     identical(@cursors, old @cursors)
   } else {
-    @greets(start, end, old self)
+    @follows_move(start, end, old self)
   }
 
   // A splice into its own range is refused.
@@ -373,8 +374,11 @@ pub fn Store.splice(edit self, first: ItemId<T>, last: ItemId<T>, place: Place<T
 
   if not @has(first) { fail :no_such_first }
   if not @has(last) { fail :no_such_last }
-  has_moved = @links.splice(first.key.index, last.key.index, @link_place(place))
-  if has_moved { @cursors.greet(first.key.index, last.key.index, @links) }
+  target = @link_place(place)
+  range = @links.range_to_splice(first.key.index, last.key.index, target) else return
+  if @rosters.has_any(range.list) { @cursors.leave_range(range, @links) }
+  @links.splice(range, target)
+  @cursors.greet(range.first, range.last, @links)
 }
 
 // Cuts a list in two, and returns a new list with all that came after the place. It takes time in

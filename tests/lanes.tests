@@ -102,3 +102,60 @@ test "a list that reuses a removed one's memory has none of its lane cursors" {
   expect store.list_of_cursor(stranded) is none
   for worker in workers { expect store.list_of_cursor(worker) == lane }
 }
+
+test "a worker stays in its lane when its job is moved to a done list" {
+  var store = Store<Char>.new()
+  (lane, done) = (add_list(edit store, "ABC"), store.new_list())
+  (worker, player) = (store.open_lane_cursor(lane), store.open_cursor(lane))
+  a = item(store, 'A')
+  expect store.step(worker) == a and store.step(player) == a
+
+  store.splice(a, a, :back(done))
+  expect store.current(worker) is none and store.list_of_cursor(worker) == lane
+  expect store.up_next(worker) == item(store, 'B')
+  expect store.current(player) == a and store.list_of_cursor(player) == done
+  expect store.up_next(player) is none
+  expect rest_of_walk(edit store, worker) == "BC"
+}
+
+test "a worker comes again to a job that's moved to the back" {
+  var store = Store<Char>.new()
+  lane = add_list(edit store, "ABC")
+  worker = store.open_lane_cursor(lane)
+  a = try store.step(worker)
+  store.splice(a, a, :front(lane))
+  expect store.current(worker) == a
+
+  store.splice(a, a, :back(lane))
+  expect store.current(worker) is none and rest_of_walk(edit store, worker) == "BCA"
+}
+
+test "lane cursors on and between the items of a range are left in the gap that closes" {
+  var store = Store<Char>.new()
+  (lane, other) = (add_list(edit store, "ABCDE"), store.new_list())
+  (forward, backward) = (store.open_lane_cursor(lane), store.open_lane_cursor(lane, :backward))
+  for letter in "ABC".chars { expect store.step(forward) == item(store, letter) }
+  for letter in "ED".chars { expect store.step(backward) == item(store, letter) }
+
+  _ = store.remove(item(store, 'C'))
+  store.splice(item(store, 'B'), item(store, 'D'), :back(other))
+  expect store.up_next(forward) == item(store, 'E') and store.up_next(backward) == item(store, 'A')
+
+  x = store.insert('X', :before(item(store, 'E')))
+  expect store.up_next(forward) == x and store.up_next(backward) == x
+  store.turn(forward)
+  expect rest_of_walk(edit store, forward) == "A" and rest_of_walk(edit store, backward) == "XA"
+}
+
+test "a range that's spliced into a gap is ahead both ways, however the place was named" {
+  var store = Store<Char>.new()
+  lane = add_list(edit store, "ABC")
+  _ = add_list(edit store, "XY")
+  (forward, backward) = (store.open_lane_cursor(lane), store.open_lane_cursor(lane, :backward))
+  for cursor in [forward, backward] { store.seek(cursor, item(store, 'B')) }
+  _ = store.remove(item(store, 'B'))
+
+  place: Place<Char> = each(:after(item(store, 'A')), :before(item(store, 'C')))
+  store.splice(item(store, 'X'), item(store, 'Y'), place)
+  expect rest_of_walk(edit store, forward) == "XYC" and rest_of_walk(edit store, backward) == "YXA"
+}
