@@ -62,6 +62,12 @@ spec fn Stand.lane_node(self) -> Index? {
   if @kind is :lane and @position is :on(node) | :just_past(node) { node } else { none }
 }
 
+// How many nodes come before that one, if it's in this list.
+spec fn Stand.lane_position(self, list: Index, links: Links) -> Int? {
+  node = try @lane_node()
+  if links.is_linked(node) and links.owner(node) == list { links.position(node) } else { none }
+}
+
 // ## What each call does to a cursor
 
 // Due at this node, or if there's none, waiting in the list.
@@ -156,6 +162,14 @@ internal spec fn Stand.after_arrival(self, first: Index, last: Index, links: Lin
   } else {
     self
   }
+}
+
+// `links` still has the list in its old order.
+internal spec fn Stand.after_sort(self, list: Index, sorted: [Index], links: Links) -> Stand {
+  at = @lane_position(list, links) else return self
+  if @position is :just_past(_) { return @with_behind(sorted.get(at), list) }
+  if sorted.get(at) == @lane_node() { return self }
+  @with_behind(sorted.get(if @direction is :forward { at - 1 } else { at + 1 }), list)
 }
 
 internal spec fn Stand.after_list_removal(self, list: Index) -> Stand {

@@ -48,3 +48,28 @@ internal fn Cursors.recall(edit self, roster: [Index], list: Index, links: Links
     @move(id, Stand { ..stand, position: gap_past(behind, list) })
   }
 }
+
+// ## Sorting
+
+// A list is about to be relinked as `sorted`. Each of its lane cursors is to have as many nodes
+// behind it as it has now. They're moved a chain at a time, so a crowd of them doesn't slow a sort
+// down.
+internal fn Cursors.follow_sort(edit self, list: Index, sorted: [Index], links: Links) {
+  order = links.nodes_of(list)
+
+  // A chain's new spot may still hold one that has yet to move. So each first waits at :due, which
+  // lane cursors have no other use for.
+  for at, node in order { @move_lane_cursors(:just_past(node), :due(sorted[at])) }
+  for node in order { @move_lane_cursors(:due(node), :just_past(node)) }
+
+  for at, node in order {
+    if sorted[at] == node { continue }
+    @move_all(:on(node), gap_past(sorted.get(at - 1), list), :forward, :lane)
+    @move_all(:on(node), gap_past(sorted.get(at + 1), list), :backward, :lane)
+  }
+}
+
+fn Cursors.move_lane_cursors(edit self, from: Position, to: Position) {
+  @move_all(from, to, :forward, :lane)
+  @move_all(from, to, :backward, :lane)
+}

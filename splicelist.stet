@@ -475,9 +475,16 @@ pub fn Store.sort<T: Owned, E>(edit self, list: ListId<T>, before: fn(T, T) -> B
   claim if (old self).has_list(list) { never fails Refusal } else { fails :no_such_list }
   claim if fails { identical(self, old self) }
   claim identical(@items, old @items) and identical(@lists, old @lists)
-  claim identical(@cursors, old @cursors)
   claim every other: ListId<T> { other == list or @keeps_list(other, old self) }
   claim is_permutation(@order(list), (old self).order(list))
+
+  // Ordinary cursors stay with their items, and lane cursors keep their positions.
+  claim if succeeds {
+    @cursors.follows(
+      old @cursors,
+      stand => stand.after_sort(list.key.index, @order(list), old @links),
+    )
+  }
 
   // If `before` ranks the list's values consistently, they end up in order, and any that tie stay
   // in the order they had.
@@ -496,6 +503,7 @@ pub fn Store.sort<T: Owned, E>(edit self, list: ListId<T>, before: fn(T, T) -> B
     @items.is_used(node) and @links.position(node) == merge_sort.position(node, original)
   }
 
+  if @rosters.has_any(index) { @cursors.follow_sort(index, nodes, @links) }
   @links.reorder(index, nodes)
   prove @walk(list, :forward) == @handles(nodes)
 }

@@ -1,4 +1,4 @@
-import splicelist { Direction, Place, Store }
+import splicelist { Direction, ItemId, Place, Store }
 import ./letters { add_list, item, rest_of_walk, spelled }
 
 test "a lane cursor walks to the gap at the end, and back again" {
@@ -158,4 +158,38 @@ test "a range that's spliced into a gap is ahead both ways, however the place wa
   place: Place<Char> = each(:after(item(store, 'A')), :before(item(store, 'C')))
   store.splice(item(store, 'X'), item(store, 'Y'), place)
   expect rest_of_walk(edit store, forward) == "XYC" and rest_of_walk(edit store, backward) == "YXA"
+}
+
+type Incomparable {}
+
+test "a sort keeps the number of items behind each lane cursor, and a failed one moves none" {
+  var store = Store<Char>.new()
+  lane = add_list(edit store, "4231")
+  var cursors = List.filled_by(5, _ => store.open_lane_cursor(lane))
+  cursors.push(store.open_lane_cursor(lane, :backward))
+  for at, steps in [0, 1, 2, 4, 5, 1] {
+    for _ in 0..steps { _ = store.step(cursors[at]) }
+  }
+
+  expect store.sort(lane, (a, b) => {
+    if a == '1' or b == '1' { fail Incomparable {} }
+    a < b
+  }) fails Incomparable {}
+
+  expect letters_of(store, cursors.map(cursor => store.current(cursor))) == "-421-1"
+  expect letters_of(store, cursors.map(cursor => store.up_next(cursor))) == "423--3"
+
+  store.sort(lane, (a, b) => a < b)
+  expect letters_of(store, cursors.map(cursor => store.current(cursor))) == "--2---"
+  expect letters_of(store, cursors.map(cursor => store.up_next(cursor))) == "1134-4"
+}
+
+// A dash stands for none.
+fn letters_of(store: Store<Char>, items: [ItemId<Char>?]) -> Text {
+  var letters = ""
+  for found in items {
+    letters.push_char(if found is some(id) { store.get(id) else panic("it's gone") } else { '-' })
+  }
+
+  letters
 }
