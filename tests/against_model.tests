@@ -20,6 +20,7 @@ type Step =
   | join(Pick, Pick)
   | sort(Pick)
   | open_cursor(Pick, Direction)
+  | open_lane_cursor(Pick, Direction)
   | close_cursor(Pick)
   | step(Pick)
   | seek(Pick, Pick)
@@ -33,13 +34,15 @@ type Pair {
   cursors: List<CursorId<Int>> = [],
 }
 
-// Starts with two lists, each with three items and a cursor, so that even a few steps do something.
+// Starts with two lists, each with three items and a cursor of each kind, so that even a few steps
+// do something.
 fn Pair.new() -> Pair {
   var pair = Pair { store: Store.new() }
   for list in 0..2 {
     pair.apply(:new_list)
     for _ in 0..3 { pair.apply(:insert(:back(Pick(list)))) }
     pair.apply(:open_cursor(Pick(list), Direction.all[list]))
+    pair.apply(:open_lane_cursor(Pick(list), Direction.all[list]))
   }
 
   pair
@@ -79,6 +82,7 @@ fn Pair.apply_to_model(edit self, step: Step) -> List<Int> fails Refusal {
     :join(list, other) => @model.join(@list(list), @list(other))
     :sort(list) => @model.sort(@list(list), rank)
     :open_cursor(list, direction) => @model.open_cursor(@list(list), direction)
+    :open_lane_cursor(list, direction) => @model.open_lane_cursor(@list(list), direction)
     :close_cursor(cursor) => return [Int(@model.close_cursor(@cursor(cursor)))]
     :step(cursor) => return as_list(@model.step(@cursor(cursor)))
     :seek(cursor, item) => @model.seek(@cursor(cursor), @item(item))
@@ -102,6 +106,8 @@ fn Pair.apply_to_store(edit self, step: Step) -> List<Int> fails Refusal {
     :sort(list) => @store.sort(@lists[@list(list)], (a, b) => rank(a) < rank(b))
     :open_cursor(list, direction) =>
       @cursors.push(@store.open_cursor(@lists[@list(list)], direction))
+    :open_lane_cursor(list, direction) =>
+      @cursors.push(@store.open_lane_cursor(@lists[@list(list)], direction))
     :close_cursor(cursor) => return [Int(@store.close_cursor(@cursors[@cursor(cursor)]))]
     :step(cursor) => {
       item = @store.step(@cursors[@cursor(cursor)]) else return []
@@ -162,7 +168,7 @@ fn Pair.compare_cursors(self) {
   for number, cursor in @model.cursors {
     id = @cursors[number]
     expect store.direction(id) == cursor.direction
-    expect store.current(id) == if cursor.stand is :on(item) { some(@items[item]) } else { none }
+    expect store.current(id) == plain.current(number).map(item => @items[item])
     expect store.list_of_cursor(id) == plain.list_of_cursor(number).map(list => @lists[list])
     next = plain.step(number).map(item => @items[item])
     expect store.up_next(id) == next and store.step(id) == next
@@ -174,10 +180,56 @@ test "a store agrees with the model" (steps: List<Step>) {
   for step in steps { pair.apply(step) }
 }
 
+// Puts a lane cursor on every item and in every gap, facing each way.
+fn Pair.fill_with_lane_cursors(edit self) {
+  for list in @model.lists.keys() {
+    for direction in Direction.all {
+      @apply(:open_lane_cursor(Pick(list), direction))
+      for item in copy @model.lists[list] {
+        @open_lane_cursor_on(item, list, direction)
+
+        // A cursor gets into a gap by losing its item.
+        @apply(
+          :insert(if direction is :forward { :after(Pick(item)) } else { :before(Pick(item)) })
+        )
+        @open_lane_cursor_on(@items.size - 1, list, direction)
+        @apply(:remove(Pick(@items.size - 1)))
+      }
+    }
+  }
+}
+
+fn Pair.open_lane_cursor_on(edit self, item: Int, list: Int, direction: Direction) {
+  @apply(:open_lane_cursor(Pick(list), direction))
+  @apply(:seek(Pick(@cursors.size - 1), Pick(item)))
+}
+
+test "every other edit agrees with the model, with lane cursors everywhere" {
+  var pair = Pair()
+  for _ in 0..3 { pair.apply(:insert(:back(0))) }
+  pair.apply(:new_list)
+  pair.fill_with_lane_cursors()
+
+  var steps = List<Step>()
+  for at in 0..9 {
+    pick = Pick(at)
+    steps += [:remove(pick), :remove_list(pick), :sort(pick), :join(pick / 3, pick % 3)]
+    for place in [PickedPlace.before(pick), :after(pick), :front(pick), :back(pick)] {
+      steps += [:insert(place), :split(place)]
+    }
+  }
+
+  for step in steps {
+    var trial = copy pair
+    trial.apply(step)
+  }
+}
+
 test "every splice among a few items agrees with the model" {
   var pair = Pair()
   pair.apply(:insert(:back(0)))
   pair.apply(:new_list)
+  pair.fill_with_lane_cursors()
   for first in 0..7 {
     for last in 0..7 {
       for at in 0..7 {
@@ -193,7 +245,7 @@ test "every splice among a few items agrees with the model" {
 
 // Generated steps soon remove nearly everything. These runs keep enough alive to stay busy.
 test "a store agrees with the model over a long run" {
-  var rng = random.new(u64(each(0..20)))
+  var rng = random.new(u64(each(0..40)))
   var pair = Pair()
   for _ in 0..400 { pair.apply(pair.random_step(edit rng)) }
 }
@@ -203,7 +255,7 @@ fn Pair.random_step(self, edit rng: random.Rng) -> Step {
   list = random_pick(edit rng, @model.lists.keys())
   place = @random_place(edit rng)
   cursor = random_pick(edit rng, @model.cursors.keys())
-  match rng.below(68) {
+  match rng.below(74) {
     0 => :new_list
     1 => :remove_list(list)
     2..=6 => :remove(item)
@@ -216,6 +268,8 @@ fn Pair.random_step(self, edit rng: random.Rng) -> Step {
     29..=44 => :step(cursor)
     45 | 46 => :seek(cursor, item)
     47..=50 => :turn(cursor)
+    51..=53 => :open_lane_cursor(list, Direction.all[rng.below(2)])
+    54..=56 => :seek(cursor, @random_item_near(edit rng, cursor))
     else => :insert(place)
   }
 }
@@ -224,6 +278,13 @@ fn Pair.random_step(self, edit rng: random.Rng) -> Step {
 fn Pair.random_companion(self, edit rng: random.Rng, pick: Pick) -> Pick {
   spot = @model.find(@item(pick)) else return pick
   random_pick(edit rng, @model.lists[spot.list])
+}
+
+// Usually an item of the cursor's list, which a lane cursor can be put on too.
+fn Pair.random_item_near(self, edit rng: random.Rng, pick: Pick) -> Pick {
+  if not @model.cursors.has(@cursor(pick)) { return pick }
+  list = @model.list_of_cursor(@cursor(pick)) else return pick
+  random_pick(edit rng, @model.lists[list])
 }
 
 fn Pair.random_place(self, edit rng: random.Rng) -> PickedPlace {

@@ -5,8 +5,15 @@ import splicelist { Direction, Refusal }
 
 pub type Place = before(Int) | after(Int) | front(Int) | back(Int)
 
-// Where a cursor is: at an item that it has or hasn't reached yet, or at an end of a list.
-pub type Stand = on(Int) | about_to_reach(Int) | at_start(Int) | at_finish(Int)
+// An ordinary cursor is at an item that it has or hasn't reached yet, or at an end of a list. A
+// lane cursor is on the item at a position, or in the gap in front of that position.
+pub type Stand =
+  | on(Int)
+  | about_to_reach(Int)
+  | at_start(Int)
+  | at_finish(Int)
+  | lane_item(Spot)
+  | lane_gap(Spot)
 
 pub data Cursor { stand: Stand, direction: Direction }
 
@@ -46,11 +53,43 @@ fn Model.put(edit self, items: [Int], spot: Spot) {
   others = @items_of(spot.list)
   @lists[spot.list] = others[..spot.at] + items + others[spot.at..]
   for _, edit cursor in @cursors {
+    cursor.make_room(spot, items.size)
     if cursor.stand != :at_finish(spot.list) { continue }
     if cursor.direction is :forward and spot.at == others.size and items.first() is some(item) {
       cursor.stand = :about_to_reach(item)
     } else if cursor.direction is :backward and spot.at == 0 and items.last() is some(item) {
       cursor.stand = :about_to_reach(item)
+    }
+  }
+}
+
+// What's put into a lane cursor's own gap lands ahead of it.
+fn Cursor.make_room(edit self, spot: Spot, count: Int) {
+  match @stand {
+    :lane_item(own) if own.list == spot.list and own.at >= spot.at => {
+      @stand = :lane_item(Spot { ..own, at: own.at + count })
+    }
+    :lane_gap(own) if own.list == spot.list => {
+      if own.at > spot.at or (own.at == spot.at and @direction is :backward) {
+        @stand = :lane_gap(Spot { ..own, at: own.at + count })
+      }
+    }
+    else => {}
+  }
+}
+
+// Some items have been taken out, starting at a spot. The lane cursors on them, between them or
+// beside them are left in the gap that closes.
+fn Model.close_gap(edit self, spot: Spot, count: Int) {
+  for _, edit cursor in @cursors {
+    match cursor.stand {
+      :lane_item(own) if own.list == spot.list and own.at >= spot.at + count => {
+        cursor.stand = :lane_item(Spot { ..own, at: own.at - count })
+      }
+      :lane_item(own) | :lane_gap(own) if own.list == spot.list and own.at >= spot.at => {
+        cursor.stand = :lane_gap(Spot { ..own, at: max(spot.at, own.at - count) })
+      }
+      else => {}
     }
   }
 }
@@ -81,6 +120,7 @@ pub fn Model.remove(edit self, item: Int) -> Int? {
     }
   }
 
+  @close_gap(spot, 1)
   @lists[spot.list].remove(spot.at)
 }
 
@@ -99,12 +139,18 @@ pub fn Model.splice(edit self, first: Int, last: Int, place: Place) {
   // A range that stays where it was doesn't count as arriving there.
   lists_before = copy @lists
   @lists[start.list].remove_range(start.at, end.at + 1)
-  if @spot_for(place) == start { @lists = lists_before } else { @put(range, @spot_for(place)) }
+  if @spot_for(place) == start {
+    @lists = lists_before
+  } else {
+    @close_gap(start, range.size)
+    @put(range, @spot_for(place))
+  }
 }
 
 pub fn Model.split(edit self, place: Place) {
   spot = @spot_for(place)
   rest = @lists[spot.list].split_off(spot.at)
+  @close_gap(spot, rest.size)
   @new_list()
   @lists[@lists_made - 1] = rest
 }
@@ -114,11 +160,21 @@ pub fn Model.join(edit self, list: Int, other: Int) {
   items = @items_of(other)
   if list == other { fail Refusal.same_list }
   @lists[other] = []
+  @close_gap(Spot { list: other, at: 0 }, items.size)
   @put(items, end)
 }
 
 pub fn Model.sort(edit self, list: Int, key: fn(Int) -> Int) {
-  @lists[list] = @items_of(list).sorted_by(item => key(item))
+  original = copy @items_of(list)
+  @lists[list] = original.sorted_by(item => key(item))
+
+  // A lane cursor whose item has moved is in the gap with as many items behind it.
+  for _, edit cursor in @cursors {
+    :lane_item(own) = cursor.stand else continue
+    if own.list == list and @lists[list][own.at] != original[own.at] {
+      cursor.stand = :lane_gap(Spot { ..own, at: own.at + Int(cursor.direction is :backward) })
+    }
+  }
 }
 
 fn Model.cursor(self, number: Int) -> Cursor {
@@ -140,6 +196,12 @@ pub fn Model.open_cursor(edit self, list: Int, direction: Direction) {
   @cursors_made += 1
 }
 
+pub fn Model.open_lane_cursor(edit self, list: Int, direction: Direction) {
+  start = @spot_for(if direction is :forward { :front(list) } else { :back(list) })
+  @cursors[@cursors_made] = Cursor { stand: :lane_gap(start), direction }
+  @cursors_made += 1
+}
+
 pub fn Model.close_cursor(edit self, number: Int) -> Bool {
   @cursors.swap_remove(number) is not none
 }
@@ -153,20 +215,43 @@ pub fn Model.step(edit self, number: Int) -> Int? {
   }
 
   if cursor.stand is :about_to_reach(item) { cursor.stand = :on(item) }
+  if cursor.stand is :lane_item(own) {
+    cursor.stand = :lane_gap(Spot { ..own, at: own.at + Int(cursor.direction is :forward) })
+  }
+
+  if cursor.stand is :lane_gap(own) and @lists.get(own.list) is some(items) {
+    at = own.at - Int(cursor.direction is :backward)
+    if 0 <= at < items.size { cursor.stand = :lane_item(Spot { ..own, at }) }
+  }
+
   @cursors[number] = cursor
-  if cursor.stand is :on(item) { item } else { none }
+  @current(number)
+}
+
+pub fn Model.current(self, number: Int) -> Int? {
+  match @cursor(number).stand {
+    :on(item) => item
+    :lane_item(own) => @lists[own.list][own.at]
+    else => none
+  }
 }
 
 pub fn Model.list_of_cursor(self, number: Int) -> Int? {
   match @cursor(number).stand {
     :on(item) | :about_to_reach(item) => @spot_of(item).list
     :at_start(list) | :at_finish(list) => if @lists.has(list) { list } else { none }
+    :lane_item(own) | :lane_gap(own) => if @lists.has(own.list) { own.list } else { none }
   }
 }
 
 pub fn Model.seek(edit self, number: Int, item: Int) {
-  _ = (@cursor(number), @spot_of(item))
-  @cursors[number].stand = :on(item)
+  (cursor, spot) = (@cursor(number), @spot_of(item))
+  if cursor.stand is :lane_item(own) | :lane_gap(own) {
+    if own.list != spot.list { fail Refusal.outside_lane }
+    @cursors[number].stand = :lane_item(spot)
+  } else {
+    @cursors[number].stand = :on(item)
+  }
 }
 
 pub fn Model.turn(edit self, number: Int) {
@@ -177,6 +262,7 @@ pub fn Model.turn(edit self, number: Int) {
     :about_to_reach(item) => @beyond(@spot_of(item), direction)
     :at_start(list) => :at_finish(list)
     :at_finish(list) => :at_start(list)
+    :lane_item(_) | :lane_gap(_) => cursor.stand
   }
 
   @cursors[number] = Cursor { stand, direction }
