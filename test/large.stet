@@ -2,7 +2,7 @@
 // that walked a whole list, or every cursor, where it shouldn't would take hours here.
 
 import random
-import splicelist { ItemId, ListId, Store }
+import splicelist { CursorId, ItemId, ListId, Store }
 
 const count = 1_000_000
 
@@ -87,6 +87,71 @@ fn remove_list_under_cursors(edit store: Store<Int>, list: ListId<Int>) {
   }
 }
 
+// Gives every job a lane cursor, and has a worker move each job to a done list, which sweeps them
+// into one crowd. Then checks that they've all stayed in the lane.
+fn work_under_lane_cursors(edit store: Store<Int>) {
+  (lane, done) = (store.new_list(), store.new_list())
+  jobs = List.filled_by(count, value => store.insert(value, :back(lane)))
+  cursors = lane_cursors_on(edit store, lane, jobs)
+  worker = store.open_lane_cursor(lane)
+  while store.step(worker) is some(job) { store.splice(job, job, :back(done)) }
+  check_counts_up(store, done)
+
+  store.join(lane, done)
+  for cursor in cursors {
+    if store.step(cursor) != jobs[0] { panic("a lane cursor missed an arrival") }
+  }
+}
+
+// Gives every item a lane cursor, and checks where each is after a sort, a split and a join.
+fn rearrange_under_lane_cursors(edit store: Store<Int>) {
+  lane = store.new_list()
+  items = List.filled_by(count, value => store.insert(value, :front(lane)))
+  cursors = lane_cursors_on(edit store, lane, items.reversed())
+  store.sort(lane, (a, b) => a < b)
+  rest = store.split(:before(items[count / 4]))
+  for at, cursor in cursors {
+    if store.up_next(cursor) != items[..count / 4].get(at) { panic("a lane cursor lost its place") }
+  }
+
+  store.join(rest, lane)
+  for cursor in cursors {
+    if store.list_of_cursor(cursor) != lane { panic("a lane cursor left its list") }
+    _ = store.close_cursor(cursor)
+  }
+}
+
+// Makes the calls that mustn't visit each lane cursor, again and again, in a short list with a
+// crowd in one of its gaps. That includes each split or join in which this list loses nothing.
+fn edit_beside_idle_lane_cursors(edit store: Store<Int>) {
+  lane = store.new_list()
+  items = List.filled_by(3, value => store.insert(value, :back(lane)))
+  cursors = lane_cursors_on(edit store, lane, List.filled(count, items[1]))
+  _ = store.remove(items[1])
+  for _ in 0..count {
+    store.sort(lane, (a, b) => a > b)
+    store.sort(lane, (a, b) => a < b)
+    empty = store.split(:back(lane))
+    extra = store.insert(3, :back(empty))
+    store.join(lane, empty)
+    _ = (store.remove(extra), store.remove_list(empty))
+  }
+
+  for cursor in cursors {
+    if store.step(cursor) != items[2] { panic("an idle lane cursor was moved") }
+  }
+}
+
+fn lane_cursors_on(
+  edit store: Store<Int>,
+  lane: ListId<Int>,
+  items: [ItemId<Int>],
+) -> List<CursorId<Int>> {
+  cursors = items.map(_ => store.open_lane_cursor(lane))
+  for at, item in items { store.seek(cursors[at], item) }
+  cursors
+}
+
 fn main() {
   var store = Store<Int>.new(), items = List<ItemId<Int>>(), rng = random.new(1)
   list = store.new_list()
@@ -136,4 +201,7 @@ fn main() {
     () => remove_list_under_cursors(edit store, list),
   )
   timed("edit beside two million idle cursors", () => edit_beside_idle_cursors(edit store))
+  timed("work a lane, with a lane cursor on every job", () => work_under_lane_cursors(edit store))
+  timed("sort, split and join under lane cursors", () => rearrange_under_lane_cursors(edit store))
+  timed("edit beside a million idle lane cursors", () => edit_beside_idle_lane_cursors(edit store))
 }

@@ -10,6 +10,8 @@ const rounds = 30_000
 const patterns = 600
 const time_limit = 2s
 
+type Kind = ordinary | lane
+
 type End = front | back
 
 // Where a range is to go. Most splices to these are refused.
@@ -30,12 +32,14 @@ type Call =
   | seek(End)
   | reopen(Direction)
 
-fn all_calls() -> List<Call> {
+// A split or a join may take a step for each lane cursor, so those are left out among them.
+fn all_calls(kind: Kind) -> List<Call> {
   var calls: List<Call> = [:sort_if_short, :remove_list, :step, :turn]
   for direction in Direction.all { calls.push(:reopen(direction)) }
   for end in End.all {
     calls += [:insert(end), :remove(end), :move_to_other_end(end), :lend(end), :take_back(end)]
-    calls += [:split_and_join(end), :seek(end)]
+    if kind is :ordinary { calls.push(:split_and_join(end)) }
+    calls.push(:seek(end))
     for direction in Direction.all {
       for target in Target.all { calls.push(:splice_neighbors(end, direction, target)) }
     }
@@ -50,25 +54,39 @@ type Scene {
   list: ListId<Int>,
   other: ListId<Int>,
   cursors: List<CursorId<Int>>,
+  kind: Kind,
   turns: Int = 0,
 }
 
-// Facing each way, there's a cursor on every item, and as many again both unstarted and waiting.
-fn Scene.new() -> Scene {
+fn open(
+  edit store: Store<Int>,
+  list: ListId<Int>,
+  direction: Direction,
+  kind: Kind,
+) -> CursorId<Int> {
+  match kind {
+    :ordinary => store.open_cursor(list, direction)
+    :lane => store.open_lane_cursor(list, direction)
+  }
+}
+
+// Facing each way, there's a cursor on every item, and as many again at each end.
+fn Scene.new(kind: Kind) -> Scene {
   var store = Store<Int>.new(), cursors = List<CursorId<Int>>()
   list = store.new_list()
   other = store.new_list()
   for value in 0..crowd {
     item = store.insert(value, :back(list))
     for direction in Direction.all {
-      (on_item, waiting) = (store.open_cursor(list, direction), store.open_cursor(list, direction))
+      on_item = open(edit store, list, direction, kind)
+      waiting = open(edit store, list, direction, kind)
       store.seek(on_item, item)
       store.turn(waiting)
-      cursors += [on_item, waiting, store.open_cursor(list, direction)]
+      cursors += [on_item, waiting, open(edit store, list, direction, kind)]
     }
   }
 
-  Scene { store, list, other, cursors }
+  Scene { store, list, other, cursors, kind }
 }
 
 fn Scene.item_at(self, end: End) -> ItemId<Int>? {
@@ -125,7 +143,7 @@ fn Scene.make(edit self, call: Call) {
     :seek(end) => @store.seek(@cursors[at], @item_at(end) else return)
     :reopen(direction) => {
       _ = @store.close_cursor(@cursors[at])
-      @cursors[at] = @store.open_cursor(@list, direction)
+      @cursors[at] = open(edit @store, @list, direction, @kind)
     }
   }
 }
@@ -143,12 +161,14 @@ fn is_quick(pattern: [Call], original: Scene) -> Bool {
 
 fn main() -> u8 {
   var rng = random.new(1)
-  (scene, calls) = (Scene(), all_calls())
-  for _ in 0..patterns {
-    pattern = List.filled_by(1 + rng.below(4), _ => calls[rng.below(calls.size)])
-    if not is_quick(pattern, scene) {
-      Console.print("{rounds} rounds of {pattern} took over {time_limit}")
-      return 1
+  for kind in Kind.all {
+    (scene, calls) = (Scene(kind), all_calls(kind))
+    for _ in 0..patterns {
+      pattern = List.filled_by(1 + rng.below(4), _ => calls[rng.below(calls.size)])
+      if not is_quick(pattern, scene) {
+        Console.print("{rounds} rounds of {pattern} among {kind} cursors took over {time_limit}")
+        return 1
+      }
     }
   }
 
