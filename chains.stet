@@ -221,9 +221,9 @@ spec fn Cursors.first_in(self, stand: Stand) -> Index? {
   of_kind = if stand.kind is :lane { @lane } else { @ordinary }
   chains = match stand.position {
     :unstarted(list) => try of_kind.unstarted.get(list)
-    :on(node) => try of_kind.on.get(node)
+    :on(node) => (try of_kind.by_node.get(node)).on
     :just_past(node) => try of_kind.just_past.get(node)
-    :due(node) => try of_kind.due.get(node)
+    :due(node) => (try of_kind.by_node.get(node)).due
     :waiting(list) => try of_kind.waiting.get(list)
     :stranded => of_kind.stranded
   }

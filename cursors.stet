@@ -35,13 +35,15 @@ type Chain { first: Index? = none }
 // The cursors that are at one position.
 type Chains { forward: Chain = Chain {}, backward: Chain = Chain {} }
 
+// These share an entry, since a removal needs both.
+type NodeChains { on: Chains = Chains {}, due: Chains = Chains {} }
+
 // The chains of one kind of cursor, by node or by list. Each of these only grows as far as a cursor
 // has gone, so a kind that isn't used takes no room.
 type Table {
   unstarted: List<Chains> = [],
-  on: List<Chains> = [],
+  by_node: List<NodeChains> = [],
   just_past: List<Chains> = [],
-  due: List<Chains> = [],
   waiting: List<Chains> = [],
   stranded: Chains = Chains {},
 }
@@ -268,9 +270,9 @@ fn Cursors.first_at(self, stand: Stand) -> Index? {
   of_kind = if stand.kind is :lane { @lane } else { @ordinary }
   chains = match stand.position {
     :unstarted(list) => try of_kind.unstarted.get(list)
-    :on(node) => try of_kind.on.get(node)
+    :on(node) => (try of_kind.by_node.get(node)).on
     :just_past(node) => try of_kind.just_past.get(node)
-    :due(node) => try of_kind.due.get(node)
+    :due(node) => (try of_kind.by_node.get(node)).due
     :waiting(list) => try of_kind.waiting.get(list)
     :stranded => of_kind.stranded
   }
@@ -283,12 +285,17 @@ fn Cursors.chain(edit self, stand: Stand) -> edit Chain {
   edit of_kind = if stand.kind is :lane { @lane } else { @ordinary }
   match stand.position {
     :unstarted(list) => chains_at(edit of_kind.unstarted, list).facing(stand.direction)
-    :on(node) => chains_at(edit of_kind.on, node).facing(stand.direction)
+    :on(node) => of_kind.node_chains(node).on.facing(stand.direction)
     :just_past(node) => chains_at(edit of_kind.just_past, node).facing(stand.direction)
-    :due(node) => chains_at(edit of_kind.due, node).facing(stand.direction)
+    :due(node) => of_kind.node_chains(node).due.facing(stand.direction)
     :waiting(list) => chains_at(edit of_kind.waiting, list).facing(stand.direction)
     :stranded => of_kind.stranded.facing(stand.direction)
   }
+}
+
+fn Table.node_chains(edit self, node: Index) -> edit NodeChains {
+  @by_node.grow_to(Int(node) + 1, NodeChains {})
+  @by_node[node]
 }
 
 fn chains_at(edit column: List<Chains>, index: Index) -> edit Chains {
@@ -297,9 +304,7 @@ fn chains_at(edit column: List<Chains>, index: Index) -> edit Chains {
 }
 
 // If this is false, no cursor of the table's kind names the node.
-fn Table.reaches(self, node: Index) -> Bool {
-  node < @on.size or node < @just_past.size or node < @due.size
-}
+fn Table.reaches(self, node: Index) -> Bool { node < @by_node.size or node < @just_past.size }
 
 fn Chains.facing(self, direction: Direction) -> edit Chain {
   if direction is :forward { @forward } else { @backward }
@@ -325,6 +330,7 @@ fn Cursors.move_all(edit self, from: Position, to: Position, direction: Directio
   claim terminates
 
   source = Stand { position: from, direction, kind }
+  if @first_at(source) is none { return }
   target = Stand { ..source, position: to }
   if @is_longer(source, target) { @swap_chains(source, target) }
   while @first_at(source) is some(id) {
