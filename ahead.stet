@@ -42,7 +42,7 @@ internal proof fn ahead_of_its_node(stand: Stand, node: Index, links: Links) {
 
 // A removal takes its own node out of what's ahead of a cursor, and nothing else.
 internal proof fn removal_skips_nothing(stand: Stand, node: Index, before: Links, after: Links) {
-  require stand.is_in(before) and after.is_without(node, before)
+  require stand.is_in(before) and stand.suits_its_kind() and after.is_without(node, before)
 
   spec resumed = stand.after_removal(node, before)
   claim resumed.ahead(after) == stand.ahead(before).filter(other => other != node)
@@ -58,7 +58,9 @@ internal proof fn removal_skips_nothing(stand: Stand, node: Index, before: Links
     beyond_is_the_next(node, stand.direction, before)
   }
 
-  if resumed.position is :on(other) | :due(other) {
+  node_is_in_place(before.owner(node), before.position(node), before)
+  if stand.lane_node() == node { gap_is_just_short(stand, node, before) }
+  if resumed.position is :on(other) | :just_past(other) | :due(other) {
     steps_after_removal(node, other, stand.direction, before, after)
   }
 
@@ -95,6 +97,79 @@ internal proof fn turn_trades_sides(stand: Stand, links: Links) {
     == links.walk(stand.list(links), stand.direction).size + here.size
 }
 
+// ## Lane cursors
+
+// Whether a node is among those ahead of a cursor, in terms that are easier to follow through a
+// move.
+internal spec fn Stand.has_ahead(self, node: Index, links: Links) -> Bool {
+  match @position {
+    :unstarted(list) => links.is_linked(node) and links.owner(node) == list
+    :due(own) if own == node => true
+    :on(own) | :just_past(own) | :due(own) => {
+      if @direction is :forward { links.precedes(own, node) } else { links.precedes(node, own) }
+    }
+    :waiting(_) | :stranded => false
+  }
+}
+
+internal proof fn has_ahead_agrees(stand: Stand, node: Index, links: Links) {
+  require stand.is_in(links)
+  claim stand.has_ahead(node, links) == any other in stand.ahead(links) { other == node }
+
+  if stand.position is :stranded { return }
+  ahead_is_the_rest(stand, links)
+  walk = links.walk(stand.list(links), stand.direction)
+  steps = links.steps_to(node, stand.direction)
+  if links.is_linked(node) and links.owner(node) == stand.list(links) {
+    prove 0 <= steps < walk.size and every at, other in walk { (other == node) == (at == steps) }
+    prove stand.has_ahead(node, links) == (steps >= stand.passed(links))
+    prove if steps >= stand.passed(links) {
+      stand.ahead(links)[steps - stand.passed(links)] == node
+    }
+  } else {
+    prove every other in walk { other != node }
+  }
+}
+
+// When a span's nodes leave, a lane cursor stays in its list, and has every other node still ahead.
+internal proof fn departure_misses_nothing(span: Span, before: Links, after: Links) {
+  require after.keeps_all_but(span, before) and after.orders.size == before.orders.size
+  claim every stand: Stand {
+    if stand.kind is :lane and stand.suits_its_kind() and stand.is_in(before) {
+      left = stand.after_departure(span, before)
+      left.is_in(after) and left.lane(after) == stand.lane(before) and every node: Index {
+        if stand.has_ahead(node, before) and not before.is_within(node, span) {
+          left.has_ahead(node, after)
+        }
+      }
+    }
+  }
+
+  gap = before.gap_left_by(span)
+  if gap.previous is not none { node_is_in_place(span.list, span.start - 1, before) }
+  if gap.next is not none { node_is_in_place(span.list, span.end, before) }
+}
+
+// When the back of a list has gone to another, bringing its lane cursors back is the same as having
+// left them behind.
+internal proof fn recall_is_a_departure(span: Span, before: Links, after: Links) {
+  require span.list < before.orders.size
+    and 0 <= span.start <= span.end == before.orders[span.list].size
+  require after.keeps_all_but(span, before)
+    and after.walk(span.list, :forward) == before.orders[span.list][..span.start]
+  require every node: Index {
+    if before.is_within(node, span) { after.owner(node) != span.list }
+  }
+
+  claim every stand: Stand {
+    if stand.suits_its_kind() and stand.is_in(before) {
+      has_strayed = stand.lane(before) == span.list and not stand.is_in_list(span.list, after)
+      stand.after_departure(span, before)
+        == if has_strayed { stand.at_back(span.list, after) } else { stand }
+    }
+  }
+}
+
 // ## A cursor's place as a list and a count
 
 spec fn Stand.list(self, links: Links) -> Index {
@@ -128,6 +203,14 @@ proof fn beyond_is_the_next(node: Index, direction: Direction, links: Links) {
   spec stand = Stand { position: beyond(node, direction, links), direction, kind: :ordinary }
   claim stand.is_in(links) and stand.list(links) == links.owner(node)
   claim stand.passed(links) == links.steps_to(node, direction) + 1
+}
+
+proof fn gap_is_just_short(stand: Stand, node: Index, links: Links) {
+  require links.is_linked(node)
+
+  spec left = stand.in_gap(links.gap_left_by(links.span(node, node)))
+  claim left.is_in(links) and left.list(links) == links.owner(node)
+  claim left.passed(links) == links.steps_to(node, stand.direction)
 }
 
 proof fn rest_without(walk: [Index], passed: Int, gone: Int) {

@@ -68,6 +68,20 @@ spec fn Stand.lane_position(self, list: Index, links: Links) -> Int? {
   if links.is_linked(node) and links.owner(node) == list { links.position(node) } else { none }
 }
 
+// It's a lane cursor, and its node is in the span.
+spec fn Stand.is_among(self, span: Span, links: Links) -> Bool {
+  @lane_node() is some(node) and links.is_within(node, span)
+}
+
+// The list that a lane cursor is in.
+internal spec fn Stand.lane(self, links: Links) -> Index? {
+  if @kind is :lane and @position is not :stranded { @list(links) } else { none }
+}
+
+internal spec fn Cursors.lane_of(self, id: Index, links: Links) -> Index? {
+  (try @stand(id)).lane(links)
+}
+
 // ## What each call does to a cursor
 
 // Due at this node, or if there's none, waiting in the list.
@@ -130,22 +144,13 @@ internal spec fn Stand.after_turn(self, links: Links) -> Stand {
 
 // `links` still has the node.
 internal spec fn Stand.after_removal(self, node: Index, links: Links) -> Stand {
-  if @kind is :lane {
-    return if @lane_node() == node { @in_gap(links.gap_left_by(node, node)) } else { self }
-  }
-
+  if @kind is :lane { return @after_departure(links.span(node, node), links) }
   if @position == :on(node) or @position == :due(node) { @past(node, links) } else { self }
 }
 
-// `links` still has the nodes from `first` to `last` in their old place.
-internal spec fn Stand.after_departure(self, first: Index, last: Index, links: Links) -> Stand {
-  is_left = @lane_node() is some(node) and links.is_between(first, node, last)
-  if is_left { @in_gap(links.gap_left_by(first, last)) } else { self }
-}
-
-// `links` already has the back of `list` in `rest`.
-internal spec fn Stand.after_split(self, list: Index, rest: Index, links: Links) -> Stand {
-  if @kind is :lane and @is_in_list(rest, links) { @at_back(list, links) } else { self }
+// `links` still has the span's nodes in their old place.
+internal spec fn Stand.after_departure(self, span: Span, links: Links) -> Stand {
+  if @is_among(span, links) { @in_gap(links.gap_left_by(span)) } else { self }
 }
 
 spec fn Stand.at_back(self, list: Index, links: Links) -> Stand {
@@ -190,6 +195,41 @@ internal spec fn Stand.after_losing(self, list: Index, links: Links) -> Stand {
 internal spec fn Cursors.follows(self, before: Cursors, change: fn(Stand) -> Stand) -> Bool {
   @has_the_same_keys(before) and every id: Index {
     if before.stand(id) is some(stand) { @stand(id) == change(stand) } else { @stand(id) is none }
+  }
+}
+
+// Those of these cursors that had left the list are at its back, and all others are where they
+// were.
+internal spec fn Cursors.has_recalled(
+  self,
+  ids: [Index],
+  list: Index,
+  links: Links,
+  before: Cursors,
+) -> Bool {
+  @has_the_same_keys(before) and every id: Index {
+    if before.stand(id) is some(stand)
+        and not stand.is_in_list(list, links)
+        and any member in ids { member == id } {
+      @stand(id) == stand.at_back(list, links)
+    } else {
+      @stand(id) == before.stand(id)
+    }
+  }
+}
+
+// Partway through a sort, a lane cursor that's in a gap waits at the node that will be behind it.
+spec fn Stand.parked(self, list: Index, sorted: [Index], links: Links) -> Stand {
+  at = @lane_position(list, links) else return self
+  node = sorted.get(at) else return self
+  if @position is :just_past(_) { Stand { ..self, position: :due(node) } } else { self }
+}
+
+spec fn Stand.unparked(self, nodes: [Index]) -> Stand {
+  if @kind is :lane and @position is :due(node) and any member in nodes { member == node } {
+    Stand { ..self, position: :just_past(node) }
+  } else {
+    self
   }
 }
 

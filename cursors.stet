@@ -4,7 +4,10 @@
 part ahead, chains, lanes
 
 import ./arena { Arena, Index, Key }
-import ./links { Direction, Gap, Links, Range, steps_after_removal, walks_after_removal }
+import ./links {
+  Direction, Gap, Links, Range, Span, node_is_in_place, range_is_in_place, steps_after_removal,
+  walks_after_removal,
+}
 
 // An ordinary cursor goes wherever its node goes, and a lane cursor stays in its list.
 pub type Kind = ordinary | lane

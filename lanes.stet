@@ -28,9 +28,28 @@ fn Cursors.leave_in_gap(edit self, node: Index, gap: Gap) {
 
 // Leaves behind the lane cursors of a range that's about to be moved.
 internal fn Cursors.leave_range(edit self, range: Range, links: Links) {
+  proved require @are_chained() and links.has_range(range)
+  claim @are_chained()
+  claim @follows(
+    old self,
+    stand => stand.after_departure(links.span(range.first, range.last), links),
+  )
+
+  spec start = links.position(range.first)
+  proof range_is_in_place(range, links)
   gap = links.gap_around(range.first, range.last)
   var upcoming: Index? = range.first
-  for _ in 0..range.size {
+  for done in 0..range.size {
+    invariant @are_chained() and upcoming == links.orders[range.list].get(start + done)
+    invariant @follows(old self, stand => {
+      if stand.is_among(Span { list: range.list, start, end: start + done }, links) {
+        stand.in_gap(gap)
+      } else {
+        stand
+      }
+    })
+
+    proof node_is_in_place(range.list, start + done, links)
     node = upcoming else panic("a range has as many nodes as its size")
     @leave_in_gap(node, gap)
     upcoming = links.next(node)
@@ -40,8 +59,15 @@ internal fn Cursors.leave_range(edit self, range: Range, links: Links) {
 // A list has just lost some nodes from its back. Any of its lane cursors that went with them are
 // brought back to the gap there.
 internal fn Cursors.recall(edit self, roster: [Index], list: Index, links: Links) {
+  proved require @are_chained() and list < links.orders.size
+  proved require every id in roster { @stand(id) is some(stand) and stand.is_in(links) }
+  claim @are_chained() and @has_recalled(roster, list, links, old self)
+
   gap = links.gap(:back(list))
-  for id in roster {
+  prove if gap.previous is some(node) { links.is_linked(node) and links.owner(node) == list }
+  for done, id in roster {
+    invariant @are_chained() and @has_recalled(roster[..done], list, links, old self)
+
     if @list_of(id, links) == list { continue }
     stand = @stand_of(id)
     behind = if stand.direction is :forward { gap.previous } else { gap.next }
@@ -55,14 +81,53 @@ internal fn Cursors.recall(edit self, roster: [Index], list: Index, links: Links
 // behind it as it has now. They're moved a chain at a time, so a crowd of them doesn't slow a sort
 // down.
 internal fn Cursors.follow_sort(edit self, list: Index, sorted: [Index], links: Links) {
+  proved require @are_chained() and list < links.orders.size
+  proved require is_permutation(sorted, links.orders[list])
+  proved require every id: Index {
+    if @stand(id) is some(stand) { stand.suits_its_kind() }
+  }
+
+  claim @are_chained() and @follows(old self, stand => stand.after_sort(list, sorted, links))
+
+  proof permutation_has_same_items(sorted, links.orders[list])
   order = links.nodes_of(list)
 
   // A chain's new spot may still hold one that has yet to move. So each first waits at :due, which
   // lane cursors have no other use for.
-  for at, node in order { @move_lane_cursors(:just_past(node), :due(sorted[at])) }
-  for node in order { @move_lane_cursors(:due(node), :just_past(node)) }
+  for at, node in order {
+    invariant @are_chained()
+    invariant @follows(old self, stand => {
+      if stand.is_among(Span { list, start: 0, end: at }, links) {
+        stand.parked(list, sorted, links)
+      } else {
+        stand
+      }
+    })
+
+    proof node_is_in_place(list, at, links)
+    @move_lane_cursors(:just_past(node), :due(sorted[at]))
+  }
+
+  spec all_parked = self
+  for at, node in sorted {
+    invariant @are_chained() and @follows(all_parked, stand => stand.unparked(sorted[..at]))
+
+    @move_lane_cursors(:due(node), :just_past(node))
+  }
+
+  prove @follows(old self, stand => {
+    if stand.position is :on(_) { stand } else { stand.after_sort(list, sorted, links) }
+  })
 
   for at, node in order {
+    invariant @are_chained()
+    invariant @follows(old self, stand => {
+      is_done =
+        stand.position is not :on(_) or stand.is_among(Span { list, start: 0, end: at }, links)
+      if is_done { stand.after_sort(list, sorted, links) } else { stand }
+    })
+
+    proof node_is_in_place(list, at, links)
     if sorted[at] == node { continue }
     @move_all(:on(node), gap_past(sorted.get(at - 1), list), :forward, :lane)
     @move_all(:on(node), gap_past(sorted.get(at + 1), list), :backward, :lane)
@@ -70,6 +135,10 @@ internal fn Cursors.follow_sort(edit self, list: Index, sorted: [Index], links: 
 }
 
 fn Cursors.move_lane_cursors(edit self, from: Position, to: Position) {
+  proved require @are_chained() and from != to
+  claim @are_chained()
+  claim @follows(old self, stand => stand.after_move(from, to, stand.direction, :lane))
+
   @move_all(from, to, :forward, :lane)
   @move_all(from, to, :backward, :lane)
 }

@@ -133,8 +133,8 @@ internal fn Links.gap(self, place: Place) -> Gap {
 
 // The gap that would close if the nodes from `first` to `last` were taken out.
 internal fn Links.gap_around(self, first: Index, last: Index) -> Gap {
-  proved require @is_linked(first) and @is_linked(last)
-  claim result == @gap_left_by(first, last)
+  proved require @is_linked(first) and @is_linked(last) and @owner(first) == @owner(last)
+  claim result == @gap_left_by(@span(first, last))
 
   Gap { list: @list_of(first), previous: @previous(first), next: @next(last) }
 }
@@ -230,9 +230,12 @@ internal fn Links.range_to_splice(self, first: Index, last: Index, place: Place)
 internal fn Links.splice(edit self, range: Range, place: Place) {
   proved require @can_move(range, place)
   claim @orders == (old self).spliced(range.first, range.last, place) and @orders != old @orders
-  claim @links_the_same_nodes(old self)
+  spec span = (old self).span(range.first, range.last)
+  claim @links_the_same_nodes(old self) and @keeps_all_but(span, old self)
 
+  proof range_is_in_place(range, self)
   @move(range, @gap(place), proof_only(@offset(place)))
+  proof places_after_move(span, (old self).list_at(place), (old self).offset(place), old self, self)
 
   // The range has left its old position, so the orders really have changed.
   prove @orders[range.list].get((old self).position(range.first)) != range.first

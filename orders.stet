@@ -25,6 +25,11 @@ internal spec fn Links.position(self, node: Index) -> Int {
   if @is_linked(node) { @orders[@owner(node)].find(node) else 0 } else { 0 }
 }
 
+// The two nodes are in one list, and a is nearer its front.
+internal spec fn Links.precedes(self, a: Index, b: Index) -> Bool {
+  @is_linked(a) and @is_linked(b) and @owner(a) == @owner(b) and @position(a) < @position(b)
+}
+
 internal spec fn Links.has_place(self, place: Place) -> Bool {
   match place {
     :before(node) | :after(node) => @is_linked(node)
@@ -49,19 +54,27 @@ internal spec fn Links.offset(self, place: Place) -> Int {
   }
 }
 
-// The three nodes are in one list, in this order, though they needn't all be different.
-internal spec fn Links.is_between(self, first: Index, node: Index, last: Index) -> Bool {
-  @is_linked(node)
-    and @owner(first) == @owner(node)
-    and @owner(node) == @owner(last)
-    and @position(first) <= @position(node) <= @position(last)
+// The positions in a list from `start` up to `end`.
+pub spec data Span { list: Index, start: Int, end: Int }
+
+internal spec fn Links.span(self, first: Index, last: Index) -> Span {
+  Span { list: @owner(first), start: @position(first), end: @position(last) + 1 }
 }
 
-// The gap that would close if the nodes from `first` to `last` were taken out.
-internal spec fn Links.gap_left_by(self, first: Index, last: Index) -> Gap {
-  list = @owner(first)
-  order = @orders.get(list) else []
-  Gap { list, previous: order.get(@position(first) - 1), next: order.get(@position(last) + 1) }
+// All of a list that comes after a place.
+internal spec fn Links.span_after(self, place: Place) -> Span {
+  list = @list_at(place)
+  Span { list, start: @offset(place), end: @offset(:back(list)) }
+}
+
+internal spec fn Links.is_within(self, node: Index, span: Span) -> Bool {
+  @is_linked(node) and @owner(node) == span.list and span.start <= @position(node) < span.end
+}
+
+// The gap that would close if a span's nodes were taken out.
+internal spec fn Links.gap_left_by(self, span: Span) -> Gap {
+  order = @orders.get(span.list) else []
+  Gap { list: span.list, previous: order.get(span.start - 1), next: order.get(span.end) }
 }
 
 // Any lists that have been added are empty, and the others are as they were.
@@ -72,6 +85,29 @@ internal spec fn Links.has_the_same_places(self, before: Links) -> Bool {
     and every place: Place {
       @list_at(place) == before.list_at(place) and @offset(place) == before.offset(place)
     }
+}
+
+// The node at a position, and no other, has that owner and position.
+internal proof fn node_is_in_place(list: Index, at: Int, links: Links) {
+  require list < links.orders.size and 0 <= at < links.orders[list].size
+
+  spec node = links.orders[list][at]
+  claim links.is_linked(node) and links.owner(node) == list and links.position(node) == at
+  claim every other: Index {
+    if links.is_linked(other) and links.owner(other) == list and links.position(other) == at {
+      other == node
+    }
+  }
+}
+
+internal proof fn range_is_in_place(range: Range, links: Links) {
+  require links.has_range(range)
+  claim links.is_linked(range.first) and links.owner(range.first) == range.list
+  claim links.is_linked(range.last) and links.owner(range.last) == range.list
+  claim links.position(range.last) == links.position(range.first) + range.size - 1
+
+  node_is_in_place(range.list, links.position(range.first), links)
+  node_is_in_place(range.list, links.position(range.first) + range.size - 1, links)
 }
 
 // ## Walks
@@ -181,6 +217,121 @@ internal spec fn moved(
 ) -> [List<Index>] {
   new_at = if target == source and at >= end { at - (end - start) } else { at }
   with_run(without_run(orders, source, start, end), target, new_at, orders[source][start..end])
+}
+
+// Every node outside the span is still in its list, and they're still in the same order.
+internal spec fn Links.keeps_all_but(self, span: Span, before: Links) -> Bool {
+  (every node: Index {
+    if before.is_linked(node) and not before.is_within(node, span) {
+      @is_linked(node) and @owner(node) == before.owner(node)
+    }
+  })
+    and every a: Index {
+      every b: Index {
+        if before.precedes(a, b)
+            and not before.is_within(a, span)
+            and not before.is_within(b, span) {
+          @precedes(a, b)
+        }
+      }
+    }
+}
+
+internal proof fn places_after_insert(
+  node: Index,
+  list: Index,
+  at: Int,
+  before: Links,
+  after: Links,
+) {
+  require list < before.orders.size and 0 <= at <= before.orders[list].size
+  require after.orders == with_run(before.orders, list, at, [node])
+  claim after.keeps_all_but(Span { list, start: at, end: at }, before)
+
+  prove every other: Index {
+    if before.is_linked(other) {
+      after.is_linked(other)
+        and after.owner(other) == before.owner(other)
+        and after.position(other)
+          == before.position(other)
+            + Int(before.owner(other) == list and before.position(other) >= at)
+    }
+  } by {
+    if before.is_linked(other) {
+      shifted =
+        before.position(other) + Int(before.owner(other) == list and before.position(other) >= at)
+      prove after.orders[before.owner(other)][shifted] == other
+      node_is_in_place(before.owner(other), shifted, after)
+    }
+  }
+}
+
+// Where a node is once a span has been moved to position `at` of the target.
+spec fn Links.position_after_move(self, node: Index, span: Span, target: Index, at: Int) -> Int {
+  size = span.end - span.start
+  new_at = if target == span.list and at >= span.end { at - size } else { at }
+  if @is_within(node, span) { return new_at + @position(node) - span.start }
+  closed_up = if @owner(node) == span.list and @position(node) >= span.end {
+    @position(node) - size
+  } else {
+    @position(node)
+  }
+
+  if @owner(node) == target and closed_up >= new_at { closed_up + size } else { closed_up }
+}
+
+// These links are the earlier ones, with a span moved to position `at` of the target.
+internal spec fn Links.has_moved(self, span: Span, target: Index, at: Int, before: Links) -> Bool {
+  span.list < before.orders.size
+    and 0 <= span.start <= span.end <= before.orders[span.list].size
+    and target < before.orders.size
+    and 0 <= at <= before.orders[target].size
+    and not (target == span.list and span.start < at < span.end)
+    and @orders == moved(before.orders, span.list, span.start, span.end, target, at)
+}
+
+proof fn place_after_move(
+  node: Index,
+  span: Span,
+  target: Index,
+  at: Int,
+  before: Links,
+  after: Links,
+) {
+  require after.has_moved(span, target, at, before) and before.is_linked(node)
+
+  spec list = if before.is_within(node, span) { target } else { before.owner(node) }
+  spec position = before.position_after_move(node, span, target, at)
+  claim after.is_linked(node) and after.owner(node) == list and after.position(node) == position
+
+  prove before.orders[before.owner(node)][before.position(node)] == node
+  prove after.orders[list].get(position) == node
+  node_is_in_place(list, position, after)
+}
+
+internal proof fn places_after_move(
+  span: Span,
+  target: Index,
+  at: Int,
+  before: Links,
+  after: Links,
+) {
+  require after.has_moved(span, target, at, before)
+  claim after.keeps_all_but(span, before)
+  claim every node: Index {
+    if before.is_within(node, span) { after.owner(node) == target }
+  }
+
+  prove every node: Index {
+    if before.is_linked(node) {
+      after.is_linked(node)
+        and after.owner(node)
+          == (if before.is_within(node, span) { target } else { before.owner(node) })
+        and after.position(node) == before.position_after_move(node, span, target, at)
+    }
+  } by {
+    if before.is_linked(node) { place_after_move(node, span, target, at, before, after) }
+  }
 }
 
 // A run that's moved to either of its own edges stays where it was.

@@ -61,6 +61,8 @@ pub type Store<T: Owned> {
     }
   }
   claim @cursors.are_chained()
+  // A list's roster has just the lane cursors that are in that list.
+  claim every id: Index { @rosters.lane(id) == @cursors.lane_of(id, @links) }
   // Whatever is done, an item or a list that was removed stays removed, and a cursor stays closed.
   claim every pub method except [get] {
     every key: Key {
@@ -376,8 +378,20 @@ pub fn Store.splice(edit self, first: ItemId<T>, last: ItemId<T>, place: Place<T
   if not @has(last) { fail :no_such_last }
   target = @link_place(place)
   range = @links.range_to_splice(first.key.index, last.key.index, target) else return
+  @move_range(range, target)
+}
+
+fn Store.move_range(edit self, range: links.Range, target: links.Place) {
+  proved require @links.can_move(range, target) and @lists.is_used(@links.list_at(target))
+  claim @follows_move(range.first, range.last, old self)
+
+  spec lost = @links.span(range.first, range.last)
+  proof links.range_is_in_place(range, @links)
   if @rosters.has_any(range.list) { @cursors.leave_range(range, @links) }
+  prove @cursors.follows(old @cursors, stand => stand.after_departure(lost, @links))
   @links.splice(range, target)
+  proof cursors.departure_misses_nothing(lost, old @links, @links)
+  prove every id: Index { @rosters.lane(id) == @cursors.lane_of(id, @links) }
   @cursors.greet(range.first, range.last, @links)
 }
 
@@ -397,9 +411,9 @@ pub fn Store.split(edit self, place: Place<T>) -> ListId<T> fails Refusal {
 
   // Ordinary cursors stay with their items and lists. Lane cursors that were beyond the place are
   // left at the back of their list.
-  spec source = (old @links).list_at(in_links(place))
+  spec lost = (old @links).span_after(in_links(place))
   claim if succeeds {
-    @cursors.follows(old @cursors, stand => stand.after_split(source, result.key.index, @links))
+    @cursors.follows(old @cursors, stand => stand.after_departure(lost, old @links))
   }
 
   // The list that held the place keeps what came before it, the new one has the rest, and the
@@ -419,13 +433,26 @@ pub fn Store.split(edit self, place: Place<T>) -> ListId<T> fails Refusal {
 
   cut = @link_place(place)
   rest = @new_list()
-  gap = @links.gap(cut)
-  @links.split(cut, rest.key.index)
-  if gap.next is not none {
-    @cursors.recall(@rosters.of_list(gap.list), gap.list, @links)
-  }
-
+  @move_tail(cut, rest.key.index)
   rest
+}
+
+// Moves all that comes after a place to the empty list `rest`.
+fn Store.move_tail(edit self, cut: links.Place, rest: Index) {
+  proved require @links.has_place(cut) and @lists.is_used(@links.list_at(cut))
+  proved require @lists.is_used(rest)
+    and rest != @links.list_at(cut)
+    and @links.orders[rest].size == 0
+  spec lost = (old @links).span_after(cut)
+  claim @cursors.follows(old @cursors, stand => stand.after_departure(lost, old @links))
+
+  gap = @links.gap(cut)
+  @links.split(cut, rest)
+  proof links.places_after_move(lost, rest, 0, old @links, @links)
+  proof cursors.departure_misses_nothing(lost, old @links, @links)
+  if gap.next is none { return }
+  @cursors.recall(@rosters.of_list(gap.list), gap.list, @links)
+  proof cursors.recall_is_a_departure(lost, old @links, @links)
 }
 
 // Moves all the items of `other` to the back of `list`, and leaves `other` empty. It takes time in
@@ -461,7 +488,13 @@ pub fn Store.join(edit self, list: ListId<T>, other: ListId<T>) fails Refusal {
   if target == source { fail :same_list }
   first = @links.first(source) else return
   last = @links.last(source) else panic("a list with a first item has a last one")
+  spec lost = @links.span(first, last)
+  proof links.node_is_in_place(source, 0, @links)
+  proof links.node_is_in_place(source, added.size - 1, @links)
   @links.join(target, source)
+  proof links.places_after_move(lost, target, (old self).order(list).size, old @links, @links)
+  proof cursors.departure_misses_nothing(lost, old @links, @links)
+  proof cursors.recall_is_a_departure(lost, old @links, @links)
   @cursors.recall(@rosters.of_list(source), source, @links)
   @cursors.greet(first, last, @links)
 }

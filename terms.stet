@@ -118,10 +118,13 @@ spec fn Store.is_list_at(self, list: ListId<T>, place: Place<T>) -> Bool {
 
 // The three items are in one list, in this order, though they needn't all be different.
 spec fn Store.is_between(self, first: ItemId<T>, item: ItemId<T>, last: ItemId<T>) -> Bool {
+  (a, b, c) = (first.key.index, item.key.index, last.key.index)
   @has(first)
     and @has(item)
     and @has(last)
-    and @links.is_between(first.key.index, item.key.index, last.key.index)
+    and @links.owner(a) == @links.owner(b)
+    and @links.owner(b) == @links.owner(c)
+    and @links.position(a) <= @links.position(b) <= @links.position(c)
 }
 
 // Why a splice makes no sense, if it doesn't.
@@ -169,7 +172,8 @@ spec fn Store.greets(self, first: Index, last: Index, before: Store<T>) -> Bool 
 spec fn Store.follows_move(self, first: Index, last: Index, before: Store<T>) -> Bool {
   @cursors.follows(
     before.cursors,
-    stand => stand.after_departure(first, last, before.links).after_arrival(first, last, @links),
+    stand => stand.after_departure(before.links.span(first, last), before.links)
+      .after_arrival(first, last, @links),
   )
 }
 
