@@ -107,6 +107,11 @@ pub fn edit_changes_one_value(edit store: Store<Int>, item: ItemId<Int>, value: 
   }
 
   claim every cursor: CursorId<Int> { store.ahead(cursor) == (old store).ahead(cursor) }
+  claim every cursor: CursorId<Int> {
+    every list: ListId<Int> {
+      store.has_lane(cursor, list) == (old store).has_lane(cursor, list)
+    }
+  }
 
   if edit store.get(item) is some(found) { found = value }
 }
@@ -197,6 +202,32 @@ pub fn waiting_cursor_sees_an_arrival(
 
   _ = store.insert(job, if direction is :forward { :back(list) } else { :front(list) })
   store.step(cursor)
+}
+
+// What's up next is exactly what the next step gives.
+pub fn step_gives_what_is_up_next(edit store: Store<Int>, cursor: CursorId<Int>) -> ItemId<Int>? {
+  proved require store.is_open(cursor)
+  claim succeeds and result == (old store).up_next(cursor)
+
+  store.step(cursor)
+}
+
+// A lane cursor only gives items that are in its own list. The store's claims say that `has_lane`
+// stays true from when the cursor is opened until it's closed.
+pub fn lane_cursor_gives_its_own_items(
+  edit store: Store<Int>,
+  cursor: CursorId<Int>,
+) -> List<ItemId<Int>?> {
+  proved require store.is_open(cursor)
+  claim succeeds and every lane: ListId<Int> {
+    every given in result {
+      if (old store).has_lane(cursor, lane) and given is some(item) {
+        store.has(item) and store.list_of(item) == lane
+      }
+    }
+  }
+
+  [store.current(cursor), store.up_next(cursor), store.step(cursor)]
 }
 
 spec fn survivors(items: [ItemId<Int>], doomed: [ItemId<Int>]) -> [ItemId<Int>] {

@@ -7,7 +7,7 @@ part terms
 
 import ./arena { Arena, Index, Key }
 import ./cursors { Cursors, Position, Stand }
-import ./links { Links }
+import ./links { Links, Span }
 import ./merge_sort
 import ./refusal
 import ./rosters { Rosters }
@@ -75,6 +75,8 @@ pub type Store<T: Owned> {
     }
   }
   claim every pub method except [get] { @cursors.revives_none_of(old @cursors) }
+  // A lane cursor belongs to one list for life.
+  claim every pub method except [get] { @keeps_lanes(old self) }
 
 // Makes a store with no lists.
 pub fn Store.new() -> Store<T> {
@@ -98,7 +100,7 @@ pub fn Store.new_list(edit self) -> ListId<T> fails Refusal {
   claim if (old @lists).is_full() { fails :full } else { succeeds }
   claim if fails { identical(self, old self) }
   claim identical(@items, old @items) and @links.has_the_same_places(old @links)
-  claim identical(@cursors, old @cursors)
+  claim identical(@cursors, old @cursors) and @misses_nothing(old self, none)
   claim if succeeds {
     @has_list(result) and not (old @lists).is_used(result.key.index) and @order(result).size == 0
   }
@@ -129,6 +131,8 @@ pub fn Store.remove_list(edit self, list: ListId<T>) -> List<T> fails Refusal {
   claim if succeeds {
     @cursors.follows(old @cursors, stand => stand.after_losing(list.key.index, old @links))
   }
+
+  claim @misses_nothing(old self, (old @links).span_after(:front(list.key.index)))
 
   index = @list_index(list)
   var values = List<T>()
@@ -244,10 +248,12 @@ pub fn Store.insert(edit self, take value: T, place: Place<T>) -> ItemId<T> fail
 
   // No cursor moves, but for those that were waiting at that end of the list.
   claim if succeeds { @greets(result.key.index, result.key.index, old self) }
+  claim @misses_nothing(old self, none)
 
   target = @link_place(place)
   key = @items.add(value) else fail :full
   @links.insert(key.index, target)
+  proof links.places_after_insert(key.index, (old @links).list_at(target), at, old @links, @links)
   @cursors.greet(key.index, key.index, @links)
   ItemId { key }
 }
@@ -369,6 +375,8 @@ pub fn Store.splice(edit self, first: ItemId<T>, last: ItemId<T>, place: Place<T
     @follows_move(start, end, old self)
   }
 
+  claim @misses_nothing(old self, (old @links).span(start, end))
+
   // A splice into its own range is refused.
   claim if place is :before(item) | :after(item) and (old self).is_between(first, item, last) {
     fails :place_in_range
@@ -383,9 +391,9 @@ pub fn Store.splice(edit self, first: ItemId<T>, last: ItemId<T>, place: Place<T
 
 fn Store.move_range(edit self, range: links.Range, target: links.Place) {
   proved require @links.can_move(range, target) and @lists.is_used(@links.list_at(target))
-  claim @follows_move(range.first, range.last, old self)
+  spec lost = (old @links).span(range.first, range.last)
+  claim @follows_move(range.first, range.last, old self) and @misses_nothing(old self, lost)
 
-  spec lost = @links.span(range.first, range.last)
   proof links.range_is_in_place(range, @links)
   if @rosters.has_any(range.list) { @cursors.leave_range(range, @links) }
   prove @cursors.follows(old @cursors, stand => stand.after_departure(lost, @links))
@@ -416,6 +424,8 @@ pub fn Store.split(edit self, place: Place<T>) -> ListId<T> fails Refusal {
     @cursors.follows(old @cursors, stand => stand.after_departure(lost, old @links))
   }
 
+  claim @misses_nothing(old self, lost)
+
   // The list that held the place keeps what came before it, the new one has the rest, and the
   // others stay as they were.
   claim if succeeds { @has_list(result) and not (old self).has_list(result) }
@@ -445,6 +455,7 @@ fn Store.move_tail(edit self, cut: links.Place, rest: Index) {
     and @links.orders[rest].size == 0
   spec lost = (old @links).span_after(cut)
   claim @cursors.follows(old @cursors, stand => stand.after_departure(lost, old @links))
+  claim @misses_nothing(old self, lost)
 
   gap = @links.gap(cut)
   @links.split(cut, rest)
@@ -483,6 +494,8 @@ pub fn Store.join(edit self, list: ListId<T>, other: ListId<T>) fails Refusal {
   } else {
     identical(@cursors, old @cursors)
   }
+
+  claim @misses_nothing(old self, (old @links).span_after(:front(other.key.index)))
 
   (target, source) = (@list_index(list), @list_index(other))
   if target == source { fail :same_list }
@@ -659,6 +672,7 @@ pub fn Store.open_lane_cursor(
   claim if succeeds {
     not (old self).is_open(result)
       and @stand(result) == Stand { position: :unstarted(list.key.index), direction, kind: :lane }
+      and @has_lane(result, list)
       and @ahead(result) == @walk(list, direction)
       and @only_changes(result, old self)
   }

@@ -161,6 +161,43 @@ pub spec fn Store.ahead(self, cursor: CursorId<T>) -> [ItemId<T>] {
   if @stand(cursor) is some(stand) { @handles(stand.ahead(@links)) } else { [] }
 }
 
+// The same for one item, as `has_ahead_agrees` shows.
+spec fn Store.has_ahead(self, cursor: CursorId<T>, item: ItemId<T>) -> Bool {
+  @has(item) and @stand(cursor) is some(stand) and stand.has_ahead(item.key.index, @links)
+}
+
+// It's a lane cursor that's in this list, or is in none if this list has been removed.
+pub spec fn Store.has_lane(self, cursor: CursorId<T>, list: ListId<T>) -> Bool {
+  @stand(cursor) is some(stand)
+    and stand.kind is :lane
+    and if @has_list(list) {
+      stand.lane(@links) == list.key.index
+    } else {
+      @lists.has_expired(list.key) and stand.position is :stranded
+    }
+}
+
+spec fn Store.keeps_lanes(self, before: Store<T>) -> Bool {
+  every cursor: CursorId<T> {
+    every list: ListId<T> {
+      if before.has_lane(cursor, list) and @is_open(cursor) { @has_lane(cursor, list) }
+    }
+  }
+}
+
+// Every item that was ahead of a lane cursor still is, unless it was in the span that was taken
+// out.
+spec fn Store.misses_nothing(self, before: Store<T>, taken: Span?) -> Bool {
+  every cursor: CursorId<T> {
+    every item: ItemId<T> {
+      was_taken = taken is some(span) and before.links.is_within(item.key.index, span)
+      if before.stand(cursor)?.kind == :lane and before.has_ahead(cursor, item) and not was_taken {
+        @has_ahead(cursor, item)
+      }
+    }
+  }
+}
+
 // These nodes have just been put in place. The cursors that were waiting for them are due at them,
 // and the others are where they were.
 spec fn Store.greets(self, first: Index, last: Index, before: Store<T>) -> Bool {
@@ -186,6 +223,15 @@ spec fn Store.only_changes(self, cursor: CursorId<T>, before: Store<T>) -> Bool 
 }
 
 // ## Lemmas
+
+internal proof fn has_ahead_agrees(store: Store<Int>, cursor: CursorId<Int>, item: ItemId<Int>) {
+  claim store.has_ahead(cursor, item) == store.ahead(cursor).has(item)
+
+  ahead_are_live(store, cursor)
+  if store.stand(cursor) is some(stand) {
+    cursors.has_ahead_agrees(stand, item.key.index, store.links)
+  }
+}
 
 // An item that's been removed is ahead of no cursor.
 proof fn ahead_lacks<T: Owned>(store: Store<T>, item: ItemId<T>) {

@@ -29,6 +29,7 @@ fn main() {
   fold = jobs.insert(Job { name: "fold", cost: 1 }, :after(dry))
   if edit jobs.get(dry) is some(job) { job.cost = 4 }
 
+  stayer = jobs.open_lane_cursor(lane)
   jobs.splice(dry, fold, :front(lane))
   rest = jobs.split(:after(dry))
   jobs.join(lane, rest)
@@ -42,6 +43,7 @@ fn main() {
   answers = [
     jobs.step(worker) == fold and jobs.current(worker) == fold,
     jobs.direction(worker) == :backward and jobs.close_cursor(worker),
+    jobs.up_next(stayer) == fold and jobs.list_of_cursor(stayer) == lane,
     jobs.first(lane) == fold and jobs.last(lane) == dry and jobs.size(lane) == 2,
     jobs.next(fold) == dry and jobs.previous(dry) == fold and jobs.list_of(dry) == lane,
     jobs.all_lists() == [lane] and not jobs.has_list(rest) and not jobs.has(wash),
