@@ -170,6 +170,27 @@ internal proof fn recall_is_a_departure(span: Span, before: Links, after: Links)
   }
 }
 
+// A cursor has as many nodes behind it as it had, not counting one that it's on. It's still on that
+// node just if the node has the position that it had.
+internal spec fn Stand.keeps_count(self, links: Links, was: Stand, before: Links) -> Bool {
+  stays = was.current() is some(node) and links.position(node) == before.position(node)
+  @current() == (if stays { was.current() } else { none })
+    and @passed(links) - Int(stays) == was.passed(before) - Int(was.current() is not none)
+}
+
+internal proof fn sort_keeps_counts(list: Index, sorted: [Index], before: Links, after: Links) {
+  require list < before.orders.size and is_permutation(sorted, before.orders[list])
+  require after.orders == before.orders.with_item_at(list, sorted)
+  claim every stand: Stand {
+    if stand.lane(before) == list and stand.suits_its_kind() and stand.is_in(before) {
+      stand.after_sort(list, sorted, before).keeps_count(after, stand, before)
+    }
+  } by {
+    permutation_has_same_items(sorted, before.orders[list])
+    if stand.lane_position(list, before) is some(at) { node_is_in_place(list, at, after) }
+  }
+}
+
 // ## A cursor's place as a list and a count
 
 spec fn Stand.list(self, links: Links) -> Index {

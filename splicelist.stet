@@ -532,6 +532,14 @@ pub fn Store.sort<T: Owned, E>(edit self, list: ListId<T>, before: fn(T, T) -> B
     )
   }
 
+  claim every cursor: CursorId<T> {
+    if succeeds
+        and (old self).stand(cursor) is some(was)
+        and was.lane(old @links) == list.key.index {
+      @stand(cursor) is some(now) and now.keeps_count(@links, was, old @links)
+    }
+  }
+
   // If `before` ranks the list's values consistently, they end up in order, and any that tie stay
   // in the order they had.
   claim if succeeds and (old self).is_ranked_by(list, before) {
@@ -551,6 +559,7 @@ pub fn Store.sort<T: Owned, E>(edit self, list: ListId<T>, before: fn(T, T) -> B
 
   if @rosters.has_any(index) { @cursors.follow_sort(index, nodes, @links) }
   @links.reorder(index, nodes)
+  proof cursors.sort_keeps_counts(index, nodes, old @links, @links)
   prove @walk(list, :forward) == @handles(nodes)
 }
 
