@@ -53,14 +53,18 @@ A *place* is `:before(item)`, `:after(item)`, `:front(list)` or `:back(list)`. A
 | `join(list, other)` | Moves all of `other` to the back of `list`, and leaves it empty | the shorter list |
 | `sort(list, before)` | A stable merge sort that only changes links | n log n |
 | `open_cursor(list, direction)`, `close_cursor(cursor)` | Registers a cursor, or frees it | constant |
+| `open_lane_cursor(list, direction)` | Registers a cursor that stays in that list | constant |
 | `step(cursor)` | Moves a cursor to its next item, and returns that | constant |
 | `current(cursor)`, `direction(cursor)` | The item that it's on, and the way it faces | constant |
+| `up_next(cursor)` | The item that its next step would give, or none | constant |
+| `list_of_cursor(cursor)` | The list that it's in, or none if that was removed | constant |
 | `seek(cursor, item)`, `turn(cursor)` | Puts it on an item, or turns it around | constant |
 
 Those times are amortized. Cursors that are at the same spot are moved together, so even a crowd of
-them only adds the logarithm of its size to a call. On a million items, test/large.stet measured about
-20 ns for an insert or a cursor's step, 100 ns to splice one item at random, and a quarter of a second
-for a sort. A store reuses its memory, but never shrinks.
+them only adds the logarithm of its size to a call. The exception is a split or a join, which also takes
+a step for each lane cursor of the list that loses items. On a million items, test/large.stet measured
+20 to 30 ns for an insert or a cursor's step, 200 ns to splice one item at random, and 0.4 seconds for a
+sort. A store reuses its memory, but never shrinks.
 
 ## Refusals
 `get` and `remove` return none for an item that's been removed. A request that makes no sense fails
@@ -75,7 +79,11 @@ of these that applies.
 | `:range_is_backward` | Its last item comes before its first |
 | `:place_in_range` | The place is named by one of the range's own items |
 | `:same_list` | A list was to be joined to itself |
+| `:outside_lane` | A lane cursor was to be put on an item that isn't in its own list |
 | `:full` | The store already has 2^32 - 1 items, lists or cursors |
+
+A refused `insert` drops its value. If that can't be copied, check the place first with `has` or
+`has_list`.
 
 Use a handle only with the store that gave it out, or with a copy that was made afterward. In any
 other store of the same type, it may name some unrelated item. That includes an earlier copy, so if you
@@ -85,13 +93,50 @@ If a sort's comparison can itself fail with a `Refusal`, as one that reads a sto
 `catch _` can follow the call. To see the reason, put the sort in a function of your own and catch that.
 
 ## Cursors
-- A new cursor is before its list's first item in its direction, so begin with a `step`.
+There are two kinds. Every call that takes a cursor takes either, and they can share a list.
+- Choose an **ordinary cursor** to keep track of an *item*, as a playlist's "now playing" does. It goes
+  wherever that item is moved.
+- Choose a **lane cursor** to work through a *list* whose items are moved away, retried or put in front
+  of others. It keeps its place in that list.
+
+A new cursor is before its list's first item in its direction, so begin with a `step`.
+
+### Ordinary cursors
 - If its item is removed, its next step is to the nearest survivor in its direction.
 - At the end of the list, `step` returns none, and the cursor waits for items to arrive there.
 - It goes with its item through a splice, a split, a join or a sort, even to another list. So to move
-  items out of the list that you're walking, step past each one before you move it.
+  items out of the list that you're walking, use a lane cursor.
 - The survivor or the first arrival counts as its item at once, before it has stepped there. So it
   follows that item to another list too, and passes over what's inserted or sorted in front of it.
+
+### Lane cursors
+This worker moves each job to a "done" list. An ordinary cursor would follow the first job there.
+
+```stet
+import local/splicelist { Store }
+
+fn main() {
+  var jobs = Store<Text>.new()
+  lane = jobs.new_list()
+  done = jobs.new_list()
+  for name in ["wash", "dry", "shop"] { _ = jobs.insert(name, :back(lane)) }
+
+  worker = jobs.open_lane_cursor(lane)
+  while jobs.step(worker) is some(job) { jobs.splice(job, job, :back(done)) }
+
+  for job in jobs.values(done) { Console.print(job) }  // wash, dry, shop
+  _ = jobs.close_cursor(worker)
+}
+```
+- It's always on an item or in a gap, and each end of the list is a gap. In a gap, `current` is none.
+- A step puts it on the nearest item ahead, or else in the gap at that end. A turn doesn't move it.
+- When a removal, a splice, a split or a join takes its item out, it's left in the gap that closes.
+- A splice that leaves its range where it was moves no cursor. So if a job is already last, moving it to
+  the back doesn't bring it up again: the worker is still on it, and its next step gives none.
+- Whatever is inserted, spliced or joined into its gap lands ahead of it, whichever way it faces.
+- A sort keeps the number of items behind it. If its own item changes position, it's left in the gap.
+- A seek to another list's item is refused. Once its list is removed, it finds nothing, and every seek is
+  refused.
 
 ## What's proved, and what's tested
 These are proved for every state of the store. The claims are on the calls in splicelist.stet, and
@@ -113,12 +158,21 @@ proved.stet has those about several calls.
 - `:full` only comes when every slot is in use, or is retired after 2^32 - 1 uses.
 
 **Cursors**
-- A cursor is never on an item that's been removed. After any run of removals, its next step is to the
-  nearest survivor in its direction, and it skips nothing.
-- It stays with its item through every move. If it's waiting at an end, the first item to arrive there
-  becomes its next.
+- A cursor is never on an item that's been removed. A removal leaves every other item ahead of it
+  that was, so its next step is to the nearest survivor in its direction.
+- `up_next` is exactly what the next step gives, and `list_of_cursor` is the list that it's in.
+- An ordinary cursor stays with its item through every move. If it's waiting at an end, the first item
+  to arrive there becomes its next.
 - After a turn, just the items that were behind it are ahead of it.
 - A step, a seek or a turn moves no other cursor, and changes no list.
+
+**Lane cursors**
+- One stays in the list that it was opened on, or is in none once that's removed. `step`, `current` and
+  `up_next` only give items that are in that list, and a seek to any other item is refused.
+- When its item is moved or removed, it's left in the gap that closes.
+- Short of a sort, a seek or a turn, an item ahead of it stays ahead until it steps there, or that item
+  is itself moved or removed.
+- A sort keeps the number of items behind it, and it stays on its item just if that keeps its position.
 
 **Sorting**
 - A sort loses and repeats nothing, and touches no other list. If its comparison fails, nothing changes.
@@ -133,7 +187,7 @@ proved.stet has those about several calls.
   and one that can fail. The code is the same for other types. A panic or an endless loop in your own
   comparison isn't ruled out, and nor is running out of memory.
 - Your build doesn't prove any of this again, so it still checks some indexes at run time. If it says
-  `must not panic`, it does prove what that needs, for your types, which takes about a minute at first.
+  `must not panic`, it does prove what that needs, for your types, which takes a minute or two at first.
 - Nothing stops a handle from being used with the wrong store, or with an earlier copy of its own.
 - The claims are written in the terms of terms.stet, orders.stet, chains.stet and ahead.stet, and of
   `has`, `has_list` and `get`. A mistake there would change what they say. So the tests also compare a
@@ -143,9 +197,12 @@ proved.stet has those about several calls.
 - Values of other types, including those that can't be copied.
 - That a comparison which could fail, but doesn't, gives a stable sort, and that one whose answers
   change from call to call loses nothing.
+- That what arrives in a lane cursor's gap lands ahead of it. The tests try every insert, splice and
+  join among a few items, with a lane cursor facing each way in every gap.
 - The sentence that each refusal prints.
 - The times. test/large.stet runs the edits and walks on a million items, where one that took a step
   for every item or every cursor wouldn't finish. test/patterns.stet repeats drawn patterns of calls,
-  even refused ones, among crowds of cursors. Neither would notice a call that was a few times slower.
+  even refused ones, among crowds of either kind of cursor. Neither would notice a call that was a few
+  times slower.
 
 `:full` is too large to test, so it's only proved.

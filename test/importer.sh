@@ -1,5 +1,5 @@
 #!/bin/sh
-# Releases and runs the README's example in a project of its own, as a user would. That mustn't
+# Releases and runs the README's examples in a project of its own, as a user would. That mustn't
 # involve proving the package's claims again.
 set -eu
 
@@ -12,18 +12,28 @@ stet new user tool empty > /dev/null
 cd user
 stet add "$package" local/splicelist > /dev/null
 rm -f src/*.tests
-sed -n '/^```stet$/,/^```$/p' "$package/README.md" | grep -v '^```' > src/main.stet
-stet release > release.txt 2>&1 || { cat release.txt; exit 1; }
 
-if grep -E '^Proved +[0-9]+ claim' release.txt; then
-  echo "a user's release had to prove some of the package's claims"
-  exit 1
-fi
+for example in 1 2; do
+  awk -v wanted="$example" '
+    /^```/ { inside = ($0 == "```stet" && ++seen == wanted); next }
+    inside
+  ' "$package/README.md" > src/main.stet
+  stet release > release.txt 2>&1 || { cat release.txt; exit 1; }
 
-out/main > printed.txt
+  if grep -E '^Proved +[0-9]+ claim' release.txt; then
+    echo "a user's release had to prove some of the package's claims"
+    exit 1
+  fi
+
+  out/main >> printed.txt
+done
+
 diff - printed.txt <<END
 true
 a range can't be moved next to one of its own items
 fold
+shop
+wash
+dry
 shop
 END
