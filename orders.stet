@@ -106,7 +106,6 @@ internal proof fn range_is_in_place(range: Range, links: Links) {
   claim links.is_linked(range.last) and links.owner(range.last) == range.list
   claim links.position(range.last) == links.position(range.first) + range.size - 1
 
-  node_is_in_place(range.list, links.position(range.first), links)
   node_is_in_place(range.list, links.position(range.first) + range.size - 1, links)
 }
 
@@ -260,7 +259,6 @@ internal proof fn places_after_insert(
     if before.is_linked(other) {
       shifted =
         before.position(other) + Int(before.owner(other) == list and before.position(other) >= at)
-      prove after.orders[before.owner(other)][shifted] == other
       node_is_in_place(before.owner(other), shifted, after)
     }
   }
@@ -304,9 +302,7 @@ proof fn place_after_move(
   spec position = before.position_after_move(node, span, target, at)
   claim after.is_linked(node) and after.owner(node) == list and after.position(node) == position
 
-  prove before.orders[before.owner(node)][before.position(node)] == node
   prove after.orders[list].get(position) == node
-  node_is_in_place(list, position, after)
 }
 
 internal proof fn places_after_move(

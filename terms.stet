@@ -227,7 +227,6 @@ spec fn Store.only_changes(self, cursor: CursorId<T>, before: Store<T>) -> Bool 
 internal proof fn has_ahead_agrees(store: Store<Int>, cursor: CursorId<Int>, item: ItemId<Int>) {
   claim store.has_ahead(cursor, item) == store.ahead(cursor).has(item)
 
-  ahead_are_live(store, cursor)
   if store.stand(cursor) is some(stand) {
     cursors.has_ahead_agrees(stand, item.key.index, store.links)
   }
