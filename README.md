@@ -63,8 +63,8 @@ A *place* is `:before(item)`, `:after(item)`, `:front(list)` or `:back(list)`. A
 Those times are amortized. Cursors that are at the same spot are moved together, so even a crowd of
 them only adds the logarithm of its size to a call. The exception is a split or a join, which also takes
 a step for each lane cursor of the list that loses items. On a million items, test/large.stet measured
-20 to 30 ns for an insert or a cursor's step, 200 ns to splice one item at random, and 0.4 seconds for a
-sort. A store reuses its memory, but never shrinks.
+about 20 ns for an insert or a cursor's step, 100 ns to splice one item at random, and a quarter of a
+second for a sort. A store reuses its memory, but never shrinks.
 
 ## Refusals
 `get` and `remove` return none for an item that's been removed. A request that makes no sense fails
