@@ -195,7 +195,7 @@ pub fn waiting_cursor_sees_an_arrival(
     invariant store.is_open(cursor)
       and store.has_list(list)
       and store.direction(cursor) == direction
-    invariant store.is_in_list(cursor, list)
+    invariant store.is_in_list(cursor, list) and not store.is_lane_cursor(cursor)
     invariant every item: ItemId<Int> { store.has(item) == (old store).has(item) }
     decreases store.ahead(cursor).size
   }

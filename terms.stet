@@ -152,6 +152,10 @@ spec fn Store.stand(self, cursor: CursorId<T>) -> Stand? {
 
 pub spec fn Store.is_open(self, cursor: CursorId<T>) -> Bool { @cursors.has(cursor.key) }
 
+pub spec fn Store.is_lane_cursor(self, cursor: CursorId<T>) -> Bool {
+  @stand(cursor)?.kind == :lane
+}
+
 pub spec fn Store.is_in_list(self, cursor: CursorId<T>, list: ListId<T>) -> Bool {
   @stand(cursor) is some(stand) and stand.is_in_list(list.key.index, @links)
 }
@@ -191,7 +195,7 @@ spec fn Store.misses_nothing(self, before: Store<T>, taken: Span?) -> Bool {
   every cursor: CursorId<T> {
     every item: ItemId<T> {
       was_taken = taken is some(span) and before.links.is_within(item.key.index, span)
-      if before.stand(cursor)?.kind == :lane and before.has_ahead(cursor, item) and not was_taken {
+      if before.is_lane_cursor(cursor) and before.has_ahead(cursor, item) and not was_taken {
         @has_ahead(cursor, item)
       }
     }
