@@ -17,12 +17,15 @@ There are none.
 9. Moving or removing other items never makes a lane cursor miss one. Short of a sort, a seek or a turn,
    an item ahead of it stays ahead until it steps there, or that item is itself moved or removed.
 10. What's up next is exactly what the next step gives.
+11. A trim loses nothing: every list has the same items, with the same values, in the same order.
+12. A trim moves no cursor: each has the same list, direction, current item and items ahead.
 
 ## Other rules
 - A place that's named by a range's own first or last item is in that range, so the splice is refused.
   The same gap, named from outside the range, is allowed and changes nothing.
 - A store can't tell another store's handle from its own. That's a stated limit.
 - A refused insert drops its value.
+- Rule 3 holds through a trim, and after the store has grown again.
 
 ### Ordinary cursors
 - One follows its item, even to another list.
