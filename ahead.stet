@@ -97,6 +97,17 @@ internal proof fn turn_trades_sides(stand: Stand, links: Links) {
     == links.walk(stand.list(links), stand.direction).size + here.size
 }
 
+internal proof fn ahead_goes_by_the_orders(stand: Stand, before: Links, after: Links) {
+  require stand.is_in(before) and stand.is_in(after) and after.orders == before.orders
+  require every node: Index { after.owner(node) == before.owner(node) }
+  claim stand.ahead(after) == stand.ahead(before)
+  claim every node in stand.ahead(before) { before.is_linked(node) }
+
+  if stand.position is :stranded { return }
+  ahead_is_the_rest(stand, before)
+  ahead_is_the_rest(stand, after)
+}
+
 // ## Lane cursors
 
 // Whether a node is among those ahead of a cursor, in terms that are easier to follow through a

@@ -4,15 +4,24 @@
 // The largest u32 is left out, so that an optional Index still takes four bytes.
 pub type Index = u32 where it < 0xffff_ffff
 
+// A trim passes one slot's generation on to all the new ones. With 32 bits, a busy store that's
+// trimmed would in time retire each slot after a single use.
+pub type Generation = u64
+
 // Names one value for good. The generation tells it from the slot's earlier and later values.
-pub data Key { index: Index, generation: u32 }
+pub data Key { index: Index, generation: Generation }
 
 // A slot that reaches this generation is retired, since starting again would revive old keys.
-const retired: u32 = 0xffff_ffff
+const retired: Generation = 0xffff_ffff_ffff_ffff
 
-type Slot<T: Owned> { generation: u32, value: T? }
+type Slot<T: Owned> { generation: Generation, value: T? }
 
-pub type Arena<T: Owned> { slots: List<Slot<T>>, free: List<Index> }
+// A new slot starts at `first_generation`, which is past every key of the slots that were trimmed.
+pub type Arena<T: Owned> {
+  slots: List<Slot<T>>,
+  free: List<Index>,
+  first_generation: Generation = 0,
+}
   // No slot is handed out while it's in use.
   claim every index in @free { index < @slots.size and @slots[index].value is none }
   claim every j in 0..@free.size {
@@ -25,7 +34,7 @@ pub type Arena<T: Owned> { slots: List<Slot<T>>, free: List<Index> }
   // A retired slot stays empty.
   claim every index in @free { @slots[index].generation < retired }
   claim every slot in @slots { slot.value is none or slot.generation < retired }
-  claim @slots.size <= 0xffff_ffff
+  claim @slots.size <= 0xffff_ffff and @first_generation < retired
 
 internal fn Arena.new() -> Arena<T> {
   claim result.slot_count() == 0 and every index: Index { not result.is_used(index) }
@@ -54,9 +63,11 @@ internal fn Arena.add(edit self, take value: T) -> Key? {
 
   index = try Index.of(@slots.size)
   prove @is_available(index)
-  @slots.push(Slot { generation: 0, value })
-  Key { index, generation: 0 }
+  @slots.push(Slot { generation: @first_generation, value })
+  Key { index, generation: @first_generation }
 }
+
+internal fn Arena.slot_count(self) -> Size { @slots.size }
 
 internal fn Arena.has(self, key: Key) -> Bool {
   @slots.get(key.index) is some(slot)
@@ -118,15 +129,51 @@ internal fn Arena.remove(edit self, index: Index) -> T {
   value
 }
 
-// ## Terms for the claims
+// Frees the empty slots at the end. A retired one has to stay, or it would be used again.
+internal fn Arena.trim(edit self) {
+  claim @slot_count() <= (old self).slot_count() and @has_the_same_values(old self)
 
-internal spec fn Arena.slot_count(self) -> Int { @slots.size }
+  var count = @slots.size, generation = @first_generation
+  while count > 0 and @slots[count - 1].value is none and @slots[count - 1].generation < retired {
+    invariant 0 <= count <= @slots.size and @first_generation <= generation < retired
+    invariant every index in count..@slots.size {
+      @slots[index].value is none and @slots[index].generation <= generation
+    }
+
+    decreases count
+
+    count -= 1
+    generation = max(generation, @slots[count].generation)
+  }
+
+  @first_generation = generation
+  @slots.truncate(count)
+  @slots.shrink_to_fit()
+  @free = free_slots(@slots)
+}
+
+fn free_slots<T: Owned>(slots: [Slot<T>]) -> List<Index> {
+  proved require slots.size <= 0xffff_ffff
+  claim are_the_free_slots(result, slots, slots.size)
+
+  var free = List<Index>()
+  for index, slot in slots {
+    invariant are_the_free_slots(free, slots, index)
+
+    if slot.value is none and slot.generation < retired { free.push(Index(index)) }
+  }
+
+  free.shrink_to_fit()
+  free
+}
+
+// ## Terms for the claims
 
 internal spec fn Arena.is_used(self, index: Index) -> Bool {
   @slots.get(index) is some(slot) and slot.value is not none
 }
 
-internal spec fn Arena.generation(self, index: Index) -> u32 {
+internal spec fn Arena.generation(self, index: Index) -> Generation {
   @slots.get(index)?.generation else 0
 }
 
@@ -146,7 +193,7 @@ internal spec fn Arena.is_full(self) -> Bool {
 
 // The key's slot has moved on to a later generation.
 internal spec fn Arena.has_expired(self, key: Key) -> Bool {
-  @slots.get(key.index) is some(slot) and slot.generation > key.generation
+  (@slots.get(key.index)?.generation else @first_generation) > key.generation
 }
 
 // All the other slots are as they were, and no key has come back to life.
@@ -156,5 +203,35 @@ internal spec fn Arena.only_differs_at(self, index: Index, before: Arena<T>) -> 
   })
     and every key: Key {
       if before.has_expired(key) { @has_expired(key) }
+    }
+}
+
+// Every value is in the slot that it had, under the same key, and no key has come back to life.
+internal spec fn Arena.has_the_same_values(self, before: Arena<T>) -> Bool {
+  (every index: Index {
+    if before.is_used(index) {
+      identical(@slots.get(index), before.slots.get(index))
+    } else {
+      not @is_used(index)
+    }
+  })
+    and every key: Key {
+      if before.has_expired(key) { @has_expired(key) }
+    }
+}
+
+// These are the slots before `end` that can be used again, in order.
+spec fn are_the_free_slots<T: Owned>(free: [Index], slots: [Slot<T>], end: Int) -> Bool {
+  end <= slots.size
+    and (every index in free {
+      index < end and slots[index].value is none and slots[index].generation < retired
+    })
+    and (every j in 0..free.size {
+      every i in 0..j { free[i] < free[j] }
+    })
+    and every index in 0..end {
+      slots[index].value is not none
+        or slots[index].generation == retired
+        or any spare in free { spare == index }
     }
 }

@@ -23,3 +23,20 @@ test "a slot is retired when it runs out of generations" {
   expect arena.add(2) == Key { index: 1, generation: 0 }
   expect not arena.has(last)
 }
+
+test "a trim keeps a retired slot, and frees those after it" {
+  var arena = Arena<Int> { slots: [Slot { generation: retired, value: none }], free: [] }
+  _ = arena.remove((try arena.add(1)).index)
+  arena.trim()
+  expect arena.slot_count() == 1
+  expect arena.add(2) == Key { index: 1, generation: 1 }
+}
+
+test "a slot that was used four billion times doesn't wear out those that come after a trim" {
+  var arena = Arena<Int> { slots: [Slot { generation: 0xffff_fffe, value: none }], free: [0] }
+  for _ in 0..3 {
+    arena.trim()
+    expect arena.slot_count() == 0
+    _ = arena.remove((try arena.add(1)).index)
+  }
+}

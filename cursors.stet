@@ -263,6 +263,40 @@ internal fn Cursors.leave_list(edit self, list: Index) {
   @move_all(:unstarted(list), :stranded, :backward, :lane)
 }
 
+// ## Giving memory back
+
+// Frees the room for nodes that are beyond the last one with a cursor.
+internal fn Cursors.trim(edit self) {
+  proved require @are_chained()
+  claim @are_chained() and @follows(old self, stand => stand)
+
+  @ordinary.trim()
+  @lane.trim()
+  prove every stand: Stand { @first_in(stand) == (old self).first_in(stand) }
+}
+
+fn Table.trim(edit self) {
+  trim_column(edit @by_node, NodeChains {})
+  trim_column(edit @just_past, Chains {})
+}
+
+fn trim_column<T: Equal>(edit column: List<T>, empty: T) {
+  claim column.size <= old column.size and every at, entry in old column {
+    entry == if at < column.size { column[at] } else { empty }
+  }
+
+  var count = column.size
+  while count > 0 and column[count - 1] == empty {
+    invariant 0 <= count <= column.size and every at in count..column.size { column[at] == empty }
+    decreases count
+
+    count -= 1
+  }
+
+  column.truncate(count)
+  column.shrink_to_fit()
+}
+
 // ## The chains
 
 // The claims use `first_in`, since one that called this would be no use under `must not panic` in a

@@ -195,6 +195,23 @@ internal fn Links.remove(edit self, node: Index) {
   @orders = proof_only(without_run(@orders, list, at, at + 1))
 }
 
+// Frees all but the first `count` nodes.
+internal fn Links.trim(edit self, count: Size) {
+  proved require count <= @node_count()
+    and every node: Index { node < count or not @is_linked(node) }
+  claim @node_count() == count and @orders == old @orders
+  claim every node: Index {
+    @is_linked(node) == (old self).is_linked(node) and @owner(node) == (old self).owner(node)
+  }
+
+  prove every list, order in @orders {
+    every node in order { @is_linked(node) and node < count }
+  }
+
+  @nodes.truncate(count)
+  @nodes.shrink_to_fit()
+}
+
 // ## Moving ranges
 
 // The range that a splice has to move. It's none if the range is at that place already.

@@ -845,6 +845,32 @@ pub fn Store.direction(self, cursor: CursorId<T>) -> Direction fails Refusal {
   @cursors.direction(@cursor_index(cursor))
 }
 
+// ## Giving memory back
+
+// Gives back the memory that removed items took. Items never move, so one that survives from a
+// burst may keep that burst's memory. It may take a step for each item that the store has room for.
+pub fn Store.trim(edit self) {
+  // Every handle finds what it did, and every list has the same items in the same order.
+  claim every item: ItemId<T> { identical(@get(item), (old self).get(item)) }
+  claim every list: ListId<T> {
+    @keeps_list(list, old self) and @walk(list, :forward) == (old self).walk(list, :forward)
+  }
+
+  // No cursor moves.
+  claim every cursor: CursorId<T> {
+    @stand(cursor) == (old self).stand(cursor) and every list: ListId<T> {
+      @is_in_list(cursor, list) == (old self).is_in_list(cursor, list)
+    }
+  }
+
+  claim every cursor: CursorId<T> { @ahead(cursor) == (old self).ahead(cursor) }
+
+  @items.trim()
+  @links.trim(@items.slot_count())
+  @cursors.trim()
+  proof ahead_after_trim(old self, self)
+}
+
 // ## Between handles and the numbers that the links use
 
 fn Store.item_id(self, node: Index) -> ItemId<T> {

@@ -291,3 +291,23 @@ proof fn ahead_follows<T: Owned>(store: Store<T>, cursor: CursorId<T>, item: Ite
     cursors.ahead_of_its_node(stand, item.key.index, store.links)
   }
 }
+
+proof fn ahead_after_trim<T: Owned>(before: Store<T>, after: Store<T>) {
+  require after.items.has_the_same_values(before.items)
+    and after.links.orders == before.links.orders
+  require every node: Index { after.links.owner(node) == before.links.owner(node) }
+  require after.cursors.follows(before.cursors, stand => stand)
+
+  claim every cursor: CursorId<T> { after.ahead(cursor) == before.ahead(cursor) } by {
+    if before.stand(cursor) is some(stand) {
+      cursors.ahead_goes_by_the_orders(stand, before.links, after.links)
+      handles_after_trim(stand.ahead(before.links), before, after)
+    }
+  }
+}
+
+proof fn handles_after_trim<T: Owned>(nodes: [Index], before: Store<T>, after: Store<T>) {
+  require after.items.has_the_same_values(before.items)
+  require every node in nodes { before.items.is_used(node) }
+  claim after.handles(nodes) == before.handles(nodes)
+}

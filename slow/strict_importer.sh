@@ -40,6 +40,7 @@ fn main() {
   jobs.seek(worker, wash)
   jobs.turn(worker)
   _ = jobs.remove(wash)
+  jobs.trim()
   answers = [
     jobs.step(worker) == fold and jobs.current(worker) == fold,
     jobs.direction(worker) == :backward and jobs.close_cursor(worker),

@@ -25,6 +25,7 @@ type Step =
   | step(Pick)
   | seek(Pick, Pick)
   | turn(Pick)
+  | trim
 
 type Pair {
   store: Store<Int>,
@@ -87,6 +88,7 @@ fn Pair.apply_to_model(edit self, step: Step) -> List<Int> fails Refusal {
     :step(cursor) => return as_list(@model.step(@cursor(cursor)))
     :seek(cursor, item) => @model.seek(@cursor(cursor), @item(item))
     :turn(cursor) => @model.turn(@cursor(cursor))
+    :trim => {}
   }
 
   []
@@ -115,6 +117,7 @@ fn Pair.apply_to_store(edit self, step: Step) -> List<Int> fails Refusal {
     }
     :seek(cursor, item) => @store.seek(@cursors[@cursor(cursor)], @items[@item(item)])
     :turn(cursor) => @store.turn(@cursors[@cursor(cursor)])
+    :trim => @store.trim()
   }
 
   []
@@ -222,6 +225,7 @@ test "every other edit agrees with the model, with lane cursors everywhere" {
   for step in steps {
     var trial = copy pair
     trial.apply(step)
+    trial.apply(:trim)
   }
 }
 
@@ -248,6 +252,16 @@ test "a store agrees with the model over a long run" {
   var rng = random.new(u64(each(0..40)))
   var pair = Pair()
   for _ in 0..400 { pair.apply(pair.random_step(edit rng)) }
+}
+
+test "a store that's often trimmed agrees with the model" {
+  var rng = random.new(u64(each(40..60)))
+  var pair = Pair()
+  for _ in 0..250 {
+    pair.apply(pair.random_step(edit rng))
+    if rng.below(4) == 0 { pair.apply(:remove(Pick(pair.items.size - 1))) }
+    if rng.below(3) == 0 { pair.apply(:trim) }
+  }
 }
 
 fn Pair.random_step(self, edit rng: random.Rng) -> Step {

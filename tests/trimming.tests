@@ -1,0 +1,54 @@
+import splicelist { Store }
+import ./letters { add_list, item, rest_of_walk, spelled }
+
+test "a trim with nothing to give back changes nothing" {
+  var store = Store<Char>.new()
+  store.trim()
+  store.trim()
+  list = add_list(edit store, "AB")
+  store.trim()
+  expect spelled(store, list) == "AB"
+}
+
+test "the survivors of a burst keep their handles through a trim" {
+  var store = Store<Int>.new()
+  list = store.new_list()
+  items = List.filled_by(1000, at => store.insert(at + 1, :back(list)))
+  for at, id in items {
+    if at + 1 is not 1 | 500 | 1000 { _ = store.remove(id) }
+  }
+
+  store.trim()
+  expect store.values(list).map(value => value) == [1, 500, 1000]
+  store.splice(items[999], items[999], :front(list))
+  expect store.values(list).map(value => value) == [1000, 1, 500]
+}
+
+test "a trim leaves cursors in their gap" {
+  var store = Store<Char>.new()
+  list = add_list(edit store, "ABCDE")
+  cursors = [store.open_lane_cursor(list), store.open_cursor(list)]
+  for cursor in cursors {
+    for letter in "ABCD".chars { expect store.step(cursor) == item(store, letter) }
+  }
+
+  for letter in "DE".chars { _ = store.remove(item(store, letter)) }
+  store.trim()
+  for cursor in cursors {
+    expect store.current(cursor) is none and store.up_next(cursor) is none
+    store.turn(cursor)
+    expect rest_of_walk(edit store, cursor) == "CBA"
+  }
+}
+
+test "a removed item's handle finds nothing once a trimmed store has grown again" {
+  var store = Store<Char>.new()
+  burst = add_list(edit store, "ABC")
+  removed = store.items(burst).list()
+  _ = store.remove_list(burst)
+  for _ in 0..each(1, 2) { store.trim() }
+
+  list = add_list(edit store, "WXYZ")
+  for id in removed { expect store.get(id) is none and store.remove(id) is none }
+  expect spelled(store, list) == "WXYZ"
+}
