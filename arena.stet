@@ -16,10 +16,14 @@ const retired: Generation = 0xffff_ffff_ffff_ffff
 
 type Slot<T: Owned> { generation: Generation, value: T? }
 
-// A new slot starts at `first_generation`, which is past every key of the slots that were trimmed.
+fn Slot.is_free(self) -> Bool { @value is none and @generation < retired }
+
+// A trim drops the list of free slots, so those from `searched` on may have to be looked for. A new
+// slot starts at `first_generation`, which is past every key of the slots that were trimmed.
 pub type Arena<T: Owned> {
   slots: List<Slot<T>>,
   free: List<Index>,
+  searched: Size = 0,
   first_generation: Generation = 0,
 }
   // No slot is handed out while it's in use.
@@ -29,12 +33,12 @@ pub type Arena<T: Owned> {
   }
   // No slot is lost: an empty one can be used again, unless it's retired.
   claim every index, slot in @slots {
-    slot.value is not none or slot.generation == retired or any spare in @free { spare == index }
+    not slot.is_free() or index >= @searched or any spare in @free { spare == index }
   }
   // A retired slot stays empty.
   claim every index in @free { @slots[index].generation < retired }
   claim every slot in @slots { slot.value is none or slot.generation < retired }
-  claim @slots.size <= 0xffff_ffff and @first_generation < retired
+  claim @searched <= @slots.size <= 0xffff_ffff and @first_generation < retired
 
 internal fn Arena.new() -> Arena<T> {
   claim result.slot_count() == 0 and every index: Index { not result.is_used(index) }
@@ -61,10 +65,29 @@ internal fn Arena.add(edit self, take value: T) -> Key? {
     return @key(index)
   }
 
-  index = try Index.of(@slots.size)
+  index = try Index.of(next_free(@slots, @searched))
   prove @is_available(index)
-  @slots.push(Slot { generation: @first_generation, value })
-  Key { index, generation: @first_generation }
+  if index < @slots.size {
+    @slots[index].value = value
+  } else {
+    @slots.push(Slot { generation: @first_generation, value })
+  }
+
+  @searched = Size(index) + 1
+  @key(index)
+}
+
+// The first free slot from `start` on, or else the number of slots.
+fn next_free<T: Owned>(slots: [Slot<T>], start: Size) -> Size {
+  proved require start <= slots.size
+  claim start <= result <= slots.size and (result == slots.size or slots[result].is_free())
+  claim every index in start..result { not slots[index].is_free() }
+
+  for index in start..slots.size {
+    if slots[index].is_free() { return index }
+  }
+
+  slots.size
 }
 
 internal fn Arena.slot_count(self) -> Size { @slots.size }
@@ -129,12 +152,13 @@ internal fn Arena.remove(edit self, index: Index) -> T {
   value
 }
 
-// Frees the empty slots at the end. A retired one has to stay, or it would be used again.
+// Frees the list of free slots, and the empty slots at the end. A retired one has to stay, or it
+// would be used again.
 internal fn Arena.trim(edit self) {
   claim @slot_count() <= (old self).slot_count() and @has_the_same_values(old self)
 
   var count = @slots.size, generation = @first_generation
-  while count > 0 and @slots[count - 1].value is none and @slots[count - 1].generation < retired {
+  while count > 0 and @slots[count - 1].is_free() {
     invariant 0 <= count <= @slots.size and @first_generation <= generation < retired
     invariant every index in count..@slots.size {
       @slots[index].value is none and @slots[index].generation <= generation
@@ -149,22 +173,8 @@ internal fn Arena.trim(edit self) {
   @first_generation = generation
   @slots.truncate(count)
   @slots.shrink_to_fit()
-  @free = free_slots(@slots)
-}
-
-fn free_slots<T: Owned>(slots: [Slot<T>]) -> List<Index> {
-  proved require slots.size <= 0xffff_ffff
-  claim are_the_free_slots(result, slots, slots.size)
-
-  var free = List<Index>()
-  for index, slot in slots {
-    invariant are_the_free_slots(free, slots, index)
-
-    if slot.value is none and slot.generation < retired { free.push(Index(index)) }
-  }
-
-  free.shrink_to_fit()
-  free
+  @free = []
+  @searched = next_free(@slots, 0)
 }
 
 // ## Terms for the claims
@@ -184,7 +194,7 @@ internal spec fn Arena.value(self, index: Index) -> T? {
 // The slot is new, or it's empty and hasn't been retired.
 spec fn Arena.is_available(self, index: Index) -> Bool {
   slot = @slots.get(index) else return true
-  slot.value is none and slot.generation < retired
+  slot.is_free()
 }
 
 internal spec fn Arena.is_full(self) -> Bool {
@@ -217,21 +227,5 @@ internal spec fn Arena.has_the_same_values(self, before: Arena<T>) -> Bool {
   })
     and every key: Key {
       if before.has_expired(key) { @has_expired(key) }
-    }
-}
-
-// These are the slots before `end` that can be used again, in order.
-spec fn are_the_free_slots<T: Owned>(free: [Index], slots: [Slot<T>], end: Int) -> Bool {
-  end <= slots.size
-    and (every index in free {
-      index < end and slots[index].value is none and slots[index].generation < retired
-    })
-    and (every j in 0..free.size {
-      every i in 0..j { free[i] < free[j] }
-    })
-    and every index in 0..end {
-      slots[index].value is not none
-        or slots[index].generation == retired
-        or any spare in free { spare == index }
     }
 }

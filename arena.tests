@@ -40,3 +40,12 @@ test "a slot that was used four billion times doesn't wear out those that come a
     _ = arena.remove((try arena.add(1)).index)
   }
 }
+
+test "each free slot that a trim keeps is used again, once" {
+  var arena = Arena<Int>.new()
+  for value in 0..7 { _ = try arena.add(value) }
+  for index in [0, 6, 3, 1] { _ = arena.remove(Index(index)) }
+  arena.trim()
+  _ = arena.remove(4)
+  for index in [4, 0, 1, 3, 6, 7] { expect (try arena.add(9)).index == index }
+}

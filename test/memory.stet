@@ -75,9 +75,23 @@ fn removed_list() {
   if store.list_of_cursor(worker) is not none { panic("a cursor outlived its list") }
 }
 
+// The last of the older items keeps their slots. Keeping track of those mustn't take more memory.
+fn older_items_removed() {
+  var store = Store<Int>.new()
+  lane = add_list(edit store, burst)
+  kept = add_list(edit store, 1)
+  gives_back("a burst that's removed along with older items", edit store, busy => {
+    add_items(edit busy, lane, burst)
+    _ = busy.remove_list(lane)
+  })
+
+  if not holds(store, kept, [0]) { panic("a list changed") }
+}
+
 fn main() {
   tasks.isolated(limits: tasks.Limits { memory: memory_limit }, () => {
     burst_under_cursors()
     removed_list()
+    older_items_removed()
   })
 }

@@ -23,3 +23,13 @@ test "two neighbors of a long list are refused as a backward range, again and ag
     expect store.splice(items[at], items[at - 1], :back(list)) fails :range_is_backward
   }
 }
+
+test "inserts find the room that a trim kept, without each searching the store" {
+  var store = Store<Int>.new()
+  list = store.new_list()
+  items = List.filled_by(400_000, value => store.insert(value, :back(list)))
+  for at in 0..items.size by 2 { _ = store.remove(items[at]) }
+  store.trim()
+  for _ in items { _ = store.insert(0, :back(list)) }
+  expect store.size(list) == 600_000
+}
