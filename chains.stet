@@ -261,9 +261,9 @@ spec fn Cursors.first_in(self, stand: Stand) -> Index? {
   of_kind = if stand.kind is :lane { @lane } else { @ordinary }
   chains = match stand.position {
     :unstarted(list) => try of_kind.unstarted.get(list)
-    :on(node) => (try of_kind.by_node.get(node)).on
-    :just_past(node) => try of_kind.just_past.get(node)
-    :due(node) => (try of_kind.by_node.get(node)).due
+    :on(node) => of_kind.by_node.entry(node).on
+    :just_past(node) => of_kind.just_past.entry(node)
+    :due(node) => of_kind.by_node.entry(node).due
     :waiting(list) => try of_kind.waiting.get(list)
     :stranded => of_kind.stranded
   }

@@ -88,10 +88,32 @@ fn older_items_removed() {
   if not holds(store, kept, [0]) { panic("a list changed") }
 }
 
+// A crowd of cursors stays at the front of a long list, and two more are left at its far end.
+fn cursors_left_among_older_items(crowd: Int) {
+  var store = Store<Int>.new()
+  lane = add_list(edit store, burst)
+  for item in store.items(lane).list()[..crowd] { store.seek(store.open_cursor(lane), item) }
+  (worker, player) = (store.open_lane_cursor(lane), store.open_cursor(lane, :backward))
+  gives_back("a burst that leaves cursors beside older items", edit store, busy => {
+    for value in 0..burst {
+      job = busy.insert(value, :back(lane))
+      for cursor in [worker, player] { busy.seek(cursor, job) }
+    }
+
+    while busy.size(lane) > burst and busy.last(lane) is some(job) { _ = busy.remove(job) }
+  })
+
+  store.turn(worker)
+  for cursor in [worker, player] {
+    if store.step(cursor) != store.last(lane) { panic("a cursor lost its place") }
+  }
+}
+
 fn main() {
   tasks.isolated(limits: tasks.Limits { memory: memory_limit }, () => {
     burst_under_cursors()
     removed_list()
     older_items_removed()
+    for crowd in [0, burst / 3, burst] { cursors_left_among_older_items(crowd) }
   })
 }

@@ -247,6 +247,38 @@ test "every splice among a few items agrees with the model" {
   }
 }
 
+// With so few cursors among so many items, a trim packs their chains away.
+test "every edit after a trim agrees with the model, with cursors far along a list" {
+  var pair = Pair()
+  for _ in 0..60 { pair.apply(:insert(:back(0))) }
+  for direction in Direction.all {
+    for item in [60, 62, 65] {
+      pair.open_lane_cursor_on(item, 0, direction)
+      pair.apply(:open_cursor(0, direction))
+      pair.apply(:seek(Pick(pair.cursors.size - 1), Pick(item)))
+    }
+  }
+
+  for step in [Step.remove(62), :remove(65), :trim, :trim] { pair.apply(step) }
+
+  var steps: List<Step> = [:remove_list(0), :sort(0), :join(1, 0), :insert(:back(0))]
+  for at in 0..pair.cursors.size {
+    steps += [:step(Pick(at)), :turn(Pick(at)), :seek(Pick(at), 1), :close_cursor(Pick(at))]
+  }
+
+  for at in 58..66 {
+    pick = Pick(at)
+    steps += [:remove(pick), :insert(:after(pick)), :split(:after(pick))]
+    steps += [:splice(pick, pick, :front(0)), :splice(pick, 64, :back(1))]
+  }
+
+  for step in steps {
+    var trial = copy pair
+    trial.apply(step)
+    trial.apply(:trim)
+  }
+}
+
 // Generated steps soon remove nearly everything. These runs keep enough alive to stay busy.
 test "a store agrees with the model over a long run" {
   var rng = random.new(u64(each(0..40)))

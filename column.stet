@@ -1,0 +1,106 @@
+// Gives every number an entry, which is usually empty. The cursors keep their chains in these, by
+// node.
+
+import hint
+import ./arena { Index }
+
+// An entry takes about this many times as much room in a map as it does in a list.
+const packing_cost = 4
+
+// `entries` only grows as far as an entry has been edited. A trim cuts off the part that's mostly
+// empty, and keeps what was there in `packed`, until `entries` next has to grow.
+pub type Column<T: Plain + Equal> { empty: T, entries: List<T> = [], packed: Map<Index, T> = Map() }
+  claim @entries.size <= 0xffff_ffff and every index, _ in @packed { index >= @entries.size }
+
+internal fn Column.new(empty: T) -> Column<T> {
+  claim every index: Index { result.entry(index) == empty }
+
+  Column { empty }
+}
+
+internal inline fn Column.get(self, index: Index) -> read T {
+  claim result == @entry(index)
+
+  if index < @entries.size { return @entries[index] }
+  if @packed.is_empty() { @empty } else { @look_up(index) }
+}
+
+// Keeping this and `grow` out of line leaves the calls on cursors small and fast.
+fn Column.look_up(self, index: Index) -> read T {
+  hint.no_inline()
+  @packed.get(index) else @empty
+}
+
+// If this is false, the entry is empty.
+internal inline fn Column.reaches(self, index: Index) -> Bool {
+  index < @entries.size or (not @packed.is_empty() and @look_up(index) != @empty)
+}
+
+// Returns an entry, after making room for it.
+internal inline fn Column.at(edit self, index: Index) -> edit T {
+  if index >= @entries.size {
+    // A cursor that walks new items needs one more at a time, which is quicker to do here.
+    if index == @entries.size and @packed.is_empty() { @entries.push(@empty) } else { @grow(index) }
+  }
+
+  @entries[index]
+}
+
+// Makes room in the list for this entry, and for those that are packed.
+fn Column.grow(edit self, wanted: Index) {
+  claim wanted < @entries.size and @has_the_same_entries(old self)
+
+  hint.no_inline()
+  packed = replace(edit @packed, Map())
+  for index, entry in packed {
+    invariant @packed.is_empty() and @empty == old @empty and @entries.size <= 0xffff_ffff
+    invariant every other: Index {
+      @entry(other) == if _rest.has(other) { @empty } else { (old self).entry(other) }
+    }
+
+    @entries.grow_to(Int(index) + 1, @empty)
+    @entries[index] = entry
+  }
+
+  @entries.grow_to(Int(wanted) + 1, @empty)
+}
+
+// Keeps no more than a fixed amount of memory for each entry that isn't empty.
+internal fn Column.trim(edit self) {
+  claim @has_the_same_entries(old self)
+
+  size = @cheapest_size()
+  while @entries.size > size and @entries.pop() is some(entry) {
+    invariant @has_the_same_entries(old self)
+    decreases @entries.size
+
+    if entry != @empty { @packed[Index(@entries.size)] = entry }
+  }
+
+  @entries.shrink_to_fit()
+  @packed.shrink_to_fit()
+}
+
+// How many entries to leave in the list, so that they and the packed ones take the least room.
+fn Column.cheapest_size(self) -> Size {
+  var size = @entries.size, least = Int(@entries.size), packed = 0
+  for index, entry in reverse @entries {
+    invariant 0 <= packed <= @entries.size - index
+
+    if entry != @empty { packed += 1 }
+    room = index + packed * packing_cost
+    if room < least { (size, least) = (index, room) }
+  }
+
+  size
+}
+
+// ## Terms for the claims
+
+internal spec fn Column.entry(self, index: Index) -> T {
+  @entries.get(index) else @packed.get(index) else @empty
+}
+
+internal spec fn Column.has_the_same_entries(self, before: Column<T>) -> Bool {
+  @empty == before.empty and every index: Index { @entry(index) == before.entry(index) }
+}
