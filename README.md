@@ -138,6 +138,45 @@ fn main() {
 - A seek to another list's item is refused. Once its list is removed, it finds nothing, and every seek is
   refused.
 
+### Retrying jobs
+This worker moves a job that fails to the back of its lane. A plain loop of steps would end with the
+last job undone, since a job that's already at the back doesn't move. So it takes its current item if it
+has one, and steps otherwise.
+
+```stet
+import local/splicelist { Store }
+
+data Job { name: Text, failures_left: Int }
+
+fn attempt(edit job: Job) -> Bool {
+  Console.print(job.name)
+  if job.failures_left == 0 { return true }
+  job.failures_left -= 1
+  false
+}
+
+fn main() {
+  var jobs = Store<Job>.new()
+  lane = jobs.new_list()
+  done = jobs.new_list()
+  for (name, failures_left) in [("A", 0), ("B", 1), ("C", 2)] {
+    _ = jobs.insert(Job { name, failures_left }, :back(lane))
+  }
+
+  // This works A, B, C, B, C, C.
+  worker = jobs.open_lane_cursor(lane)
+  while (jobs.current(worker) else jobs.step(worker)) is some(item) {
+    edit job = jobs.get(item) else panic("a cursor only gives items that are in the store")
+    next_list = if attempt(edit job) { done } else { lane }
+    jobs.splice(item, item, :back(next_list))
+  }
+
+  Console.print("{jobs.size(lane)} left")  // 0 left
+  for job in jobs.values(done) { Console.print("{job.name} is done") }  // A, B, C
+  _ = jobs.close_cursor(worker)
+}
+```
+
 ## What's proved, and what's tested
 These are proved for every state of the store. The claims are on the calls in splicelist.stet, and
 proved.stet has those about several calls.

@@ -13,7 +13,7 @@ cd user
 stet add "$package" local/splicelist > /dev/null
 rm -f src/*.tests
 
-for example in 1 2; do
+for example in 1 2 3; do
   awk -v wanted="$example" '
     /^```/ { inside = ($0 == "```stet" && ++seen == wanted); next }
     inside
@@ -36,4 +36,14 @@ shop
 wash
 dry
 shop
+A
+B
+C
+B
+C
+C
+0 left
+A is done
+B is done
+C is done
 END
