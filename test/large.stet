@@ -142,6 +142,27 @@ fn edit_beside_idle_lane_cursors(edit store: Store<Int>) {
   }
 }
 
+// Trims a list that has lost every other item, with a cursor at each end. Then fills its holes
+// again, and checks that the cursors walk it all.
+fn trim_and_refill(edit store: Store<Int>) {
+  list = store.new_list()
+  items = List.filled_by(count, value => store.insert(value, :back(list)))
+  (worker, player) = (store.open_lane_cursor(list), store.open_cursor(list, :backward))
+  store.seek(worker, items[0])
+  store.seek(player, items[count - 1])
+  for at in 1..count - 1 by 2 { _ = store.remove(items[at]) }
+
+  store.trim()
+  for at in 1..count - 1 by 2 { _ = store.insert(at, :after(items[at - 1])) }
+  check_counts_up(store, list)
+  for at in 1..count {
+    if store.get(store.step(worker) else panic("a walk ended early")) != at
+        or store.get(store.step(player) else panic("a walk ended early")) != count - 1 - at {
+      panic("a trim moved a cursor")
+    }
+  }
+}
+
 fn lane_cursors_on(
   edit store: Store<Int>,
   lane: ListId<Int>,
@@ -204,4 +225,8 @@ fn main() {
   timed("work a lane, with a lane cursor on every job", () => work_under_lane_cursors(edit store))
   timed("sort, split and join under lane cursors", () => rearrange_under_lane_cursors(edit store))
   timed("edit beside a million idle lane cursors", () => edit_beside_idle_lane_cursors(edit store))
+  timed("trim under all those cursors", () => store.trim())
+
+  var fresh = Store<Int>.new()
+  timed("trim a list with holes, refill it and walk it", () => trim_and_refill(edit fresh))
 }
