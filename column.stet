@@ -7,40 +7,46 @@ import ./arena { Index }
 // An entry takes about this many times as much room in a map as it does in a list.
 const packing_cost = 4
 
+pub trait Entry: Plain + Equal { const empty: Self }
+
 // `entries` only grows as far as an entry has been edited. A trim cuts off the part that's mostly
 // empty, and keeps what was there in `packed`, until `entries` next has to grow.
-pub type Column<T: Plain + Equal> { empty: T, entries: List<T> = [], packed: Map<Index, T> = Map() }
+pub type Column<T: Entry> { entries: List<T> = [], packed: Map<Index, T> = Map() }
   claim @entries.size <= 0xffff_ffff and every index, _ in @packed { index >= @entries.size }
 
-internal fn Column.new(empty: T) -> Column<T> {
-  claim every index: Index { result.entry(index) == empty }
+internal fn Column.new() -> Column<T> {
+  claim every index: Index { result.entry(index) == T.empty }
 
-  Column { empty }
+  Column {}
 }
 
 internal inline fn Column.get(self, index: Index) -> read T {
   claim result == @entry(index)
 
   if index < @entries.size { return @entries[index] }
-  if @packed.is_empty() { @empty } else { @look_up(index) }
+  if @packed.is_empty() { T.empty } else { @look_up(index) }
 }
 
 // Keeping this and `grow` out of line leaves the calls on cursors small and fast.
 fn Column.look_up(self, index: Index) -> read T {
   hint.no_inline()
-  @packed.get(index) else @empty
+  @packed.get(index) else T.empty
 }
 
 // If this is false, the entry is empty.
 internal inline fn Column.reaches(self, index: Index) -> Bool {
-  index < @entries.size or (not @packed.is_empty() and @look_up(index) != @empty)
+  index < @entries.size or (not @packed.is_empty() and @look_up(index) != T.empty)
 }
 
 // Returns an entry, after making room for it.
 internal inline fn Column.at(edit self, index: Index) -> edit T {
   if index >= @entries.size {
     // A cursor that walks new items needs one more at a time, which is quicker to do here.
-    if index == @entries.size and @packed.is_empty() { @entries.push(@empty) } else { @grow(index) }
+    if index == @entries.size and @packed.is_empty() {
+      @entries.push(T.empty)
+    } else {
+      @grow(index)
+    }
   }
 
   @entries[index]
@@ -53,16 +59,16 @@ fn Column.grow(edit self, wanted: Index) {
   hint.no_inline()
   packed = replace(edit @packed, Map())
   for index, entry in packed {
-    invariant @packed.is_empty() and @empty == old @empty and @entries.size <= 0xffff_ffff
+    invariant @packed.is_empty() and @entries.size <= 0xffff_ffff
     invariant every other: Index {
-      @entry(other) == if _rest.has(other) { @empty } else { (old self).entry(other) }
+      @entry(other) == if _rest.has(other) { T.empty } else { (old self).entry(other) }
     }
 
-    @entries.grow_to(Int(index) + 1, @empty)
+    @entries.grow_to(Int(index) + 1, T.empty)
     @entries[index] = entry
   }
 
-  @entries.grow_to(Int(wanted) + 1, @empty)
+  @entries.grow_to(Int(wanted) + 1, T.empty)
 }
 
 // Keeps no more than a fixed amount of memory for each entry that isn't empty.
@@ -74,7 +80,7 @@ internal fn Column.trim(edit self) {
     invariant @has_the_same_entries(old self)
     decreases @entries.size
 
-    if entry != @empty { @packed[Index(@entries.size)] = entry }
+    if entry != T.empty { @packed[Index(@entries.size)] = entry }
   }
 
   @entries.shrink_to_fit()
@@ -87,7 +93,7 @@ fn Column.cheapest_size(self) -> Size {
   for index, entry in reverse @entries {
     invariant 0 <= packed <= @entries.size - index
 
-    if entry != @empty { packed += 1 }
+    if entry != T.empty { packed += 1 }
     room = index + packed * packing_cost
     if room < least { (size, least) = (index, room) }
   }
@@ -98,9 +104,9 @@ fn Column.cheapest_size(self) -> Size {
 // ## Terms for the claims
 
 internal spec fn Column.entry(self, index: Index) -> T {
-  @entries.get(index) else @packed.get(index) else @empty
+  @entries.get(index) else @packed.get(index) else T.empty
 }
 
 internal spec fn Column.has_the_same_entries(self, before: Column<T>) -> Bool {
-  @empty == before.empty and every index: Index { @entry(index) == before.entry(index) }
+  every index: Index { @entry(index) == before.entry(index) }
 }

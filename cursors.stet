@@ -4,7 +4,7 @@
 part ahead, chains, lanes
 
 import ./arena { Arena, Index, Key }
-import ./column { Column }
+import ./column { Column, Entry }
 import ./links {
   Direction, Gap, Links, Range, Span, node_is_in_place, range_is_in_place, steps_after_removal,
   walks_after_removal,
@@ -42,12 +42,15 @@ type Chains { forward: Chain = Chain {}, backward: Chain = Chain {} }
 // These share an entry, since a removal needs both.
 type NodeChains { on: Chains = Chains {}, due: Chains = Chains {} }
 
+Chains is Entry { empty = Chains {} }
+NodeChains is Entry { empty = NodeChains {} }
+
 // The chains of one kind of cursor, by node or by list. Each of these only grows as far as a cursor
 // has gone, so a kind that isn't used takes no room.
 type Table {
   unstarted: List<Chains> = [],
-  by_node: Column<NodeChains> = Column(NodeChains {}),
-  just_past: Column<Chains> = Column(Chains {}),
+  by_node: Column<NodeChains> = Column(),
+  just_past: Column<Chains> = Column(),
   waiting: List<Chains> = [],
   stranded: Chains = Chains {},
 }
