@@ -864,6 +864,9 @@ pub fn Store.trim(edit self) {
   }
 
   claim every cursor: CursorId<T> { @ahead(cursor) == (old self).ahead(cursor) }
+  claim every cursor: CursorId<T> {
+    if (old self).is_open(cursor) { @current(cursor) == (old self).current(cursor) }
+  }
 
   @items.trim()
   @links.trim(@items.slot_count())
