@@ -59,12 +59,30 @@ A *place* is `:before(item)`, `:after(item)`, `:front(list)` or `:back(list)`. A
 | `up_next(cursor)` | The item that its next step would give, or none | constant |
 | `list_of_cursor(cursor)` | The list that it's in, or none if that was removed | constant |
 | `seek(cursor, item)`, `turn(cursor)` | Puts it on an item, or turns it around | constant |
+| `trim()` | Gives back the memory that removed items took | the items that there's room for |
 
 Those times are amortized. Cursors that are at the same spot are moved together, so even a crowd of
 them only adds the logarithm of its size to a call. The exception is a split or a join, which also takes
 a step for each lane cursor of the list that loses items. On a million items, test/large.stet measured
 about 20 ns for an insert or a cursor's step, 100 ns to splice one item at random, and a quarter of a
-second for a sort. A store reuses its memory, but never shrinks.
+second for a sort.
+
+## Giving memory back
+A store reuses its memory, but only shrinks when you call `trim()`, which is never refused. Pick any
+earlier moment. If every item inserted since then has been removed, singly or with its list, a trim
+leaves the store with no more memory for items than it had then, apart from a small fixed amount. That
+holds even if cursors walked those items and are still open. No handle, list or cursor changes.
+
+There are two limits.
+- An item that survives from a burst may keep that burst's memory from being given back.
+- The memory of removed lists and closed cursors themselves isn't given back.
+
+The store grows again as needed. That's part of the amortized times, but the first insert or step after
+a trim may take about as long as the trim did, so trim after a burst and not after every removal.
+
+The memory goes back to Stet's allocator, which may keep some for the program to use again. So after a
+burst of a million, the store is back to a few KB, but the system may still count tens of MB against the
+process.
 
 ## Refusals
 `get` and `remove` return none for an item that's been removed. A request that makes no sense fails
@@ -194,7 +212,8 @@ proved.stet has those about several calls.
 **Refusals**
 - A request that makes sense is carried out. Any other gets the first refusal that applies, and
   changes nothing. That includes a splice into its own range.
-- `:full` only comes when every slot is in use, or is retired after 2^32 - 1 uses.
+- `:full` only comes when every slot is in use, or is retired once it has counted through 2^64 - 1 handles.
+  A slot that's added after a trim carries on the count of those that were freed.
 
 **Cursors**
 - A cursor is never on an item that's been removed. A removal leaves every other item ahead of it
@@ -218,6 +237,11 @@ proved.stet has those about several calls.
 - If the comparison is consistent and can't fail, the items end up in order, and equal ones keep the
   order they had.
 
+**Trimming**
+- A trim loses nothing: every list has the same items, with the same values, in the same order.
+- A trim moves no cursor: each has the same list, direction, current item and items ahead.
+- A removed item's handle doesn't work again after a trim, however the store then grows.
+
 **Safety**
 - No call panics, and every call ends.
 
@@ -238,6 +262,8 @@ proved.stet has those about several calls.
   change from call to call loses nothing.
 - That what arrives in a lane cursor's gap lands ahead of it. The tests try every insert, splice and
   join among a few items, with a lane cursor facing each way in every gap.
+- That a trim gives memory back. test/memory.stet counts the heap's bytes around bursts of a million.
+- That the retry loop finishes every job. test/importer.sh runs that example.
 - The sentence that each refusal prints.
 - The times. test/large.stet runs the edits and walks on a million items, where one that took a step
   for every item or every cursor wouldn't finish. test/patterns.stet repeats drawn patterns of calls,
