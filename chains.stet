@@ -361,3 +361,15 @@ spec fn Cursors.keeps_heights_except(self, id: Index, before: Cursors) -> Bool {
     other == id or @open.value(other)?.height == before.open.value(other)?.height
   }
 }
+
+// ## Lemmas
+
+// A chain's first cursor is higher than all its others.
+proof fn first_is_highest(cursors: Cursors, stand: Stand) {
+  require cursors.are_chained()
+  claim every id: Index {
+    if cursors.stand(id) == stand and cursors.first_in(stand) != id {
+      0 < cursors.height(id) < cursors.height_of(stand)
+    }
+  }
+}

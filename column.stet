@@ -54,7 +54,8 @@ internal inline fn Column.at(edit self, index: Index) -> edit T {
 
 // Makes room in the list for this entry, and for those that are packed.
 fn Column.grow(edit self, wanted: Index) {
-  claim wanted < @entries.size and @has_the_same_entries(old self)
+  claim wanted < @entries.size  // An importer's build can only use this as a claim by itself.
+  claim @has_the_same_entries(old self)
 
   hint.no_inline()
   packed = replace(edit @packed, Map())

@@ -364,6 +364,8 @@ fn Cursors.move_all(edit self, from: Position, to: Position, direction: Directio
 
     decreases @height_of(source)
 
+    // An importer's build doesn't find that the loop ends without this.
+    proof first_is_highest(self, source)
     @move(id, target)
   }
 }
