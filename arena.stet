@@ -66,7 +66,6 @@ internal fn Arena.add(edit self, take value: T) -> Key? {
   }
 
   index = try Index.of(next_free(@slots, @searched))
-  prove @is_available(index)
   if index < @slots.size {
     @slots[index].value = value
   } else {

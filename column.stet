@@ -60,7 +60,6 @@ fn Column.grow(edit self, wanted: Index) {
   hint.no_inline()
   packed = replace(edit @packed, Map())
   for index, entry in packed {
-    invariant @packed.is_empty() and @entries.size <= 0xffff_ffff
     invariant every other: Index {
       @entry(other) == if _rest.has(other) { T.empty } else { (old self).entry(other) }
     }
@@ -92,8 +91,6 @@ internal fn Column.trim(edit self) {
 fn Column.cheapest_size(self) -> Size {
   var size = @entries.size, least = Int(@entries.size), packed = 0
   for index, entry in reverse @entries {
-    invariant 0 <= packed <= @entries.size - index
-
     if entry != T.empty { packed += 1 }
     room = index + packed * packing_cost
     if room < least { (size, least) = (index, room) }

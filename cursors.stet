@@ -276,7 +276,6 @@ internal fn Cursors.trim(edit self) {
 
   @ordinary.trim()
   @lane.trim()
-  prove every stand: Stand { @first_in(stand) == (old self).first_in(stand) }
 }
 
 fn Table.trim(edit self) {

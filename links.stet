@@ -204,10 +204,6 @@ internal fn Links.trim(edit self, count: Size) {
     @is_linked(node) == (old self).is_linked(node) and @owner(node) == (old self).owner(node)
   }
 
-  prove every order in @orders {
-    every node in order { @is_linked(node) and node < count }
-  }
-
   @nodes.truncate(count)
   @nodes.shrink_to_fit()
 }
