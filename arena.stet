@@ -33,7 +33,10 @@ pub type Arena<T: Owned> {
   }
   // No slot is lost: an empty one can be used again, unless it's retired.
   claim every index, slot in @slots {
-    not slot.is_free() or index >= @searched or any spare in @free { spare == index }
+    slot.value is not none
+      or slot.generation == retired
+      or index >= @searched
+      or any spare in @free { spare == index }
   }
   // A retired slot stays empty.
   claim every index in @free { @slots[index].generation < retired }
@@ -193,7 +196,7 @@ internal spec fn Arena.value(self, index: Index) -> T? {
 // The slot is new, or it's empty and hasn't been retired.
 spec fn Arena.is_available(self, index: Index) -> Bool {
   slot = @slots.get(index) else return true
-  slot.is_free()
+  slot.value is none and slot.generation < retired
 }
 
 internal spec fn Arena.is_full(self) -> Bool {
