@@ -1,7 +1,6 @@
 // Gives every number an entry, which is usually empty. The cursors keep their chains in these, by
 // node.
 
-import hint
 import ./arena { Index }
 
 // An entry takes about this many times as much room in a map as it does in a list.
@@ -27,11 +26,7 @@ internal inline fn Column.get(self, index: Index) -> read T {
   if @packed.is_empty() { T.empty } else { @look_up(index) }
 }
 
-// Keeping this and `grow` out of line leaves the calls on cursors small and fast.
-fn Column.look_up(self, index: Index) -> read T {
-  hint.no_inline()
-  @packed.get(index) else T.empty
-}
+fn Column.look_up(self, index: Index) -> read T { @packed.get(index) else T.empty }
 
 // If this is false, the entry is empty.
 internal inline fn Column.reaches(self, index: Index) -> Bool {
@@ -57,7 +52,6 @@ fn Column.grow(edit self, wanted: Index) {
   claim wanted < @entries.size  // An importer's build can only use this as a claim by itself.
   claim @has_the_same_entries(old self)
 
-  hint.no_inline()
   packed = replace(edit @packed, Map())
   for index, entry in packed {
     invariant every other: Index {
