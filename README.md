@@ -196,8 +196,8 @@ fn main() {
 ```
 
 ## What's proved, and what's tested
-These are proved for every state of the store. The claims are on the calls in splicelist.stet, and
-proved.stet has those about several calls.
+These are proved for every state of the store, within the limits under "Where the proofs stop". The
+claims are on the calls in splicelist.stet, and proved.stet has those about several calls.
 
 **Items and lists**
 - Every item is in exactly one list, once.
@@ -212,30 +212,34 @@ proved.stet has those about several calls.
 **Refusals**
 - A request that makes sense is carried out. Any other gets the first refusal that applies, and
   changes nothing. That includes a splice into its own range.
-- `:full` only comes when every slot is in use, or is retired once it has counted through 2^64 - 1 handles.
-  A slot that's added after a trim carries on the count of those that were freed.
+- `:full` only comes when all 2^32 - 1 slots for items, for lists or for cursors are taken. A slot also
+  counts as taken once its handles run out, which needs 2^64 - 1 removals from the store.
 
 **Cursors**
-- A cursor is never on an item that's been removed. A removal leaves every other item ahead of it
-  that was, so its next step is to the nearest survivor in its direction.
+- A cursor is never on an item that's been removed. After a removal, it has the same items ahead of it,
+  apart from that one. So if its own item is removed, its next step is to the nearest survivor in its
+  direction.
 - `up_next` is exactly what the next step gives, and `list_of_cursor` is the list that it's in.
 - An ordinary cursor stays with its item through every move. If it's waiting at an end, the first item
   to arrive there becomes its next.
-- After a turn, just the items that were behind it are ahead of it.
+- After a turn, the items ahead of a cursor are exactly those that were behind it.
 - A step, a seek or a turn moves no other cursor, and changes no list.
 
 **Lane cursors**
 - One stays in the list that it was opened on, or is in none once that's removed. `step`, `current` and
   `up_next` only give items that are in that list, and a seek to any other item is refused.
-- When its item is moved or removed, it's left in the gap that closes.
-- Short of a sort, a seek or a turn, an item ahead of it stays ahead until it steps there, or that item
-  is itself moved or removed.
-- A sort keeps the number of items behind it, and it stays on its item just if that keeps its position.
+- When a removal, a splice, a split or a join takes its item out, it's left in the gap that closes. A
+  splice that leaves the item where it was doesn't move the cursor.
+- An item that's ahead of it stays ahead until the cursor steps there, or that item is itself moved or
+  removed. Only a sort, a seek or a turn can change that.
+- A sort keeps the number of items behind it. It stays on its item if that keeps its position, and
+  otherwise it's left in a gap.
 
 **Sorting**
 - A sort loses and repeats nothing, and touches no other list. If its comparison fails, nothing changes.
 - If the comparison is consistent and can't fail, the items end up in order, and equal ones keep the
-  order they had.
+  order they had. Consistent means that it ranks the values as `<` or `>` ranks whole numbers. That
+  rules out `<=` and `>=`, which reverse equal items, and floats that include a NaN.
 
 **Trimming**
 - A trim loses nothing: every list has the same items, with the same values, in the same order.
@@ -262,8 +266,10 @@ proved.stet has those about several calls.
   change from call to call loses nothing.
 - That what arrives in a lane cursor's gap lands ahead of it. The tests try every insert, splice and
   join among a few items, with a lane cursor facing each way in every gap.
-- That a trim gives memory back. test/memory.stet counts the heap's bytes around bursts of a million.
-- That the retry loop finishes every job. test/importer.sh runs that example.
+- That a trim gives memory back. test/memory.stet counts the heap's bytes around bursts of a million,
+  but only with no newer item in the store. With one, the memory may stay (see REVIEWS.md).
+- That the retry loop finishes every job. test/importer.sh runs that example, where no job is added
+  meanwhile. One that's put behind the worker, as at the front of its lane, can be left undone.
 - The sentence that each refusal prints.
 - The times. test/large.stet runs the edits and walks on a million items, where one that took a step
   for every item or every cursor wouldn't finish. test/patterns.stet repeats drawn patterns of calls,
