@@ -57,3 +57,36 @@ I saw each of these. README.md or NOTES.md allows them, but they could hurt a us
   counts that as the cursors' memory, but README.md doesn't mention it.
 - **A sort by `<=` reverses ties, with no warning.** 1a 1b 0c 1d became 0c 1d 1b 1a. A NaN leaves other
   floats out of order: by `<`, 3 NaN 1 -0 0 2 became -0 0 2 3 NaN 1.
+
+## 2027-01-07, a second look, of commit aa7400c
+I found no new bug. The code hasn't changed since the review above, so its bug 1 is still open.
+
+### What I tried
+All of it ran in programs that import the package.
+- A second model, in Python, with lists of hundreds of items, both kinds of cursor, stale handles, sorts
+  that fail partway, trims and copies of the store. A release agreed with it on 1.4 million calls, and
+  the JavaScript and WebAssembly builds on 285,000 each.
+- Releases under `must not panic`, with text, floats, optionals, tuples, variants, records and uncopyable
+  values. Their comparisons included ones that fail, count their calls, answer at random or read another
+  store. All passed, in three minutes at most. So did `stet prove deps`, and a user's own claims.
+- The ticket's point 2, over 440 random bursts of 10,000 to a million items, with splices, splits, joins,
+  sorts, trims and 16 cursors meanwhile. A trim never left more than about 40 KB extra, at any size.
+- Values with a cleanup, which ran once each. Values of 64 KB, a store inside its own values, handles as
+  the keys of a Map, and four tasks sharing one lane for a million jobs.
+- Calls that might copy a store unseen, such as inserting a value that's read from it, or editing it in
+  a record or a `Frozen`. Their times grew in step with their number.
+
+### More gaps, for the owner to decide
+I saw each of these. README.md or NOTES.md allows them, but they could hurt a user.
+- **An ordinary cursor can skip a survivor, or lose its list, through an item that it never reached.** L is
+  A B C, the cursor is on A, and A is removed. Move B to the back, and its steps give B and never C. Or
+  move B to another list and remove that list. Then it's in no list and gives nothing, though C is still
+  in L. A lane cursor gives C both times.
+- **A sort can put items behind an ordinary cursor.** L is C A B, and it's on C. After a sort, its next
+  step gives none, so it never sees A or B. A lane cursor gives A, B, and then C for a second time.
+- **A finished cursor of either kind can be given items again.** It has walked A B C. Split after A and
+  join the parts again, and it gives B and C once more. Moving B after C makes it give B again, but moving
+  C before B doesn't, though both leave A C B.
+- **A trim can soon leave a store nearly twice as large as no trim would.** A lane cursor has walked a million
+  items, and none is removed. The heap holds 55 MB, and 32 MB after a trim. One insert and one step then
+  take it to 104 MB. Without the trim, it stays at 55 MB. README.md only says that the store grows again.
