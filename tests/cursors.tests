@@ -1,5 +1,5 @@
 import splicelist { Direction, Store }
-import ./letters { add_list, item, rest_of_walk }
+import ./letters { add_list, item, rest_of_walk, spelled }
 
 test "cursors walk in either direction, each at its own pace" {
   var store = Store<Char>.new()
@@ -210,4 +210,72 @@ test "a cursor whose item was removed follows the survivor, if that's moved to a
 
   store.splice(item(store, 'b'), item(store, 'b'), :front(other))
   expect rest_of_walk(edit store, cursor) == "bxy"
+}
+
+test "a cursor whose item was removed skips nothing when the survivor is moved to the back" {
+  var store = Store<Char>.new()
+  list = add_list(edit store, "ABC")
+  player = store.open_cursor(list)
+  _ = store.remove(try store.step(player))
+
+  store.splice(item(store, 'B'), item(store, 'B'), :back(list))
+  expect store.up_next(player) == item(store, 'C') and rest_of_walk(edit store, player) == "CB"
+}
+
+test "a cursor whose item was removed stays in its list when the survivor is moved to another" {
+  var store = Store<Char>.new()
+  (list, other) = (add_list(edit store, "ABC"), store.new_list())
+  player = store.open_cursor(list)
+  _ = store.remove(try store.step(player))
+
+  store.splice(item(store, 'B'), item(store, 'B'), :back(other))
+  _ = store.remove_list(other)
+  expect store.list_of_cursor(player) == list and rest_of_walk(edit store, player) == "C"
+}
+
+test "a backward cursor whose survivors are all moved away waits at the front" {
+  var store = Store<Char>.new()
+  (list, other) = (add_list(edit store, "ABCD"), store.new_list())
+  player = store.open_cursor(list, :backward)
+  _ = store.remove(try store.step(player))
+
+  a = item(store, 'A')
+  store.splice(item(store, 'B'), item(store, 'C'), :back(other))
+  expect store.up_next(player) == a
+
+  store.splice(a, a, :back(other))
+  expect store.list_of_cursor(player) == list and store.step(player) is none
+  x = store.insert('X', :front(list))
+  expect store.step(player) == x
+}
+
+test "a cursor that had caught up skips nothing when the first arrival is moved to the back" {
+  var store = Store<Char>.new()
+  list = store.new_list()
+  player = store.open_cursor(list)
+  expect store.step(player) is none
+
+  x = store.insert('X', :back(list))
+  _ = store.insert('Y', :back(list))
+  store.splice(x, x, :back(list))
+  expect rest_of_walk(edit store, player) == "YX"
+}
+
+test "a cursor whose item was removed goes with a range that's on both sides of it" {
+  var store = Store<Char>.new()
+  (list, other) = (add_list(edit store, "ABCD"), store.new_list())
+  player = store.open_cursor(list)
+  a = try store.step(player)
+  _ = store.remove(try store.step(player))
+
+  c = item(store, 'C')
+  store.splice(c, c, :after(a))
+  expect store.up_next(player) == c
+
+  store.splice(a, c, :back(other))
+  expect store.list_of_cursor(player) == other and store.up_next(player) == c
+
+  store.join(list, other)
+  expect spelled(store, list) == "DAC" and store.list_of_cursor(player) == list
+  expect rest_of_walk(edit store, player) == "C"
 }
