@@ -377,6 +377,9 @@ pub fn Store.splice(edit self, first: ItemId<T>, last: ItemId<T>, place: Place<T
 
   claim @misses_nothing(old self, (old @links).span(start, end))
 
+  // A cursor of either kind loses nothing but the range, if all of that was ahead of it.
+  claim if succeeds { @only_loses_range(start, end, old self) }
+
   // A splice into its own range is refused.
   claim if place is :before(item) | :after(item) and (old self).is_between(first, item, last) {
     fails :place_in_range

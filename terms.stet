@@ -202,6 +202,23 @@ spec fn Store.misses_nothing(self, before: Store<T>, taken: Span?) -> Bool {
   }
 }
 
+// Each cursor that had all of this range ahead of it is still in its list, and every other item
+// that was ahead of it still is.
+spec fn Store.only_loses_range(self, first: Index, last: Index, before: Store<T>) -> Bool {
+  every cursor: CursorId<T> {
+    if before.stand(cursor) is some(was)
+        and was.has_ahead(first, before.links)
+        and was.has_ahead(last, before.links) {
+      @stand(cursor) is some(now)
+        and now.is_in_list(before.links.owner(first), @links)
+        and every node: Index {
+          was_taken = before.links.is_within(node, before.links.span(first, last))
+          if was.has_ahead(node, before.links) and not was_taken { now.has_ahead(node, @links) }
+        }
+    }
+  }
+}
+
 // These nodes have just been put in place. The cursors that were waiting for them are due at them,
 // and the others are where they were.
 spec fn Store.greets(self, first: Index, last: Index, before: Store<T>) -> Bool {

@@ -207,11 +207,34 @@ fn Pair.open_lane_cursor_on(edit self, item: Int, list: Int, direction: Directio
   @apply(:seek(Pick(@cursors.size - 1), Pick(item)))
 }
 
-test "every other edit agrees with the model, with lane cursors everywhere" {
+// The same for ordinary cursors. One gets to each side of an item by losing an item there.
+fn Pair.fill_with_ordinary_cursors(edit self) {
+  for list in @model.lists.keys() {
+    for direction in Direction.all {
+      @apply(:open_cursor(Pick(list), direction))
+      for item in copy @model.lists[list] {
+        @open_cursor_on(item, list, direction)
+        for place in [PickedPlace.before(Pick(item)), :after(Pick(item))] {
+          @apply(:insert(place))
+          @open_cursor_on(@items.size - 1, list, direction)
+          @apply(:remove(Pick(@items.size - 1)))
+        }
+      }
+    }
+  }
+}
+
+fn Pair.open_cursor_on(edit self, item: Int, list: Int, direction: Direction) {
+  @apply(:open_cursor(Pick(list), direction))
+  @apply(:seek(Pick(@cursors.size - 1), Pick(item)))
+}
+
+test "every other edit agrees with the model, with cursors everywhere" {
   var pair = Pair()
   for _ in 0..3 { pair.apply(:insert(:back(0))) }
   pair.apply(:new_list)
   pair.fill_with_lane_cursors()
+  pair.fill_with_ordinary_cursors()
 
   var steps = List<Step>()
   for at in 0..9 {
@@ -234,6 +257,7 @@ test "every splice among a few items agrees with the model" {
   pair.apply(:insert(:back(0)))
   pair.apply(:new_list)
   pair.fill_with_lane_cursors()
+  pair.fill_with_ordinary_cursors()
   for first in 0..7 {
     for last in 0..7 {
       for at in 0..7 {
@@ -254,8 +278,7 @@ test "every edit after a trim agrees with the model, with cursors far along a li
   for direction in Direction.all {
     for item in [60, 62, 65] {
       pair.open_lane_cursor_on(item, 0, direction)
-      pair.apply(:open_cursor(0, direction))
-      pair.apply(:seek(Pick(pair.cursors.size - 1), Pick(item)))
+      pair.open_cursor_on(item, 0, direction)
     }
   }
 

@@ -143,7 +143,22 @@ pub fn Model.splice(edit self, first: Int, last: Int, place: Place) {
     @lists = lists_before
   } else {
     @close_gap(start, range.size)
+    @pass_over(range, start)
     @put(range, @spot_for(place))
+  }
+}
+
+// A range has been taken out at a spot. An ordinary cursor that was about to reach its beginning
+// now has the nearest item beyond it next, or else waits at that end.
+fn Model.pass_over(edit self, range: [Int], spot: Spot) {
+  for number in @cursors.keys() {
+    Cursor { stand, direction } = @cursors[number]
+    :about_to_reach(item) = stand else continue
+    if direction is :forward and range.first() == item {
+      @cursors[number].stand = @beyond(Spot { ..spot, at: spot.at - 1 }, direction)
+    } else if direction is :backward and range.last() == item {
+      @cursors[number].stand = @beyond(spot, direction)
+    }
   }
 }
 
