@@ -9,8 +9,9 @@ There are none.
 3. My handle finds my item wherever it's moved. Once the item is removed, the handle finds nothing,
    and never some other item. Nor does a removed list's handle, or a closed cursor's, work again.
 4. A splice into its own range is refused. A refused request says why, and changes nothing.
-5. A cursor whose item is removed resumes at the next survivor in its direction, and skips nothing. A
-   lane cursor does so unless that survivor has since moved, or something has arrived in the gap.
+5. A cursor whose item is removed resumes at the next survivor in its direction. It misses no survivor
+   that stays where it is, whatever is removed or spliced away ahead of it. A lane cursor first steps to
+   anything that has arrived in the gap.
 6. A sort puts the items in order, and equal ones stay in the order they had.
 7. No call panics or runs forever, whatever handles it's given.
 8. A lane cursor only ever gives me items that are in its own list at that moment.
@@ -32,10 +33,13 @@ There are none.
 ### Ordinary cursors
 - One follows its item, even to another list.
 - With no survivor in its direction, it waits at that end, and resumes at the first item to arrive.
-- It belongs to its survivor or its arrival before it has stepped there.
+- It belongs to its survivor or its arrival before it has stepped there, unless a spliced range begins
+  with that item, in the cursor's direction. Then it stays in its list, and belongs to the nearest item
+  beyond the range, or else waits at that end.
 - If it's turned after its item was removed, it resumes on the other side of the gap.
 - If it hasn't started, or is waiting at an end where nothing has arrived yet, it stays with its list
   through a split or a join.
+- If it hasn't started, no splice moves it: its first step is to whatever is then first in its list.
 - While it's waiting, it steps to any item that's moved to its end, even one that it has seen before. A
   sort doesn't count, and nor does a splice that leaves the range where it was.
 - If its list is removed, it stays open, and finds nothing until it's put on an item by `seek`.

@@ -124,8 +124,11 @@ A new cursor is before its list's first item in its direction, so begin with a `
 - At the end of the list, `step` returns none, and the cursor waits for items to arrive there.
 - It goes with its item through a splice, a split, a join or a sort, even to another list. So to move
   items out of the list that you're walking, use a lane cursor.
-- The survivor or the first arrival counts as its item at once, before it has stepped there. So it
-  follows that item to another list too, and passes over what's inserted or sorted in front of it.
+- The survivor or the first arrival is its next item. It goes with that through a split, a join or a
+  sort, and passes over what's put in front of it.
+- If a spliced range begins with that next item, in the cursor's direction, the cursor stays in its list.
+  The nearest item beyond the range becomes its next, and with none it waits at that end. It does go with
+  a range that holds the items on both sides of it.
 
 ### Lane cursors
 This worker moves each job to a "done" list. An ordinary cursor would follow the first job there.
@@ -220,8 +223,10 @@ claims are on the calls in splicelist.stet, and proved.stet has those about seve
   apart from that one. So if its own item is removed, its next step is to the nearest survivor in its
   direction.
 - `up_next` is exactly what the next step gives, and `list_of_cursor` is the list that it's in.
-- An ordinary cursor stays with its item through every move. If it's waiting at an end, the first item
-  to arrive there becomes its next.
+- When a range that's wholly ahead of a cursor is spliced, the cursor stays in its list, and every other
+  item that was ahead of it still is.
+- An ordinary cursor stays with the item that it's on through every move. If it's waiting at an end, the
+  first item to arrive there becomes its next.
 - After a turn, the items ahead of a cursor are exactly those that were behind it.
 - A step, a seek or a turn moves no other cursor, and changes no list.
 

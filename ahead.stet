@@ -161,6 +161,32 @@ internal proof fn departure_misses_nothing(span: Span, before: Links, after: Lin
   if gap.next is not none { node_is_in_place(span.list, span.end, before) }
 }
 
+// A cursor that had all of a spliced range ahead stays in its list, and has the rest still ahead.
+internal proof fn splice_skips_nothing(first: Index, last: Index, before: Links, after: Links) {
+  spec span = before.span(first, last)
+
+  require before.is_linked(first) and (first == last or before.precedes(first, last))
+  require after.keeps_all_but(span, before) and after.owner(first) == after.owner(last)
+
+  claim every stand: Stand {
+    if stand.suits_its_kind()
+        and stand.is_in(before)
+        and stand.has_ahead(first, before)
+        and stand.has_ahead(last, before) {
+      left = stand.after_splice(first, last, before, after)
+      left.is_in_list(span.list, after) and every node: Index {
+        if stand.has_ahead(node, before) and not before.is_within(node, span) {
+          left.has_ahead(node, after)
+        }
+      }
+    }
+  }
+
+  gap = before.gap_left_by(span)
+  if gap.previous is not none { node_is_in_place(span.list, span.start - 1, before) }
+  if gap.next is not none { node_is_in_place(span.list, span.end, before) }
+}
+
 // When the back of a list has gone to another, bringing its lane cursors back is the same as having
 // left them behind.
 internal proof fn recall_is_a_departure(span: Span, before: Links, after: Links) {

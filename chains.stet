@@ -153,6 +153,25 @@ internal spec fn Stand.after_departure(self, span: Span, links: Links) -> Stand 
   if @is_among(span, links) { @in_gap(links.gap_left_by(span)) } else { self }
 }
 
+// `links` still has the nodes from `first` to `last` in their old place.
+internal spec fn Stand.after_passing(self, first: Index, last: Index, links: Links) -> Stand {
+  (near, far) = if @direction is :forward { (first, last) } else { (last, first) }
+  if @kind is :ordinary and @position == :due(near) { @past(far, links) } else { self }
+}
+
+// A splice has moved the nodes from `first` to `last`.
+internal spec fn Stand.after_splice(
+  self,
+  first: Index,
+  last: Index,
+  before: Links,
+  after: Links,
+) -> Stand {
+  @after_departure(before.span(first, last), before)
+    .after_passing(first, last, before)
+    .after_arrival(first, last, after)
+}
+
 spec fn Stand.at_back(self, list: Index, links: Links) -> Stand {
   @in_gap(Gap { list, previous: links.walk(list, :forward).last(), next: none })
 }

@@ -242,6 +242,22 @@ fn Cursors.move_past(edit self, node: Index, links: Links) {
   @move_all(:due(node), previous, :backward, :ordinary)
 }
 
+// A range is about to be spliced. The ordinary cursors that are due at its start haven't entered
+// it, so they stay behind, and go on to what's beyond it.
+internal fn Cursors.pass_over(edit self, first: Index, last: Index, links: Links) {
+  proved require @are_chained() and links.is_linked(first) and links.is_linked(last)
+  proved require first == last or links.precedes(first, last)
+  claim @are_chained() and @follows(old self, stand => stand.after_passing(first, last, links))
+
+  if @ordinary.reaches(first) {
+    @move_all(:due(first), past(last, :forward, links), :forward, :ordinary)
+  }
+
+  if @ordinary.reaches(last) {
+    @move_all(:due(last), past(first, :backward, links), :backward, :ordinary)
+  }
+}
+
 // Some nodes have just been linked into a list. If that's at an end, the cursors that were waiting
 // there will step to them.
 internal fn Cursors.greet(edit self, first: Index, last: Index, links: Links) {

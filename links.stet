@@ -245,6 +245,7 @@ internal fn Links.splice(edit self, range: Range, place: Place) {
   claim @orders == (old self).spliced(range.first, range.last, place) and @orders != old @orders
   spec span = (old self).span(range.first, range.last)
   claim @links_the_same_nodes(old self) and @keeps_all_but(span, old self)
+  claim @owner(range.first) == @owner(range.last)
 
   proof range_is_in_place(range, self)
   @move(range, @gap(place), proof_only(@offset(place)))

@@ -367,12 +367,12 @@ pub fn Store.splice(edit self, first: ItemId<T>, last: ItemId<T>, place: Place<T
     @links.orders == (old @links).spliced(start, end, in_links(place))
   }
 
-  // Ordinary cursors stay with their items and lists, and lane cursors are left in the gap. A range
-  // that stays where it was neither leaves nor arrives.
+  // Ordinary cursors stay with their items and lists, unless they had yet to step into the range.
+  // Lane cursors are left in the gap. A range that stays where it was neither leaves nor arrives.
   claim if @links.orders == old @links.orders {
     identical(@cursors, old @cursors)
   } else {
-    @follows_move(start, end, old self)
+    @follows_splice(start, end, old self)
   }
 
   claim @misses_nothing(old self, (old @links).span(start, end))
@@ -395,13 +395,16 @@ pub fn Store.splice(edit self, first: ItemId<T>, last: ItemId<T>, place: Place<T
 fn Store.move_range(edit self, range: links.Range, target: links.Place) {
   proved require @links.can_move(range, target) and @lists.is_used(@links.list_at(target))
   spec lost = (old @links).span(range.first, range.last)
-  claim @follows_move(range.first, range.last, old self) and @misses_nothing(old self, lost)
+  claim @follows_splice(range.first, range.last, old self) and @misses_nothing(old self, lost)
+  claim @only_loses_range(range.first, range.last, old self)
 
   proof links.range_is_in_place(range, @links)
   if @rosters.has_any(range.list) { @cursors.leave_range(range, @links) }
   prove @cursors.follows(old @cursors, stand => stand.after_departure(lost, @links))
+  @cursors.pass_over(range.first, range.last, @links)
   @links.splice(range, target)
   proof cursors.departure_misses_nothing(lost, old @links, @links)
+  proof cursors.splice_skips_nothing(range.first, range.last, old @links, @links)
   prove every id: Index { @rosters.lane(id) == @cursors.lane_of(id, @links) }
   @cursors.greet(range.first, range.last, @links)
 }
@@ -493,7 +496,7 @@ pub fn Store.join(edit self, list: ListId<T>, other: ListId<T>) fails Refusal {
   // Ordinary cursors stay with their items and lists. The lane cursors of `other` are left in it.
   spec added = (old self).order(other)
   claim if succeeds and added.size > 0 {
-    @follows_move(added[0], added[added.size - 1], old self)
+    @follows_join(added[0], added[added.size - 1], old self)
   } else {
     identical(@cursors, old @cursors)
   }
@@ -640,8 +643,8 @@ pub Values<T: Owned> is Iterator {
 // ## Walking a list while it changes
 
 // Registers a cursor, whose first step will be to the list's first item in that direction. It stays
-// in the store until it's closed. It goes wherever its item is moved, even to another list, and
-// once it has a survivor or an arrival to resume at, that's its item.
+// in the store until it's closed. It goes wherever its item is moved, even to another list. So it
+// does with a survivor or an arrival that it's to resume at, unless a splice's range begins there.
 pub fn Store.open_cursor(edit self, list: ListId<T>, direction: Direction = :forward) -> CursorId<T>
     fails Refusal {
   claim if not (old self).has_list(list) {

@@ -225,14 +225,19 @@ spec fn Store.greets(self, first: Index, last: Index, before: Store<T>) -> Bool 
   @cursors.follows(before.cursors, stand => stand.after_arrival(first, last, @links))
 }
 
-// These nodes have just been moved. Their lane cursors were left in the gap, the ordinary cursors
-// that were waiting for them are due at them, and the others are where they were.
-spec fn Store.follows_move(self, first: Index, last: Index, before: Store<T>) -> Bool {
+// These nodes have just been joined to a list. Their lane cursors were left in the gap, the
+// ordinary cursors that were waiting for them are due at them, and the others are where they were.
+spec fn Store.follows_join(self, first: Index, last: Index, before: Store<T>) -> Bool {
   @cursors.follows(
     before.cursors,
     stand => stand.after_departure(before.links.span(first, last), before.links)
       .after_arrival(first, last, @links),
   )
+}
+
+// The same for a splice, which also leaves behind the ordinary cursors that were due at its start.
+spec fn Store.follows_splice(self, first: Index, last: Index, before: Store<T>) -> Bool {
+  @cursors.follows(before.cursors, stand => stand.after_splice(first, last, before.links, @links))
 }
 
 // No item, no list and no other cursor has changed.

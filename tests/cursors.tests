@@ -171,9 +171,9 @@ test "a cursor that turns after its item was removed resumes on the other side" 
   expect rest_of_walk(edit store, cursor) == expected
 }
 
-// The next three show that an ordinary cursor belongs to its survivor or its arrival.
+// The next three show how far an ordinary cursor belongs to its survivor or its arrival.
 
-test "a worker that had caught up follows the job that arrived, if that's moved to another lane" {
+test "a worker that had caught up stays in its lane, if the job that arrived is moved to another" {
   var store = Store<Char>.new()
   (lane, other) = (add_list(edit store, ""), add_list(edit store, "xy"))
   worker = store.open_cursor(lane)
@@ -182,7 +182,7 @@ test "a worker that had caught up follows the job that arrived, if that's moved 
   a = store.insert('a', :back(lane))
   _ = store.insert('b', :back(lane))
   store.splice(a, a, :front(other))
-  expect rest_of_walk(edit store, worker) == "axy"
+  expect rest_of_walk(edit store, worker) == "b"
 }
 
 test "a worker that had caught up passes over what's put before the job that arrived" {
@@ -202,14 +202,15 @@ test "a worker that had caught up passes over what's put before the job that arr
   expect rest_of_walk(edit store, worker) == "b"
 }
 
-test "a cursor whose item was removed follows the survivor, if that's moved to another list" {
+test "a cursor whose item was removed follows the survivor through a split or a join" {
   var store = Store<Char>.new()
-  cursor = store.open_cursor(add_list(edit store, "abc"))
+  list = add_list(edit store, "abc")
+  cursor = store.open_cursor(list)
   other = add_list(edit store, "xy")
   _ = store.remove(try store.step(cursor))
 
-  store.splice(item(store, 'b'), item(store, 'b'), :front(other))
-  expect rest_of_walk(edit store, cursor) == "bxy"
+  store.join(other, if each(true, false) { store.split(:front(list)) } else { list })
+  expect store.list_of_cursor(cursor) == other and rest_of_walk(edit store, cursor) == "bc"
 }
 
 test "a cursor whose item was removed skips nothing when the survivor is moved to the back" {
