@@ -3,7 +3,7 @@
 // return freed pages to the system.
 
 import runtime
-import splicelist { ListId, Store }
+import splicelist { CursorId, ItemId, ListId, Store }
 import tasks
 
 const burst = 1_000_000
@@ -109,11 +109,50 @@ fn cursors_left_among_older_items(crowd: Int) {
   }
 }
 
+// Some jobs arrive during a burst, and some after it, so the lane isn't empty at any trim.
+fn busy_lane(during: Int, after: Int) {
+  var store = Store<Int>.new()
+  (kept, lane) = (add_list(edit store, 3), store.new_list())
+  worker = store.open_lane_cursor(lane)
+  var removed = List<ItemId<Int>>()
+  removed.reserve(burst + 1000)
+  before = bytes_in_use()
+
+  add_items(edit store, lane, burst + during)
+  for _ in 0..burst { removed.push(remove_next(edit store, worker)) }
+  add_items(edit store, lane, after)
+  store.trim()
+  for value in 0..1000 {
+    _ = store.insert(value, :back(lane))
+    removed.push(remove_next(edit store, worker))
+  }
+
+  store.trim()
+  extra = bytes_in_use() - before
+  Console.print("a busy lane with {during + after} waiting: {extra} bytes more than before")
+  if extra >= 100_000 { panic("a trim kept too much") }
+
+  last_jobs = List.filled_by(during + after, at => 1000 - during - after + at)
+  if not holds(store, kept, [0, 1, 2]) or not holds(store, lane, last_jobs) {
+    panic("a list changed")
+  }
+
+  if removed.any(job => store.has(job)) { panic("a removed job's handle found something") }
+}
+
+fn remove_next(edit store: Store<Int>, worker: CursorId<Int>) -> ItemId<Int> {
+  job = store.step(worker) else panic("the worker ran out of jobs")
+  _ = store.remove(job)
+  job
+}
+
 fn main() {
   tasks.isolated(limits: tasks.Limits { memory: memory_limit }, () => {
     burst_under_cursors()
     removed_list()
     older_items_removed()
     for crowd in [0, burst / 3, burst] { cursors_left_among_older_items(crowd) }
+    busy_lane(during: 0, after: 1)
+    busy_lane(during: 200, after: 0)
   })
 }
