@@ -49,3 +49,25 @@ test "each free slot that a trim keeps is used again, once" {
   _ = arena.remove(4)
   for index in [4, 0, 1, 3, 6, 7] { expect (try arena.add(9)).index == index }
 }
+
+type Step = add | remove(u8) | trim
+
+test "a new value goes no further along than the most values held since the last trim" (
+  steps: List<Step>,
+) {
+  var arena = Arena<Int>.new(), held = List<Key>(), most_held = 0
+  for step in steps {
+    match step {
+      :add => {
+        held.push(try arena.add(0))
+        most_held = max(most_held, held.size)
+        expect held[held.size - 1].index < most_held
+      }
+      :remove(pick) => if held.size > 0 { _ = arena.remove(held.remove(pick % held.size).index) }
+      :trim => {
+        arena.trim()
+        most_held = held.size
+      }
+    }
+  }
+}

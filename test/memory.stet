@@ -2,12 +2,14 @@
 // memory that it had before. It counts the heap's bytes, since the runtime takes its own time to
 // return freed pages to the system.
 
+import random
 import runtime
-import splicelist { CursorId, ItemId, ListId, Store }
+import splicelist { CursorId, Direction, ItemId, ListId, Place, Store }
 import tasks
 
 const burst = 1_000_000
 const allowance = 16_000
+const bytes_per_item = 32
 
 // The runtime only keeps an exact count for work that has a limit.
 const memory_limit = 1 << 30
@@ -146,6 +148,82 @@ fn remove_next(edit store: Store<Int>, worker: CursorId<Int>) -> ItemId<Int> {
   job
 }
 
+// A lane whose jobs are numbered as they arrive. It's never left empty.
+type Traffic {
+  store: Store<Int>,
+  lane: ListId<Int>,
+  cursors: List<CursorId<Int>>,
+  arrivals: Int = 0,
+  most_waiting: Int = 0,
+}
+
+fn Traffic.add(edit self, place: Place<Int>) {
+  _ = @store.insert(@arrivals, place)
+  @arrivals += 1
+  @most_waiting = max(@most_waiting, @store.size(@lane))
+}
+
+fn Traffic.remove(edit self, job: ItemId<Int>?) {
+  if job is some(found) and @store.size(@lane) > 1 { _ = @store.remove(found) }
+}
+
+fn Traffic.make_drawn_call(edit self, edit rng: random.Rng) {
+  cursor = @cursors[rng.below(@cursors.size)]
+  match rng.below(8) {
+    0 => @add(:front(@lane))
+    1 | 2 => @add(:back(@lane))
+    3 => @remove(@store.first(@lane))
+    4 => @remove(@store.last(@lane))
+    5 => @remove(@store.step(cursor))
+    6 => _ = @store.step(cursor)
+    else => @store.turn(cursor)
+  }
+}
+
+// Once all the jobs from before a trim have gone, the next one only leaves room for the most that
+// have waited since. That holds in whatever order jobs come and go.
+fn drawn_bursts(edit rng: random.Rng) {
+  var store = Store<Int>.new()
+  _ = add_list(edit store, rng.below(1000))
+  lane = store.new_list()
+  var cursors = List<CursorId<Int>>()
+  for direction in Direction.all {
+    cursors += [store.open_cursor(lane, direction), store.open_lane_cursor(lane, direction)]
+  }
+
+  var traffic = Traffic { store, lane, cursors }
+  before = bytes_in_use()
+  for _ in 0..3 {
+    for _ in 0..5000 + rng.below(20_000) { traffic.add(:back(lane)) }
+    stride = [1, -1, 7919][rng.below(3)]
+    traffic.store.sort(lane, (a, b) => a * stride % 100_003 < b * stride % 100_003)
+    backlog = 1 + rng.below(1 << rng.below(10))
+    while traffic.store.size(lane) > backlog {
+      traffic.remove(traffic.store.first(lane))
+      if rng.below(4) == 0 { traffic.make_drawn_call(edit rng) }
+    }
+
+    traffic.store.trim()
+    traffic.most_waiting = traffic.store.size(lane)
+    first_new = traffic.arrivals
+    while traffic.store.values(lane).any(number => number < first_new) {
+      traffic.add(:back(lane))
+      traffic.remove(traffic.store.first(lane))
+      for _ in 0..rng.below(3) { traffic.make_drawn_call(edit rng) }
+      if rng.below(50) == 0 { traffic.store.trim() }
+    }
+
+    traffic.store.trim()
+    extra = bytes_in_use() - before
+    if extra > traffic.most_waiting * bytes_per_item + allowance {
+      Console.print(
+        "a drawn burst: {extra} bytes more than before, for {traffic.most_waiting} jobs"
+      )
+      panic("a trim kept too much")
+    }
+  }
+}
+
 fn main() {
   tasks.isolated(limits: tasks.Limits { memory: memory_limit }, () => {
     burst_under_cursors()
@@ -154,5 +232,8 @@ fn main() {
     for crowd in [0, burst / 3, burst] { cursors_left_among_older_items(crowd) }
     busy_lane(during: 0, after: 1)
     busy_lane(during: 200, after: 0)
+
+    var rng = random.new(1)
+    for _ in 0..200 { drawn_bursts(edit rng) }
   })
 }
