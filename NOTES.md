@@ -20,6 +20,8 @@ There are none.
 10. What's up next is exactly what the next step gives.
 11. A trim loses nothing: every list has the same items, with the same values, in the same order.
 12. A trim moves no cursor: each has the same list, direction, current item and items ahead.
+13. A lane that stays in use gets a burst's memory back. Once every item that arrived between the burst's
+    start and a trim has been removed, a later trim keeps only room for the most items held since.
 
 ## Other rules
 - A place that's named by a range's own first or last item is in that range, so the splice is refused.

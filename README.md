@@ -73,8 +73,15 @@ earlier moment. If every item inserted since then has been removed, singly or wi
 leaves the store with no more memory for items than it had then, apart from a small fixed amount. That
 holds even if cursors walked those items and are still open. No handle, list or cursor changes.
 
+A lane that's never empty gets its memory back too, but that takes two trims. The first one after a burst
+may keep the burst's memory. Once every item that arrived between the burst's start and that trim has been
+removed, any later trim gives it back, apart from room for the most items held since that first trim. So
+trim when a burst is over, and again when the jobs that were then waiting have gone. Trimming on a timer
+does both.
+
 There are two limits.
-- An item that survives from a burst may keep that burst's memory from being given back.
+- An item that arrived between a burst's start and the first trim after it may keep that burst's memory
+  for as long as it's in the store.
 - The memory of removed lists and closed cursors themselves isn't given back.
 
 The store grows again as needed. That's part of the amortized times, but the first insert or step after
@@ -271,8 +278,8 @@ claims are on the calls in splicelist.stet, and proved.stet has those about seve
   change from call to call loses nothing.
 - That what arrives in a lane cursor's gap lands ahead of it. The tests try every insert, splice and
   join among a few items, with a lane cursor facing each way in every gap.
-- That a trim gives memory back. test/memory.stet counts the heap's bytes around bursts of a million,
-  but only with no newer item in the store. With one, the memory may stay (see REVIEWS.md).
+- That a trim gives memory back. test/memory.stet counts the heap's bytes around bursts of a million, and
+  around drawn bursts in a lane that's never empty.
 - That the retry loop finishes every job. test/importer.sh runs that example, where no job is added
   meanwhile. One that's put behind the worker, as at the front of its lane, can be left undone.
 - The sentence that each refusal prints.

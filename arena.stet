@@ -18,8 +18,11 @@ type Slot<T: Owned> { generation: Generation, value: T? }
 
 fn Slot.is_free(self) -> Bool { @value is none and @generation < retired }
 
-// A trim drops the list of free slots, so those from `searched` on may have to be looked for. A new
-// slot starts at `first_generation`, which is past every key of the slots that were trimmed.
+// `free` only lists the slots before `searched`, which a trim moves back to the first free one.
+// Those beyond it are looked for in order, once all before it are taken. So new values gather at
+// the front, and leave the end for the next trim.
+//
+// A new slot starts at `first_generation`, which is past every key of the slots that were trimmed.
 pub type Arena<T: Owned> {
   slots: List<Slot<T>>,
   free: List<Index>,
@@ -41,6 +44,8 @@ pub type Arena<T: Owned> {
   // A retired slot stays empty.
   claim every index in @free { @slots[index].generation < retired }
   claim every slot in @slots { slot.value is none or slot.generation < retired }
+  // A slot that the search hasn't reached is never used ahead of its turn.
+  claim every index in @free { index < @searched }
   claim @searched <= @slots.size <= 0xffff_ffff and @first_generation < retired
 
 internal fn Arena.new() -> Arena<T> {
@@ -150,7 +155,7 @@ internal fn Arena.remove(edit self, index: Index) -> T {
   edit slot = @slots[index]
   value = slot.value.take() else panic("only a slot that's in use is emptied")
   slot.generation += 1
-  if slot.generation < retired { @free.push(index) }
+  if slot.generation < retired and index < @searched { @free.push(index) }
   value
 }
 

@@ -17,7 +17,7 @@ test "a key that this arena never gave out finds nothing" {
 }
 
 test "a slot is retired when it runs out of generations" {
-  var arena = Arena<Int> { slots: [Slot { generation: retired - 1, value: none }], free: [0] }
+  var arena = Arena<Int> { slots: [Slot { generation: retired - 1, value: none }], free: [] }
   last = try arena.add(1)
   _ = arena.remove(last.index)
   expect arena.add(2) == Key { index: 1, generation: 0 }
@@ -33,7 +33,7 @@ test "a trim keeps a retired slot, and frees those after it" {
 }
 
 test "a slot that was used four billion times doesn't wear out those that come after a trim" {
-  var arena = Arena<Int> { slots: [Slot { generation: 0xffff_fffe, value: none }], free: [0] }
+  var arena = Arena<Int> { slots: [Slot { generation: 0xffff_fffe, value: none }], free: [] }
   for _ in 0..3 {
     arena.trim()
     expect arena.slot_count() == 0
@@ -47,7 +47,7 @@ test "each free slot that a trim keeps is used again, once" {
   for index in [0, 6, 3, 1] { _ = arena.remove(Index(index)) }
   arena.trim()
   _ = arena.remove(4)
-  for index in [4, 0, 1, 3, 6, 7] { expect (try arena.add(9)).index == index }
+  for index in [0, 1, 3, 4, 6, 7] { expect (try arena.add(9)).index == index }
 }
 
 type Step = add | remove(u8) | trim

@@ -853,8 +853,9 @@ pub fn Store.direction(self, cursor: CursorId<T>) -> Direction fails Refusal {
 
 // ## Giving memory back
 
-// Gives back the memory that removed items took. Items never move, so one that survives from a
-// burst may keep that burst's memory. It may take a step for each item that the store has room for.
+// Gives back the memory that removed items took. Items never move, so one that arrived during or
+// after a burst may keep that burst's memory. Trim again once those that were here at this trim
+// have gone. It may take a step for each item that the store has room for.
 pub fn Store.trim(edit self) {
   // Every handle finds what it did, and every list has the same items in the same order.
   claim every item: ItemId<T> { identical(@get(item), (old self).get(item)) }
