@@ -172,11 +172,28 @@ last job undone, since a job that's already at the back doesn't move. So it take
 has one, and steps otherwise.
 
 ```stet
-import local/splicelist { Store }
+import local/splicelist { ItemId, ListId, Store }
 
 data Job { name: Text, failures_left: Int }
 
-fn attempt(edit job: Job) -> Bool {
+// `attempt` says whether a job succeeded. It may add more jobs, anywhere.
+fn finish_jobs<E>(
+  edit jobs: Store<Job>,
+  lane: ListId<Job>,
+  done: ListId<Job>,
+  attempt: fn(edit Store<Job>, ItemId<Job>) -> Bool fails E,
+) {
+  worker = jobs.open_lane_cursor(lane)
+  while (jobs.current(worker) else jobs.step(worker)) is some(item) {
+    next_list = if attempt(edit jobs, item) { done } else { lane }
+    jobs.splice(item, item, :back(next_list))
+  }
+
+  _ = jobs.close_cursor(worker)
+}
+
+fn work(edit jobs: Store<Job>, item: ItemId<Job>) -> Bool {
+  edit job = jobs.get(item) else panic("only a job that's in the lane is worked")
   Console.print(job.name)
   if job.failures_left == 0 { return true }
   job.failures_left -= 1
@@ -191,17 +208,9 @@ fn main() {
     _ = jobs.insert(Job { name, failures_left }, :back(lane))
   }
 
-  // This works A, B, C, B, C, C.
-  worker = jobs.open_lane_cursor(lane)
-  while (jobs.current(worker) else jobs.step(worker)) is some(item) {
-    edit job = jobs.get(item) else panic("a cursor only gives items that are in the store")
-    next_list = if attempt(edit job) { done } else { lane }
-    jobs.splice(item, item, :back(next_list))
-  }
-
+  finish_jobs(edit jobs, lane, done, work)  // This works A, B, C, B, C, C.
   Console.print("{jobs.size(lane)} left")  // 0 left
   for job in jobs.values(done) { Console.print("{job.name} is done") }  // A, B, C
-  _ = jobs.close_cursor(worker)
 }
 ```
 
