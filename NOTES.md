@@ -22,6 +22,7 @@ There are none.
 12. A trim moves no cursor: each has the same list, direction, current item and items ahead.
 13. A lane that stays in use gets a burst's memory back. Once every item that arrived between the burst's
     start and a trim has been removed, a later trim keeps only room for the most items held since.
+14. When README.md's retry loop ends, its lane is empty, wherever jobs arrived meanwhile.
 
 ## Other rules
 - A place that's named by a range's own first or last item is in that range, so the splice is refused.

@@ -167,9 +167,9 @@ fn main() {
   refused.
 
 ### Retrying jobs
-This worker moves a job that fails to the back of its lane. A plain loop of steps would end with the
-last job undone, since a job that's already at the back doesn't move. So it takes its current item if it
-has one, and steps otherwise.
+This loop moves a job that fails to the back of its lane. It always takes the lane's first job, so it only
+ends when the lane is empty. A cursor's steps could end sooner: they'd miss a job that's put behind the
+cursor, and one that fails when it's already at the back.
 
 ```stet
 import local/splicelist { ItemId, ListId, Store }
@@ -183,13 +183,10 @@ fn finish_jobs<E>(
   done: ListId<Job>,
   attempt: fn(edit Store<Job>, ItemId<Job>) -> Bool fails E,
 ) {
-  worker = jobs.open_lane_cursor(lane)
-  while (jobs.current(worker) else jobs.step(worker)) is some(item) {
+  while jobs.first(lane) is some(item) {
     next_list = if attempt(edit jobs, item) { done } else { lane }
     jobs.splice(item, item, :back(next_list))
   }
-
-  _ = jobs.close_cursor(worker)
 }
 
 fn work(edit jobs: Store<Job>, item: ItemId<Job>) -> Bool {
@@ -289,8 +286,8 @@ claims are on the calls in splicelist.stet, and proved.stet has those about seve
   join among a few items, with a lane cursor facing each way in every gap.
 - That a trim gives memory back. test/memory.stet counts the heap's bytes around bursts of a million, and
   around drawn bursts in a lane that's never empty.
-- That the retry loop finishes every job. test/importer.sh runs that example, where no job is added
-  meanwhile. One that's put behind the worker, as at the front of its lane, can be left undone.
+- That the retry loop ends with its lane empty and every job done once. test/retry_loop.sh runs that
+  example with drawn failures, and with jobs that arrive at either end or beside the one being worked.
 - The sentence that each refusal prints.
 - The times. test/large.stet runs the edits and walks on a million items, where one that took a step
   for every item or every cursor wouldn't finish. test/patterns.stet repeats drawn patterns of calls,
