@@ -40,6 +40,16 @@ fn add_list(edit store: Store<Int>, count: Int) -> ListId<Int> {
   list
 }
 
+// The first is a forward lane cursor.
+fn cursors_of_every_kind(edit store: Store<Int>, list: ListId<Int>) -> List<CursorId<Int>> {
+  var cursors = List<CursorId<Int>>()
+  for direction in Direction.all {
+    cursors += [store.open_lane_cursor(list, direction), store.open_cursor(list, direction)]
+  }
+
+  cursors
+}
+
 fn holds(store: Store<Int>, list: ListId<Int>, values: [Int]) -> Bool {
   store.values(list).map(value => Int(value)) == values
 }
@@ -186,11 +196,7 @@ fn drawn_bursts(edit rng: random.Rng) {
   var store = Store<Int>.new()
   _ = add_list(edit store, rng.below(1000))
   lane = store.new_list()
-  var cursors = List<CursorId<Int>>()
-  for direction in Direction.all {
-    cursors += [store.open_cursor(lane, direction), store.open_lane_cursor(lane, direction)]
-  }
-
+  cursors = cursors_of_every_kind(edit store, lane)
   var traffic = Traffic { store, lane, cursors }
   before = bytes_in_use()
   for _ in 0..3 {
@@ -224,6 +230,41 @@ fn drawn_bursts(edit rng: random.Rng) {
   }
 }
 
+// Some calls in which items are only inserted and walked. A walk is by one of four cursors.
+type Stage = insert_at_back(Int) | insert_at_front(Int) | walk(Int, Int) | trim
+
+// How many bytes a new store holds after each stage.
+fn sizes_after(stages: [Stage], skips_trims: Bool) -> List<Int> {
+  var sizes = List.filled(stages.size, 0), store = Store<Int>.new()
+  lane = store.new_list()
+  cursors = cursors_of_every_kind(edit store, lane)
+  before = bytes_in_use()
+  for at, stage in stages {
+    match stage {
+      :insert_at_back(count) => add_items(edit store, lane, count)
+      :insert_at_front(count) => for value in 0..count { _ = store.insert(value, :front(lane)) }
+      :walk(cursor, steps) => for _ in 0..steps { _ = store.step(cursors[cursor]) }
+      :trim => if not skips_trims { store.trim() }
+    }
+
+    sizes[at] = bytes_in_use() - before
+  }
+
+  // A store that's never used again could be freed before it's counted.
+  if not store.has_list(lane) { panic("a list was lost") }
+  sizes
+}
+
+fn trims_cost_little(stages: [Stage]) {
+  untrimmed = sizes_after(stages, skips_trims: true)
+  for at, size in sizes_after(stages, skips_trims: false) {
+    if size > untrimmed[at] + untrimmed[at] / 4 + allowance {
+      Console.print("after {stages[..=at]}: {size} bytes, and {untrimmed[at]} with no trims")
+      panic("trims made a store much larger")
+    }
+  }
+}
+
 fn main() {
   tasks.isolated(limits: tasks.Limits { memory: memory_limit }, () => {
     burst_under_cursors()
@@ -232,6 +273,15 @@ fn main() {
     for crowd in [0, burst / 3, burst] { cursors_left_among_older_items(crowd) }
     busy_lane(during: 0, after: 1)
     busy_lane(during: 200, after: 0)
+    for count in [burst, 600_000] {
+      trims_cost_little([
+        :insert_at_back(count),
+        :walk(0, count),
+        :trim,
+        :insert_at_back(1),
+        :walk(0, 1),
+      ])
+    }
 
     var rng = random.new(1)
     for _ in 0..200 { drawn_bursts(edit rng) }

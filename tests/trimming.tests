@@ -52,3 +52,14 @@ test "a removed item's handle finds nothing once a trimmed store has grown again
   for id in removed { expect store.get(id) is none and store.remove(id) is none }
   expect spelled(store, list) == "WXYZ"
 }
+
+test "a lane cursor that had walked its list steps to what's inserted after a trim" {
+  var store = Store<Char>.new()
+  lane = add_list(edit store, "ABCDE")
+  worker = store.open_lane_cursor(lane)
+  for _ in 0..5 { _ = store.step(worker) }
+
+  store.trim()
+  x = store.insert('X', :back(lane))
+  expect store.step(worker) == x
+}
