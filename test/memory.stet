@@ -265,6 +265,16 @@ fn trims_cost_little(stages: [Stage]) {
   }
 }
 
+fn drawn_stage(edit rng: random.Rng) -> Stage {
+  count = 1 + rng.below(1 << rng.below(17))
+  match rng.below(8) {
+    0 | 1 => :insert_at_back(count)
+    2 => :insert_at_front(count)
+    3..=5 => :walk(rng.below(4), count * 2)
+    else => :trim
+  }
+}
+
 fn main() {
   tasks.isolated(limits: tasks.Limits { memory: memory_limit }, () => {
     burst_under_cursors()
@@ -285,5 +295,8 @@ fn main() {
 
     var rng = random.new(1)
     for _ in 0..200 { drawn_bursts(edit rng) }
+    for _ in 0..1000 {
+      trims_cost_little(List.filled_by(30, _ => drawn_stage(edit rng)))
+    }
   })
 }
