@@ -85,7 +85,9 @@ There are two limits.
 - The memory of removed lists and closed cursors themselves isn't given back.
 
 The store grows again as needed. That's part of the amortized times, but the first insert or step after
-a trim may take about as long as the trim did, so trim after a burst and not after every removal.
+a trim may take about as long as the trim did, so trim after a burst and not after every removal. Where
+items are only inserted and walked, trims never leave a store more than a quarter larger than it would be
+without them, apart from a small fixed amount.
 
 The memory goes back to Stet's allocator, which may keep some for the program to use again. So after a
 burst of a million, the store is back to a few KB, but the system may still count tens of MB against the
@@ -286,6 +288,7 @@ claims are on the calls in splicelist.stet, and proved.stet has those about seve
   join among a few items, with a lane cursor facing each way in every gap.
 - That a trim gives memory back. test/memory.stet counts the heap's bytes around bursts of a million, and
   around drawn bursts in a lane that's never empty.
+- That trims don't make a growing store much larger. That script compares drawn runs with and without them.
 - That the retry loop ends with its lane empty and every job done once. test/retry_loop.sh runs that
   example with drawn failures, and with jobs that arrive at either end or beside the one being worked.
 - The sentence that each refusal prints.

@@ -1,6 +1,8 @@
 // Keeps values in numbered slots, and reuses a slot once its value is removed. The store has an
 // arena each for its items, its lists and its cursors.
 
+import ./room { make_room }
+
 // The largest u32 is left out, so that an optional Index still takes four bytes.
 pub type Index = u32 where it < 0xffff_ffff
 
@@ -77,6 +79,7 @@ internal fn Arena.add(edit self, take value: T) -> Key? {
   if index < @slots.size {
     @slots[index].value = value
   } else {
+    make_room(edit @slots, Size(index) + 1)
     @slots.push(Slot { generation: @first_generation, value })
   }
 

@@ -2,6 +2,7 @@
 // node.
 
 import ./arena { Index }
+import ./room { make_room }
 
 // An entry takes about this many times as much room in a map as it does in a list.
 const packing_cost = 4
@@ -38,6 +39,7 @@ internal inline fn Column.at(edit self, index: Index) -> edit T {
   if index >= @entries.size {
     // A cursor that walks new items needs one more at a time, which is quicker to do here.
     if index == @entries.size and @packed.is_empty() {
+      make_room(edit @entries, Size(index) + 1)
       @entries.push(T.empty)
     } else {
       @grow(index)
@@ -58,10 +60,12 @@ fn Column.grow(edit self, wanted: Index) {
       @entry(other) == if _rest.has(other) { T.empty } else { (old self).entry(other) }
     }
 
+    make_room(edit @entries, Size(index) + 1)
     @entries.grow_to(Int(index) + 1, T.empty)
     @entries[index] = entry
   }
 
+  make_room(edit @entries, Size(wanted) + 1)
   @entries.grow_to(Int(wanted) + 1, T.empty)
 }
 

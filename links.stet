@@ -5,6 +5,7 @@ part orders
 
 import ./arena { Index }
 import ./refusal { Refusal }
+import ./room { make_room }
 
 // Forward is from a list's front to its back.
 pub type Direction = forward | backward
@@ -165,6 +166,7 @@ internal fn Links.insert(edit self, node: Index, place: Place) {
   }
 
   gap = @gap(place)
+  make_room(edit @nodes, Size(node) + 1)
   if node == @nodes.size { @nodes.push(Node {}) }
   @nodes[node].tag = @lists[gap.list].tag
   range = Range { list: gap.list, first: node, last: node, size: 1 }
