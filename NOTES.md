@@ -30,8 +30,6 @@ There are none.
 - A store can't tell another store's handle from its own. That's a stated limit.
 - A refused insert drops its value.
 - Rule 3 holds through a trim, and after the store has grown again.
-- What a trim keeps for an open cursor, which is a fixed amount wherever that is, counts as the cursor's
-  memory and not as memory for items.
 
 ### Ordinary cursors
 - One follows its item, even to another list.

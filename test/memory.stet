@@ -1,6 +1,6 @@
-// Puts stores through a burst of a million items, and checks that a trim leaves each with about the
-// memory that it had before. It counts the heap's bytes, since the runtime takes its own time to
-// return freed pages to the system.
+// Puts stores through bursts of up to a million items, and checks what trims leave them with
+// against the README's promises and limits. It counts the heap's bytes, since the runtime takes its
+// own time to return freed pages to the system.
 
 import random
 import runtime
@@ -10,6 +10,7 @@ import tasks
 const burst = 1_000_000
 const allowance = 16_000
 const bytes_per_item = 32
+const bytes_per_cursor_or_list = 100
 
 // The runtime only keeps an exact count for work that has a limit.
 const memory_limit = 1 << 30
@@ -119,6 +120,56 @@ fn cursors_left_among_older_items(crowd: Int) {
   for cursor in [worker, player] {
     if store.step(cursor) != store.last(lane) { panic("a cursor lost its place") }
   }
+}
+
+// Puts each of many cursors on a new item, among `spacing` older ones, and removes the new items.
+fn cursors_on_new_items(count: Int, spacing: Int) {
+  var store = Store<Int>.new()
+  lane = add_list(edit store, count * spacing)
+  older = store.items(lane).list()
+  cursors = List.filled_by(count, _ => store.open_cursor(lane))
+  store.trim()
+  before = bytes_in_use()
+
+  for at, cursor in cursors {
+    place: Place<Int> = if spacing == 0 { :back(lane) } else { :after(older[at * spacing]) }
+    store.seek(cursor, store.insert(at, place))
+  }
+
+  for cursor in cursors {
+    _ = store.remove(store.current(cursor) else panic("it lost its item"))
+  }
+
+  store.trim()
+  keeps_little_for_each(count, "cursors", bytes_in_use() - before)
+
+  for at, cursor in cursors {
+    if store.step(cursor) != older.get(at * spacing + 1) { panic("a cursor lost its place") }
+  }
+}
+
+// Leaves one cursor at each end of many lists in turn.
+fn cursor_through_lists(count: Int) {
+  var store = Store<Int>.new()
+  lists = List.filled_by(count, _ => store.new_list())
+  player = store.open_cursor(lists[0])
+  before = bytes_in_use()
+
+  for list in lists {
+    item = store.insert(0, :back(list))
+    store.seek(player, item)
+    _ = store.remove(item)
+    store.turn(player)
+  }
+
+  store.trim()
+  keeps_little_for_each(count, "lists", bytes_in_use() - before)
+  if store.list_of_cursor(player) != lists.last() { panic("a cursor lost its place") }
+}
+
+fn keeps_little_for_each(count: Int, name: Str, extra: Int) {
+  Console.print("{count} {name}: {extra} bytes more than before")
+  if extra > count * bytes_per_cursor_or_list + allowance { panic("a trim kept too much") }
 }
 
 // Some jobs arrive during a burst, and some after it, so the lane isn't empty at any trim.
@@ -281,6 +332,9 @@ fn main() {
     removed_list()
     older_items_removed()
     for crowd in [0, burst / 3, burst] { cursors_left_among_older_items(crowd) }
+    cursors_on_new_items(burst, spacing: 0)
+    for spacing in 2..=6 { cursors_on_new_items(100_000, spacing) }
+    cursor_through_lists(burst)
     busy_lane(during: 0, after: 1)
     busy_lane(during: 200, after: 0)
     for count in [burst, 600_000] {
