@@ -252,8 +252,8 @@ fn drawn_bursts(edit rng: random.Rng) {
   before = bytes_in_use()
   for _ in 0..3 {
     for _ in 0..5000 + rng.below(20_000) { traffic.add(:back(lane)) }
-    stride = [1, -1, 7919][rng.below(3)]
-    traffic.store.sort(lane, (a, b) => a * stride % 100_003 < b * stride % 100_003)
+    stride = [1, -1, 0x5851_f42d_4c95_7f2d][rng.below(3)]  // In order, reversed or scrambled.
+    traffic.store.sort(lane, (a, b) => a *% stride < b *% stride)
     backlog = 1 + rng.below(1 << rng.below(10))
     while traffic.store.size(lane) > backlog {
       traffic.remove(traffic.store.first(lane))
