@@ -21,7 +21,8 @@ There are none.
 11. A trim loses nothing: every list has the same items, with the same values, in the same order.
 12. A trim moves no cursor: each has the same list, direction, current item and items ahead.
 13. A lane that stays in use gets a burst's memory back. Once every item that arrived between the burst's
-    start and a trim has been removed, a later trim keeps only room for the most items held since.
+    start and the first trim after it has been removed, any later trim gives it back, apart from room for
+    the most items held since that first trim.
 14. When README.md's retry loop ends, its lane is empty, wherever jobs arrived meanwhile.
 
 ## Other rules

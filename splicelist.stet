@@ -643,8 +643,8 @@ pub Values<T: Owned> is Iterator {
 // ## Walking a list while it changes
 
 // Registers a cursor, whose first step will be to the list's first item in that direction. It stays
-// in the store until it's closed. It goes wherever its item is moved, even to another list. So it
-// does with a survivor or an arrival that it's to resume at, unless a splice's range begins there.
+// in the store until it's closed. It goes wherever its item is moved, even to another list. It also
+// follows a survivor or an arrival that it's to resume at, unless a spliced range begins with that.
 pub fn Store.open_cursor(edit self, list: ListId<T>, direction: Direction = :forward) -> CursorId<T>
     fails Refusal {
   claim if not (old self).has_list(list) {
