@@ -33,3 +33,19 @@ test "inserts find the room that a trim kept, without each searching the store" 
   for _ in items { _ = store.insert(0, :back(list)) }
   expect store.size(list) == 600_000
 }
+
+test "a list is spliced away one item at a time, with a cursor about to step to every item" {
+  var store = Store<Int>.new()
+  (list, other) = (store.new_list(), store.new_list())
+  items = List.filled_by(100_000, value => store.insert(value, :back(list)))
+  cursors = items.map(_ => store.open_cursor(list))
+  for at, item in items {
+    removed = store.insert(0, :before(item))
+    store.seek(cursors[at], removed)
+    _ = store.remove(removed)
+  }
+
+  for item in items { store.splice(item, item, :back(other)) }
+  arrival = store.insert(0, :back(list))
+  for cursor in cursors { expect store.step(cursor) == arrival }
+}
