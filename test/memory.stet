@@ -9,6 +9,8 @@ import tasks
 
 const burst = 1_000_000
 const allowance = 16_000
+
+// These are a release's sizes.
 const bytes_per_item = 32
 const bytes_per_cursor_or_list = 100
 
@@ -17,6 +19,15 @@ const memory_limit = 1 << 30
 
 fn bytes_in_use() -> Int {
   memory_limit - (runtime.read(:memory_left) else panic("the memory isn't being counted"))
+}
+
+// What a release's bytes come to in this build. One for development packs its values less tightly.
+fn in_this_build(bytes: Int) -> Int {
+  var store = Store<Int>.new()
+  before = bytes_in_use()
+  list = add_list(edit store, 4096)
+  item_size = (bytes_in_use() - before) / store.size(list)
+  bytes * item_size / bytes_per_item
 }
 
 // Does the work, trims the store, and panics if that leaves it with more memory than it had.
@@ -169,7 +180,9 @@ fn cursor_through_lists(count: Int) {
 
 fn keeps_little_for_each(count: Int, name: Str, extra: Int) {
   Console.print("{count} {name}: {extra} bytes more than before")
-  if extra > count * bytes_per_cursor_or_list + allowance { panic("a trim kept too much") }
+  if extra > in_this_build(count * bytes_per_cursor_or_list) + allowance {
+    panic("a trim kept too much")
+  }
 }
 
 // Some jobs arrive during a burst, and some after it, so the lane isn't empty at any trim.
@@ -272,7 +285,7 @@ fn drawn_bursts(edit rng: random.Rng) {
 
     traffic.store.trim()
     extra = bytes_in_use() - before
-    if extra > traffic.most_waiting * bytes_per_item + allowance {
+    if extra > in_this_build(traffic.most_waiting * bytes_per_item) + allowance {
       Console.print(
         "a drawn burst: {extra} bytes more than before, for {traffic.most_waiting} jobs"
       )
