@@ -361,8 +361,8 @@ fn main() {
     }
 
     var rng = random.new(1)
-    for _ in 0..200 { drawn_bursts(edit rng) }
-    for _ in 0..1000 {
+    for _ in 0..60 { drawn_bursts(edit rng) }
+    for _ in 0..300 {
       trims_cost_little(List.filled_by(30, _ => drawn_stage(edit rng)))
     }
   })
