@@ -84,8 +84,8 @@ There are three limits.
   for as long as it's in the store.
 - The memory of removed lists and closed cursors themselves isn't given back.
 - A trim may keep a fixed amount for each open cursor, and for each list, to say where cursors are. That's
-  up to about 100 bytes each, beyond what they took when they were new. A million cursors that had each
-  been on a different item kept 16 MB, after those items had gone.
+  up to about 100 bytes each in a release, beyond what they took when they were new. A million cursors
+  that had each been on a different item kept 16 MB, after those items had gone.
 
 The store grows again as needed. That's part of the amortized times, but the first insert or step after
 a trim may take about as long as the trim did, so trim after a burst and not after every removal. Where
