@@ -171,6 +171,30 @@ test "a cursor that turns after its item was removed resumes on the other side" 
   expect rest_of_walk(edit store, cursor) == expected
 }
 
+test "a cursor that hasn't started stays in its list when all the items are spliced away" {
+  var store = Store<Char>.new()
+  (list, other) = (add_list(edit store, "ABC"), store.new_list())
+  player = store.open_cursor(list)
+  store.splice(item(store, 'A'), item(store, 'C'), :back(other))
+  expect store.list_of_cursor(player) == list and store.up_next(player) is none
+
+  _ = store.insert('X', :back(list))
+  _ = store.insert('Y', :front(list))
+  expect rest_of_walk(edit store, player) == "YX"
+}
+
+test "a cursor that has finished stays in its list through a split, and sees what's joined back" {
+  var store = Store<Char>.new()
+  list = add_list(edit store, "ABC")
+  player = store.open_cursor(list)
+  expect rest_of_walk(edit store, player) == "ABC"
+
+  rest = store.split(:after(item(store, 'A')))
+  expect store.list_of_cursor(player) == list and store.up_next(player) is none
+  store.join(list, rest)
+  expect rest_of_walk(edit store, player) == "BC"
+}
+
 // The next three show how far an ordinary cursor belongs to its survivor or its arrival.
 
 test "a worker that had caught up stays in its lane, if the job that arrived is moved to another" {
@@ -279,4 +303,17 @@ test "a cursor whose item was removed goes with a range that's on both sides of 
   store.join(list, other)
   expect spelled(store, list) == "DAC" and store.list_of_cursor(player) == list
   expect rest_of_walk(edit store, player) == "C"
+}
+
+test "a cursor that a splice left behind is turned in the gap that closed" {
+  var store = Store<Char>.new()
+  (list, other) = (add_list(edit store, "ABCD"), store.new_list())
+  player = store.open_cursor(list)
+  for letter in "AB".chars { expect store.step(player) == item(store, letter) }
+
+  _ = store.remove(item(store, 'B'))
+  store.splice(item(store, 'C'), item(store, 'C'), :back(other))
+  expect store.up_next(player) == item(store, 'D')
+  store.turn(player)
+  expect rest_of_walk(edit store, player) == "A"
 }

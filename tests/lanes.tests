@@ -130,6 +130,19 @@ test "a worker comes again to a job that's moved to the back" {
   expect store.current(worker) is none and rest_of_walk(edit store, worker) == "BCA"
 }
 
+test "a worker doesn't come again to a job that was already at the back" {
+  var store = Store<Char>.new()
+  lane = add_list(edit store, "AB")
+  worker = store.open_lane_cursor(lane)
+  (a, b) = (item(store, 'A'), item(store, 'B'))
+  for job in [a, b] { expect store.step(worker) == job }
+
+  store.splice(b, b, :back(lane))
+  expect store.current(worker) == b and store.step(worker) is none
+  store.splice(a, a, :back(lane))
+  expect rest_of_walk(edit store, worker) == "A"
+}
+
 test "lane cursors on and between the items of a range are left in the gap that closes" {
   var store = Store<Char>.new()
   (lane, other) = (add_list(edit store, "ABCDE"), store.new_list())
@@ -158,6 +171,17 @@ test "a range that's spliced into a gap is ahead both ways, however the place wa
   place: Place<Char> = each(:after(item(store, 'A')), :before(item(store, 'C')))
   store.splice(item(store, 'X'), item(store, 'Y'), place)
   expect rest_of_walk(edit store, forward) == "XYC" and rest_of_walk(edit store, backward) == "YXA"
+}
+
+test "a sort takes an ordinary cursor along with its item, and leaves a lane cursor behind" {
+  var store = Store<Char>.new()
+  lane = add_list(edit store, "CAB")
+  (worker, player) = (store.open_lane_cursor(lane), store.open_cursor(lane))
+  for cursor in [worker, player] { expect store.step(cursor) == item(store, 'C') }
+
+  store.sort(lane, (a, b) => a < b)
+  expect store.current(player) == item(store, 'C') and store.step(player) is none
+  expect store.current(worker) is none and rest_of_walk(edit store, worker) == "ABC"
 }
 
 type Incomparable {}

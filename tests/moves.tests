@@ -68,6 +68,22 @@ test "a splice that makes no sense says why" {
   expect "{Refusal.range_is_backward}" == "the range's last item comes before its first"
 }
 
+test "a splice with several things wrong is told the first of them" {
+  var store = Store<Char>.new()
+  (list, other) = (add_list(edit store, "ABC"), add_list(edit store, "X"))
+  gone_list = add_list(edit store, "G")
+  (a, b, c) = (item(store, 'A'), item(store, 'B'), item(store, 'C'))
+  (x, gone) = (item(store, 'X'), item(store, 'G'))
+  _ = store.remove_list(gone_list)
+
+  expect store.splice(gone, gone, :back(gone_list)) fails :no_such_first
+  expect store.splice(a, gone, :back(gone_list)) fails :no_such_last
+  expect store.splice(a, x, :back(gone_list)) fails :no_such_list
+  expect store.splice(a, x, :before(a)) fails :range_spans_lists
+  expect store.splice(c, a, :before(b)) fails :range_is_backward
+  expect spelled(store, list) == "ABC" and spelled(store, other) == "X"
+}
+
 test "a list is split at any place, and joined again" {
   var store = Store<Char>.new()
   list = add_list(edit store, "abcde")

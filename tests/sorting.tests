@@ -22,6 +22,15 @@ test "a sort is stable" (keys: List<u8>) {
   expect store.values(list).map(pair => (pair.0, pair.1)) == pairs.sorted()
 }
 
+test "a sort by <= reverses equal items" {
+  var store = Store<Text>.new()
+  list = store.new_list()
+  for name in ["1a", "1b", "0c", "1d"] { _ = store.insert(name, :back(list)) }
+
+  store.sort(list, (a, b) => a[0] <= b[0])
+  expect store.values(list).map(name => copy name) == ["0c", "1d", "1b", "1a"]
+}
+
 test "a comparison that contradicts itself loses nothing" (answers: [Bool; 16]) {
   var store = Store<Char>.new(), asked = 0
   list = add_list(edit store, "abcdefghijk")

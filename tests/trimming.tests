@@ -63,3 +63,18 @@ test "a lane cursor that had walked its list steps to what's inserted after a tr
   x = store.insert('X', :back(lane))
   expect store.step(worker) == x
 }
+
+test "a copy of a store keeps its items and cursors when the original is trimmed" {
+  var store = Store<Char>.new()
+  lane = add_list(edit store, "ABC")
+  worker = store.open_lane_cursor(lane)
+  (a, b, c) = (item(store, 'A'), item(store, 'B'), item(store, 'C'))
+  for job in [a, b] { expect store.step(worker) == job }
+
+  var snapshot = copy store
+  for job in [b, c] { _ = store.remove(job) }
+  store.trim()
+  x = store.insert('X', :back(lane))
+  expect store.get(b) is none and store.step(worker) == x
+  expect snapshot.get(b) == 'B' and snapshot.current(worker) == b and snapshot.step(worker) == c
+}
