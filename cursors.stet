@@ -8,7 +8,7 @@ part cursors/lanes, cursors/ordinary, cursors/removals, cursors/walking
 part cursors/chain_invariant, cursors/chains
 
 // The terms that the store's claims about them are written in.
-part cursors/ahead, cursors/stands
+part cursors/ahead, cursors/rules, cursors/stands
 
 import ./arena { Arena, Index, Key }
 import ./column { Column, Entry }

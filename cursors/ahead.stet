@@ -187,26 +187,6 @@ internal proof fn splice_skips_nothing(first: Index, last: Index, before: Links,
   if gap.next is not none { node_is_in_place(span.list, span.end, before) }
 }
 
-// When the back of a list has gone to another, bringing its lane cursors back is the same as having
-// left them behind.
-internal proof fn recall_is_a_departure(span: Span, before: Links, after: Links) {
-  require span.list < before.orders.size
-    and 0 <= span.start <= span.end == before.orders[span.list].size
-  require after.keeps_all_but(span, before)
-    and after.walk(span.list, :forward) == before.orders[span.list][..span.start]
-  require every node: Index {
-    if before.is_within(node, span) { after.owner(node) != span.list }
-  }
-
-  claim every stand: Stand {
-    if stand.suits_its_kind() and stand.is_in(before) {
-      has_strayed = stand.lane(before) == span.list and not stand.is_in_list(span.list, after)
-      stand.after_departure(span, before)
-        == if has_strayed { stand.at_back(span.list, after) } else { stand }
-    }
-  }
-}
-
 // A cursor has as many nodes behind it as it had, not counting one that it's on. It's still on that
 // node just if the node has the position that it had.
 internal spec fn Stand.keeps_count(self, links: Links, was: Stand, before: Links) -> Bool {
@@ -228,15 +208,7 @@ internal proof fn sort_keeps_counts(list: Index, sorted: [Index], before: Links,
   }
 }
 
-// ## A cursor's place as a list and a count
-
-spec fn Stand.list(self, links: Links) -> Index {
-  match @position {
-    :on(node) | :just_past(node) | :due(node) => links.owner(node)
-    :unstarted(list) | :waiting(list) => list
-    :stranded => 0
-  }
-}
+// ## A cursor's place as a count
 
 // How many of its list's nodes are behind a cursor. That includes one that it's on.
 spec fn Stand.passed(self, links: Links) -> Int {

@@ -142,3 +142,66 @@ fn Cursors.move_lane_cursors(edit self, from: Position, to: Position) {
   @move_all(from, to, :forward, :lane)
   @move_all(from, to, :backward, :lane)
 }
+
+// ## Terms for the claims in this file
+
+spec fn Stand.at_back(self, list: Index, links: Links) -> Stand {
+  @in_gap(Gap { list, previous: links.walk(list, :forward).last(), next: none })
+}
+
+// Those of these cursors that had left the list are at its back, and all others are where they
+// were.
+internal spec fn Cursors.has_recalled(
+  self,
+  ids: [Index],
+  list: Index,
+  links: Links,
+  before: Cursors,
+) -> Bool {
+  @has_the_same_keys(before) and every id: Index {
+    if before.stand(id) is some(stand)
+        and not stand.is_in_list(list, links)
+        and any member in ids { member == id } {
+      @stand(id) == stand.at_back(list, links)
+    } else {
+      @stand(id) == before.stand(id)
+    }
+  }
+}
+
+// Partway through a sort, a lane cursor that's in a gap waits at the node that will be behind it.
+spec fn Stand.parked(self, list: Index, sorted: [Index], links: Links) -> Stand {
+  at = @lane_position(list, links) else return self
+  node = sorted.get(at) else return self
+  if @position is :just_past(_) { Stand { ..self, position: :due(node) } } else { self }
+}
+
+spec fn Stand.unparked(self, nodes: [Index]) -> Stand {
+  if @kind is :lane and @position is :due(node) and any member in nodes { member == node } {
+    Stand { ..self, position: :just_past(node) }
+  } else {
+    self
+  }
+}
+
+// ## Lemmas
+
+// When the back of a list has gone to another, bringing its lane cursors back is the same as having
+// left them behind.
+internal proof fn recall_is_a_departure(span: Span, before: Links, after: Links) {
+  require span.list < before.orders.size
+    and 0 <= span.start <= span.end == before.orders[span.list].size
+  require after.keeps_all_but(span, before)
+    and after.walk(span.list, :forward) == before.orders[span.list][..span.start]
+  require every node: Index {
+    if before.is_within(node, span) { after.owner(node) != span.list }
+  }
+
+  claim every stand: Stand {
+    if stand.suits_its_kind() and stand.is_in(before) {
+      has_strayed = stand.lane(before) == span.list and not stand.is_in_list(span.list, after)
+      stand.after_departure(span, before)
+        == if has_strayed { stand.at_back(span.list, after) } else { stand }
+    }
+  }
+}
