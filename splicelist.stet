@@ -100,7 +100,7 @@ pub fn Store.new_list(edit self) -> ListId<T> fails Refusal {
   claim if (old @lists).is_full() { fails :full } else { succeeds }
   claim if fails { identical(self, old self) }
   claim identical(@items, old @items) and @links.has_the_same_places(old @links)
-  claim identical(@cursors, old @cursors) and @misses_nothing(old self, none)
+  claim identical(@cursors, old @cursors) and @lane_cursors_miss_nothing(old self, none)
   claim if succeeds {
     @has_list(result) and not (old @lists).is_used(result.key.index) and @order(result).size == 0
   }
@@ -132,7 +132,7 @@ pub fn Store.remove_list(edit self, list: ListId<T>) -> List<T> fails Refusal {
     @cursors.follows(old @cursors, stand => stand.after_losing(list.key.index, old @links))
   }
 
-  claim @misses_nothing(old self, (old @links).span_after(:front(list.key.index)))
+  claim @lane_cursors_miss_nothing(old self, (old @links).span_after(:front(list.key.index)))
 
   index = @list_index(list)
   var values = List<T>()
@@ -248,7 +248,7 @@ pub fn Store.insert(edit self, take value: T, place: Place<T>) -> ItemId<T> fail
 
   // No cursor moves, but for those that were waiting at that end of the list.
   claim if succeeds { @greets(result.key.index, result.key.index, old self) }
-  claim @misses_nothing(old self, none)
+  claim @lane_cursors_miss_nothing(old self, none)
 
   target = @link_place(place)
   key = @items.add(value) else fail :full
@@ -375,10 +375,10 @@ pub fn Store.splice(edit self, first: ItemId<T>, last: ItemId<T>, place: Place<T
     @follows_splice(start, end, old self)
   }
 
-  claim @misses_nothing(old self, (old @links).span(start, end))
+  claim @lane_cursors_miss_nothing(old self, (old @links).span(start, end))
 
   // A cursor of either kind loses nothing but the range, if all of that was ahead of it.
-  claim if succeeds { @only_loses_range(start, end, old self) }
+  claim if succeeds { @both_kinds_lose_only_range(start, end, old self) }
 
   // A splice into its own range is refused.
   claim if place is :before(item) | :after(item) and (old self).is_between(first, item, last) {
@@ -395,15 +395,16 @@ pub fn Store.splice(edit self, first: ItemId<T>, last: ItemId<T>, place: Place<T
 fn Store.move_range(edit self, range: links.Range, target: links.Place) {
   proved require @links.can_move(range, target) and @lists.is_used(@links.list_at(target))
   spec lost = (old @links).span(range.first, range.last)
-  claim @follows_splice(range.first, range.last, old self) and @misses_nothing(old self, lost)
-  claim @only_loses_range(range.first, range.last, old self)
+  claim @follows_splice(range.first, range.last, old self)
+    and @lane_cursors_miss_nothing(old self, lost)
+  claim @both_kinds_lose_only_range(range.first, range.last, old self)
 
   proof links.range_is_in_place(range, @links)
   if @rosters.has_any(range.list) { @cursors.leave_range(range, @links) }
   prove @cursors.follows(old @cursors, stand => stand.after_departure(lost, @links))
-  @cursors.pass_over(range.first, range.last, @links)
+  @cursors.stay_behind(range.first, range.last, @links)
   @links.splice(range, target)
-  proof cursors.departure_misses_nothing(lost, old @links, @links)
+  proof cursors.lane_departure_misses_nothing(lost, old @links, @links)
   proof cursors.splice_skips_nothing(range.first, range.last, old @links, @links)
   prove every id: Index { @rosters.lane(id) == @cursors.lane_of(id, @links) }
   @cursors.greet(range.first, range.last, @links)
@@ -430,7 +431,7 @@ pub fn Store.split(edit self, place: Place<T>) -> ListId<T> fails Refusal {
     @cursors.follows(old @cursors, stand => stand.after_departure(lost, old @links))
   }
 
-  claim @misses_nothing(old self, lost)
+  claim @lane_cursors_miss_nothing(old self, lost)
 
   // The list that held the place keeps what came before it, the new one has the rest, and the
   // others stay as they were.
@@ -461,12 +462,12 @@ fn Store.move_tail(edit self, cut: links.Place, rest: Index) {
     and @links.orders[rest].size == 0
   spec lost = (old @links).span_after(cut)
   claim @cursors.follows(old @cursors, stand => stand.after_departure(lost, old @links))
-  claim @misses_nothing(old self, lost)
+  claim @lane_cursors_miss_nothing(old self, lost)
 
   gap = @links.gap(cut)
   @links.split(cut, rest)
   proof links.places_after_move(lost, rest, 0, old @links, @links)
-  proof cursors.departure_misses_nothing(lost, old @links, @links)
+  proof cursors.lane_departure_misses_nothing(lost, old @links, @links)
   if gap.next is none { return }
   @cursors.recall(@rosters.of_list(gap.list), gap.list, @links)
   proof cursors.recall_is_a_departure(lost, old @links, @links)
@@ -501,7 +502,7 @@ pub fn Store.join(edit self, list: ListId<T>, other: ListId<T>) fails Refusal {
     identical(@cursors, old @cursors)
   }
 
-  claim @misses_nothing(old self, (old @links).span_after(:front(other.key.index)))
+  claim @lane_cursors_miss_nothing(old self, (old @links).span_after(:front(other.key.index)))
 
   (target, source) = (@list_index(list), @list_index(other))
   if target == source { fail :same_list }
@@ -512,7 +513,7 @@ pub fn Store.join(edit self, list: ListId<T>, other: ListId<T>) fails Refusal {
   proof links.node_is_in_place(source, added.size - 1, @links)
   @links.join(target, source)
   proof links.places_after_move(lost, target, (old self).order(list).size, old @links, @links)
-  proof cursors.departure_misses_nothing(lost, old @links, @links)
+  proof cursors.lane_departure_misses_nothing(lost, old @links, @links)
   proof cursors.recall_is_a_departure(lost, old @links, @links)
   @cursors.recall(@rosters.of_list(source), source, @links)
   @cursors.greet(first, last, @links)

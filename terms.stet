@@ -191,7 +191,7 @@ spec fn Store.keeps_lanes(self, before: Store<T>) -> Bool {
 
 // Every item that was ahead of a lane cursor still is, unless it was in the span that was taken
 // out.
-spec fn Store.misses_nothing(self, before: Store<T>, taken: Span?) -> Bool {
+spec fn Store.lane_cursors_miss_nothing(self, before: Store<T>, taken: Span?) -> Bool {
   every cursor: CursorId<T> {
     every item: ItemId<T> {
       was_taken = taken is some(span) and before.links.is_within(item.key.index, span)
@@ -204,7 +204,12 @@ spec fn Store.misses_nothing(self, before: Store<T>, taken: Span?) -> Bool {
 
 // Each cursor that had all of this range ahead of it is still in its list, and every other item
 // that was ahead of it still is.
-spec fn Store.only_loses_range(self, first: Index, last: Index, before: Store<T>) -> Bool {
+spec fn Store.both_kinds_lose_only_range(
+  self,
+  first: Index,
+  last: Index,
+  before: Store<T>,
+) -> Bool {
   every cursor: CursorId<T> {
     if before.stand(cursor) is some(was)
         and was.has_ahead(first, before.links)
@@ -228,11 +233,7 @@ spec fn Store.greets(self, first: Index, last: Index, before: Store<T>) -> Bool 
 // These nodes have just been joined to a list. Their lane cursors were left in the gap, the
 // ordinary cursors that were waiting for them are due at them, and the others are where they were.
 spec fn Store.follows_join(self, first: Index, last: Index, before: Store<T>) -> Bool {
-  @cursors.follows(
-    before.cursors,
-    stand => stand.after_departure(before.links.span(first, last), before.links)
-      .after_arrival(first, last, @links),
-  )
+  @cursors.follows(before.cursors, stand => stand.after_join(first, last, before.links, @links))
 }
 
 // The same for a splice, which also leaves behind the ordinary cursors that were due at its start.

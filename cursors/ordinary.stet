@@ -31,10 +31,11 @@ fn Cursors.move_past(edit self, node: Index, links: Links) {
 
 // A range is about to be spliced. The ordinary cursors that are due at its start haven't entered
 // it, so they stay behind, and go on to what's beyond it.
-internal fn Cursors.pass_over(edit self, first: Index, last: Index, links: Links) {
+internal fn Cursors.stay_behind(edit self, first: Index, last: Index, links: Links) {
   proved require @are_chained() and links.is_linked(first) and links.is_linked(last)
   proved require first == last or links.precedes(first, last)
-  claim @are_chained() and @follows(old self, stand => stand.after_passing(first, last, links))
+  claim @are_chained()
+    and @follows(old self, stand => stand.after_staying_behind(first, last, links))
 
   // Few ranges have any, and looking here first makes the others' splices about 25% faster.
   if @ordinary.by_node.get(first).due.forward.first is not none {

@@ -13,7 +13,7 @@ internal spec fn Cursors.follows(self, before: Cursors, change: fn(Stand) -> Sta
 // ## Places that a cursor is sent to
 
 // Due at this node, or if there's none, waiting in the list.
-spec fn facing(node: Index?, list: Index) -> Position {
+spec fn due_or_waiting(node: Index?, list: Index) -> Position {
   if node is some(next) { :due(next) } else { :waiting(list) }
 }
 
@@ -26,7 +26,7 @@ spec fn following(node: Index, direction: Direction, links: Links) -> Index? {
 
 // Where an ordinary cursor is once it has left a node behind.
 spec fn beyond(node: Index, direction: Direction, links: Links) -> Position {
-  facing(following(node, direction, links), links.owner(node))
+  due_or_waiting(following(node, direction, links), links.owner(node))
 }
 
 spec fn Stand.past(self, node: Index, links: Links) -> Stand {
@@ -49,7 +49,7 @@ spec fn Stand.in_gap(self, gap: Gap) -> Stand {
 
 internal spec fn Stand.after_step(self, links: Links) -> Stand {
   ready = match @position {
-    :unstarted(list) => facing(links.walk(list, @direction).first(), list)
+    :unstarted(list) => due_or_waiting(links.walk(list, @direction).first(), list)
     :on(node) | :just_past(node) => beyond(node, @direction, links)
     :due(_) | :waiting(_) | :stranded => @position
   }
@@ -86,22 +86,14 @@ internal spec fn Stand.after_departure(self, span: Span, links: Links) -> Stand 
 }
 
 // `links` still has the nodes from `first` to `last` in their old place.
-internal spec fn Stand.after_passing(self, first: Index, last: Index, links: Links) -> Stand {
-  (near, far) = if @direction is :forward { (first, last) } else { (last, first) }
-  if @kind is :ordinary and @position == :due(near) { @past(far, links) } else { self }
-}
-
-// A splice has moved the nodes from `first` to `last`.
-internal spec fn Stand.after_splice(
+internal spec fn Stand.after_staying_behind(
   self,
   first: Index,
   last: Index,
-  before: Links,
-  after: Links,
+  links: Links,
 ) -> Stand {
-  @after_departure(before.span(first, last), before)
-    .after_passing(first, last, before)
-    .after_arrival(first, last, after)
+  (near, far) = if @direction is :forward { (first, last) } else { (last, first) }
+  if @kind is :ordinary and @position == :due(near) { @past(far, links) } else { self }
 }
 
 // `links` already has the nodes from `first` to `last` in their new place.
@@ -114,6 +106,31 @@ internal spec fn Stand.after_arrival(self, first: Index, last: Index, links: Lin
   } else {
     self
   }
+}
+
+// A splice has moved the nodes from `first` to `last`.
+internal spec fn Stand.after_splice(
+  self,
+  first: Index,
+  last: Index,
+  before: Links,
+  after: Links,
+) -> Stand {
+  @after_departure(before.span(first, last), before)
+    .after_staying_behind(first, last, before)
+    .after_arrival(first, last, after)
+}
+
+// A join has moved the nodes from `first` to `last`. Unlike a splice, it takes along an ordinary
+// cursor that was due at them.
+internal spec fn Stand.after_join(
+  self,
+  first: Index,
+  last: Index,
+  before: Links,
+  after: Links,
+) -> Stand {
+  @after_departure(before.span(first, last), before).after_arrival(first, last, after)
 }
 
 // `links` still has the list in its old order.

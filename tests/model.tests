@@ -143,14 +143,14 @@ pub fn Model.splice(edit self, first: Int, last: Int, place: Place) {
     @lists = lists_before
   } else {
     @close_gap(start, range.size)
-    @pass_over(range, start)
+    @stay_behind(range, start)
     @put(range, @spot_for(place))
   }
 }
 
 // A range has been taken out at a spot. An ordinary cursor that was about to reach its beginning
 // now has the nearest item beyond it next, or else waits at that end.
-fn Model.pass_over(edit self, range: [Int], spot: Spot) {
+fn Model.stay_behind(edit self, range: [Int], spot: Spot) {
   for number in @cursors.keys() {
     Cursor { stand, direction } = @cursors[number]
     :about_to_reach(item) = stand else continue
