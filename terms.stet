@@ -1,4 +1,4 @@
-// The terms that the claims in splicelist.stet are written in. None of this is compiled.
+// The terms that the store's claims are written in. None of this is compiled.
 
 part of splicelist
 

@@ -1,0 +1,100 @@
+// How the calls in splicelist.stet are carried out, once their requests have been checked.
+
+part of splicelist
+
+// ## Removing
+
+fn Store.remove_node(edit self, node: Index) -> T {
+  proved require @items.is_used(node)
+
+  // No cursor leaves its list, or turns.
+  claim every id: Index {
+    if (old @cursors).stand(id) is some(was) {
+      @cursors.stand(id) is some(now) and now.direction == was.direction and every list: Index {
+        now.is_in_list(list, @links) == was.is_in_list(list, old @links)
+      }
+    }
+  }
+
+  @cursors.leave_node(node, @links)
+  @links.remove(node)
+  @items.remove(node)
+}
+
+// ## Moving
+
+// Moves a range to a place that's neither inside it nor at its edge.
+fn Store.move_range(edit self, range: links.Range, target: links.Place) {
+  proved require @links.can_move(range, target) and @lists.is_used(@links.list_at(target))
+  spec lost = (old @links).span(range.first, range.last)
+  claim @follows_splice(range.first, range.last, old self)
+    and @lane_cursors_miss_nothing(old self, lost)
+  claim @both_kinds_lose_only_range(range.first, range.last, old self)
+
+  proof links.range_is_in_place(range, @links)
+  if @rosters.has_any(range.list) { @cursors.leave_range(range, @links) }
+  prove @cursors.follows(old @cursors, stand => stand.after_departure(lost, @links))
+  @cursors.stay_behind(range.first, range.last, @links)
+  @links.splice(range, target)
+  proof cursors.lane_departure_misses_nothing(lost, old @links, @links)
+  proof cursors.splice_skips_nothing(range.first, range.last, old @links, @links)
+  prove every id: Index { @rosters.lane(id) == @cursors.lane_of(id, @links) }
+  @cursors.greet(range.first, range.last, @links)
+}
+
+// Moves all that comes after a place to the empty list `rest`.
+fn Store.move_tail(edit self, cut: links.Place, rest: Index) {
+  proved require @links.has_place(cut) and @lists.is_used(@links.list_at(cut))
+  proved require @lists.is_used(rest)
+    and rest != @links.list_at(cut)
+    and @links.orders[rest].size == 0
+  spec lost = (old @links).span_after(cut)
+  claim @cursors.follows(old @cursors, stand => stand.after_departure(lost, old @links))
+  claim @lane_cursors_miss_nothing(old self, lost)
+
+  gap = @links.gap(cut)
+  @links.split(cut, rest)
+  proof links.places_after_move(lost, rest, 0, old @links, @links)
+  proof cursors.lane_departure_misses_nothing(lost, old @links, @links)
+  if gap.next is none { return }
+  @cursors.recall(@rosters.of_list(gap.list), gap.list, @links)
+  proof cursors.recall_is_a_departure(lost, old @links, @links)
+}
+
+// ## Between handles and the numbers that the links use
+
+fn Store.item_id(self, node: Index) -> ItemId<T> {
+  proved require @items.is_used(node)
+
+  ItemId { key: @items.key(node) }
+}
+
+fn Store.node(self, item: ItemId<T>) -> Index fails Refusal {
+  if not @has(item) { fail :no_such_item }
+  item.key.index
+}
+
+fn Store.list_index(self, list: ListId<T>) -> Index fails Refusal {
+  if not @has_list(list) { fail :no_such_list }
+  list.key.index
+}
+
+fn Store.cursor_index(self, cursor: CursorId<T>) -> Index fails Refusal {
+  if not @cursors.has(cursor.key) { fail :no_such_cursor }
+  cursor.key.index
+}
+
+fn Store.link_place(self, place: Place<T>) -> links.Place fails Refusal {
+  claim if @has_place(place) {
+    succeeds and result == in_links(place)
+  } else {
+    fails no_such(place)
+  }
+
+  match place {
+    :before(item) => :before(@node(item))
+    :after(item) => :after(@node(item))
+    :front(list) => :front(@list_index(list))
+    :back(list) => :back(@list_index(list))
+  }
+}
