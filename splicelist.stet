@@ -136,47 +136,7 @@ pub fn Store.remove_list(edit self, list: ListId<T>) -> List<T> fails Refusal {
 
   claim @lane_cursors_miss_nothing(old self, (old @links).span_after(:front(list.key.index)))
 
-  index = @list_index(list)
-  var values = List<T>()
-  while @links.first(index) is some(node) {
-    invariant values.size <= order.size and identical(@lists, old @lists)
-    invariant @links.orders == (old @links.orders).with_item_at(index, order[values.size..])
-    invariant (old self).are_values_of(values, order[..values.size])
-    invariant @removes_only(order[..values.size], old self)
-    invariant every key: Key {
-      if (old @items).has_expired(key) { @items.has_expired(key) }
-    }
-
-    invariant @cursors.has_the_same_keys(old @cursors)
-    invariant every id: Index {
-      match (old @cursors).stand(id) {
-        some(was) if was.is_in_list(index, old @links) => @cursors.stand(id) is some(now)
-          and now.direction == was.direction
-          and now.is_in_list(index, @links)
-        else => @cursors.stand(id) == (old @cursors).stand(id)
-      }
-    }
-
-    invariant every other: Index {
-      if @links.is_linked(other) { @links.owner(other) == (old @links).owner(other) }
-    }
-
-    decreases order.size - values.size
-
-    values.push(@remove_node(node))
-  }
-
-  // With no item left to be at, the list's cursors are all at its ends.
-  prove every id: Index {
-    if @cursors.stand(id) is some(now) {
-      now.after_list_removal(index) == now.after_losing(index, @links)
-    }
-  }
-
-  @cursors.leave_list(index)
-  @rosters.clear(index)
-  _ = @lists.remove(index)
-  values
+  @discard_list(@list_index(list))
 }
 
 // Whether the list is still in the store.
@@ -454,17 +414,7 @@ pub fn Store.join(edit self, list: ListId<T>, other: ListId<T>) fails Refusal {
 
   (target, source) = (@list_index(list), @list_index(other))
   if target == source { fail :same_list }
-  first = @links.first(source) else return
-  last = @links.last(source) else panic("a list with a first item has a last one")
-  spec lost = @links.span(first, last)
-  proof links.node_is_in_place(source, 0, @links)
-  proof links.node_is_in_place(source, added.size - 1, @links)
-  @links.join(target, source)
-  proof links.places_after_move(lost, target, (old self).order(list).size, old @links, @links)
-  proof cursors.lane_departure_misses_nothing(lost, old @links, @links)
-  proof cursors.recall_is_a_departure(lost, old @links, @links)
-  @cursors.recall(@rosters.of_list(source), source, @links)
-  @cursors.greet(first, last, @links)
+  @move_whole(source, target)
 }
 
 // Merge sorts a list by relinking it, so no value moves and no handle changes. `before(a, b)` says

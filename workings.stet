@@ -21,6 +21,53 @@ fn Store.remove_node(edit self, node: Index) -> T {
   @items.remove(node)
 }
 
+// Removes a list's items from the front, and then the list itself. Returns their values.
+fn Store.discard_list(edit self, list: Index) -> List<T> {
+  proved require @lists.is_used(list)
+
+  spec order = @links.orders[list]
+  var values = List<T>()
+  while @links.first(list) is some(node) {
+    invariant values.size <= order.size and identical(@lists, old @lists)
+    invariant @links.orders == (old @links.orders).with_item_at(list, order[values.size..])
+    invariant (old self).are_values_of(values, order[..values.size])
+    invariant @removes_only(order[..values.size], old self)
+    invariant every key: Key {
+      if (old @items).has_expired(key) { @items.has_expired(key) }
+    }
+
+    invariant @cursors.has_the_same_keys(old @cursors)
+    invariant every id: Index {
+      match (old @cursors).stand(id) {
+        some(was) if was.is_in_list(list, old @links) => @cursors.stand(id) is some(now)
+          and now.direction == was.direction
+          and now.is_in_list(list, @links)
+        else => @cursors.stand(id) == (old @cursors).stand(id)
+      }
+    }
+
+    invariant every other: Index {
+      if @links.is_linked(other) { @links.owner(other) == (old @links).owner(other) }
+    }
+
+    decreases order.size - values.size
+
+    values.push(@remove_node(node))
+  }
+
+  // With no item left to be at, the list's cursors are all at its ends.
+  prove every id: Index {
+    if @cursors.stand(id) is some(now) {
+      now.after_list_removal(list) == now.after_losing(list, @links)
+    }
+  }
+
+  @cursors.leave_list(list)
+  @rosters.clear(list)
+  _ = @lists.remove(list)
+  values
+}
+
 // ## Moving
 
 // Moves a range to a place that's neither inside it nor at its edge.
@@ -59,6 +106,23 @@ fn Store.move_tail(edit self, cut: links.Place, rest: Index) {
   if gap.next is none { return }
   @cursors.recall(@rosters.of_list(gap.list), gap.list, @links)
   proof cursors.recall_is_a_departure(lost, old @links, @links)
+}
+
+// Moves all of `source` to the back of `target`.
+fn Store.move_whole(edit self, source: Index, target: Index) {
+  proved require @lists.is_used(source) and @lists.is_used(target) and source != target
+
+  first = @links.first(source) else return
+  last = @links.last(source) else panic("a list with a first item has a last one")
+  spec lost = @links.span(first, last)
+  proof links.node_is_in_place(source, 0, @links)
+  proof links.node_is_in_place(source, @links.orders[source].size - 1, @links)
+  @links.join(target, source)
+  proof links.places_after_move(lost, target, (old @links.orders)[target].size, old @links, @links)
+  proof cursors.lane_departure_misses_nothing(lost, old @links, @links)
+  proof cursors.recall_is_a_departure(lost, old @links, @links)
+  @cursors.recall(@rosters.of_list(source), source, @links)
+  @cursors.greet(first, last, @links)
 }
 
 // ## Between handles and the numbers that the links use
