@@ -8,7 +8,7 @@ pub module
 part terms, workings
 
 import ./arena { Arena, Index, Key }
-import ./cursors { Cursors, Position, Stand }
+import ./cursors { Cursors, Kind, Position, Stand }
 import ./links { Links, Span }
 import ./merge_sort
 import ./refusal
@@ -546,24 +546,13 @@ pub Values<T: Owned> is Iterator {
 // follows a survivor or an arrival that it's to resume at, unless a spliced range begins with that.
 pub fn Store.open_cursor(edit self, list: ListId<T>, direction: Direction = :forward) -> CursorId<T>
     fails Refusal {
-  claim if not (old self).has_list(list) {
-    fails :no_such_list
-  } else if (old @cursors).is_full() {
-    fails :full
-  } else {
-    succeeds
-  }
-
+  claim if (old self).objection_to_cursor(list) is some(reason) { fails reason } else { succeeds }
   claim if fails { identical(self, old self) }
-  claim if succeeds {
-    not (old self).is_open(result)
-      and @stand(result)
-        == Stand { position: :unstarted(list.key.index), direction, kind: :ordinary }
-      and @ahead(result) == @walk(list, direction)
-      and @only_changes(result, old self)
-  }
 
-  CursorId { key: @cursors.add(@list_index(list), direction, :ordinary) else fail :full }
+  // It's a new cursor with the whole list ahead of it, and nothing else changes.
+  claim if succeeds { @has_opened(result, list, direction, :ordinary, old self) }
+
+  @add_cursor(@list_index(list), direction, :ordinary)
 }
 
 // Registers a lane cursor, which starts as any other does, but belongs to this list for life. If
@@ -574,27 +563,12 @@ pub fn Store.open_lane_cursor(
   list: ListId<T>,
   direction: Direction = :forward,
 ) -> CursorId<T> fails Refusal {
-  claim if not (old self).has_list(list) {
-    fails :no_such_list
-  } else if (old @cursors).is_full() {
-    fails :full
-  } else {
-    succeeds
-  }
-
+  claim if (old self).objection_to_cursor(list) is some(reason) { fails reason } else { succeeds }
   claim if fails { identical(self, old self) }
-  claim if succeeds {
-    not (old self).is_open(result)
-      and @stand(result) == Stand { position: :unstarted(list.key.index), direction, kind: :lane }
-      and @has_lane(result, list)
-      and @ahead(result) == @walk(list, direction)
-      and @only_changes(result, old self)
-  }
+  claim if succeeds { @has_opened(result, list, direction, :lane, old self) }
+  claim if succeeds { @has_lane(result, list) }
 
-  index = @list_index(list)
-  key = @cursors.add(index, direction, :lane) else fail :full
-  @rosters.add(key.index, index)
-  CursorId { key }
+  @add_cursor(@list_index(list), direction, :lane)
 }
 
 // Frees a cursor. Returns false if it had already been closed.

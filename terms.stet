@@ -249,6 +249,27 @@ spec fn Store.only_changes(self, cursor: CursorId<T>, before: Store<T>) -> Bool 
     and every other: CursorId<T> { other == cursor or @stand(other) == before.stand(other) }
 }
 
+// Why a cursor can't be opened on this list, if it can't.
+spec fn Store.objection_to_cursor(self, list: ListId<T>) -> Refusal? {
+  if not @has_list(list) { return :no_such_list }
+  if @cursors.is_full() { :full } else { none }
+}
+
+// The cursor is new, and has the whole list ahead of it. Nothing else has changed.
+spec fn Store.has_opened(
+  self,
+  cursor: CursorId<T>,
+  list: ListId<T>,
+  direction: Direction,
+  kind: Kind,
+  before: Store<T>,
+) -> Bool {
+  not before.is_open(cursor)
+    and @stand(cursor) == Stand { position: :unstarted(list.key.index), direction, kind }
+    and @ahead(cursor) == @walk(list, direction)
+    and @only_changes(cursor, before)
+}
+
 // ## Lemmas
 
 internal proof fn has_ahead_agrees(store: Store<Int>, cursor: CursorId<Int>, item: ItemId<Int>) {

@@ -125,6 +125,17 @@ fn Store.move_whole(edit self, source: Index, target: Index) {
   @cursors.greet(first, last, @links)
 }
 
+// ## Cursors
+
+fn Store.add_cursor(edit self, list: Index, direction: Direction, kind: Kind) -> CursorId<T>
+    fails Refusal {
+  proved require @lists.is_used(list)
+
+  key = @cursors.add(list, direction, kind) else fail :full
+  if kind is :lane { @rosters.add(key.index, list) }
+  CursorId { key }
+}
+
 // ## Between handles and the numbers that the links use
 
 fn Store.item_id(self, node: Index) -> ItemId<T> {
