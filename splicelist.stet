@@ -451,21 +451,8 @@ pub fn Store.sort<T: Owned, E>(edit self, list: ListId<T>, before: fn(T, T) -> B
     @is_sorted_by(list, old self, before)
   }
 
-  index = @list_index(list)
-
-  // The links only change once the order is known, so they're left alone if `before` fails.
-  var nodes = @links.nodes_of(index)
-  merge_sort.sort(edit nodes, @items, before)
-  spec original = @order(list)
-  proof permutation_has_same_items(nodes, original)
-  prove every node in nodes {
-    @items.is_used(node) and @links.position(node) == merge_sort.position(node, original)
-  }
-
-  if @rosters.has_any(index) { @cursors.follow_sort(index, nodes, @links) }
-  @links.reorder(index, nodes)
-  proof cursors.sort_keeps_counts(index, nodes, old @links, @links)
-  prove @walk(list, :forward) == @handles(nodes)
+  if not @has_list(list) { fail :no_such_list }
+  @sort_links(list, before)
 }
 
 // ## Walking a list without changing it

@@ -125,6 +125,27 @@ fn Store.move_whole(edit self, source: Index, target: Index) {
   @cursors.greet(first, last, @links)
 }
 
+fn Store.sort_links<T: Owned, E>(edit self, list: ListId<T>, before: fn(T, T) -> Bool fails E)
+    fails E {
+  proved require @has_list(list)
+
+  index = list.key.index
+
+  // The links only change once the order is known, so they're left alone if `before` fails.
+  var nodes = @links.nodes_of(index)
+  merge_sort.sort(edit nodes, @items, before)
+  spec original = @order(list)
+  proof permutation_has_same_items(nodes, original)
+  prove every node in nodes {
+    @items.is_used(node) and @links.position(node) == merge_sort.position(node, original)
+  }
+
+  if @rosters.has_any(index) { @cursors.follow_sort(index, nodes, @links) }
+  @links.reorder(index, nodes)
+  proof cursors.sort_keeps_counts(index, nodes, old @links, @links)
+  prove @walk(list, :forward) == @handles(nodes)
+}
+
 // ## Cursors
 
 fn Store.add_cursor(edit self, list: Index, direction: Direction, kind: Kind) -> CursorId<T>
