@@ -125,9 +125,11 @@ fn Store.move_whole(edit self, source: Index, target: Index) {
   @cursors.greet(first, last, @links)
 }
 
+// Puts a list in order, and keeps its lane cursors in their positions.
 fn Store.sort_links<T: Owned, E>(edit self, list: ListId<T>, before: fn(T, T) -> Bool fails E)
     fails E {
-  proved require @has_list(list)
+  // With `has_list` here, which is compiled, an importer's build fails under `must not panic`.
+  proved require @lists.is_used(list.key.index)
 
   index = list.key.index
 
