@@ -1,7 +1,7 @@
 // Keeps values in numbered slots, and reuses a slot once its value is removed. The store has an
 // arena each for its items, its lists and its cursors.
 
-import ./room { make_room }
+import ./room
 
 // The largest u32 is left out, so that an optional Index still takes four bytes.
 pub type Index = u32 where it < 0xffff_ffff
@@ -26,7 +26,7 @@ fn Slot.is_free(self) -> Bool { @value is none and @generation < retired }
 //
 // A new slot starts at `first_generation`, which is past every key of the slots that were trimmed.
 pub type Arena<T: Owned> {
-  slots: List<Slot<T>>,
+  slots: List<Slot<T>>,  // A trim shrinks this, so it only grows through room.stet.
   free: List<Index>,
   searched: Size = 0,
   first_generation: Generation = 0,
@@ -79,8 +79,7 @@ internal fn Arena.add(edit self, take value: T) -> Key? {
   if index < @slots.size {
     @slots[index].value = value
   } else {
-    make_room(edit @slots, Size(index) + 1)
-    @slots.push(Slot { generation: @first_generation, value })
+    room.push(edit @slots, Slot { generation: @first_generation, value })
   }
 
   @searched = Size(index) + 1
@@ -181,8 +180,7 @@ internal fn Arena.trim(edit self) {
   }
 
   @first_generation = generation
-  @slots.truncate(count)
-  @slots.shrink_to_fit()
+  room.shrink_to(edit @slots, count)
   @free = []
   @searched = next_free(@slots, 0)
 }

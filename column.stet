@@ -2,7 +2,7 @@
 // node.
 
 import ./arena { Index }
-import ./room { make_room }
+import ./room
 
 // An entry takes about this many times as much room in a map as it does in a list.
 const packing_cost = 4
@@ -11,7 +11,10 @@ pub trait Entry: Plain + Equal { const empty: Self }
 
 // `entries` only grows as far as an entry has been edited. A trim cuts off the part that's mostly
 // empty, and keeps what was there in `packed`, until `entries` next has to grow.
-pub type Column<T: Entry> { entries: List<T> = [], packed: Map<Index, T> = Map() }
+pub type Column<T: Entry> {
+  entries: List<T> = [],  // A trim shrinks this, so it only grows through room.stet.
+  packed: Map<Index, T> = Map(),
+}
   claim @entries.size <= 0xffff_ffff and every index, _ in @packed { index >= @entries.size }
 
 internal fn Column.new() -> Column<T> {
@@ -39,8 +42,7 @@ internal inline fn Column.at(edit self, index: Index) -> edit T {
   if index >= @entries.size {
     // A cursor that walks new items needs one more at a time, which is quicker to do here.
     if index == @entries.size and @packed.is_empty() {
-      make_room(edit @entries, Size(index) + 1)
-      @entries.push(T.empty)
+      room.push(edit @entries, T.empty)
     } else {
       @grow(index)
     }
@@ -60,13 +62,11 @@ fn Column.grow(edit self, wanted: Index) {
       @entry(other) == if _rest.has(other) { T.empty } else { (old self).entry(other) }
     }
 
-    make_room(edit @entries, Size(index) + 1)
-    @entries.grow_to(Int(index) + 1, T.empty)
+    room.grow_to(edit @entries, Size(index) + 1, T.empty)
     @entries[index] = entry
   }
 
-  make_room(edit @entries, Size(wanted) + 1)
-  @entries.grow_to(Int(wanted) + 1, T.empty)
+  room.grow_to(edit @entries, Size(wanted) + 1, T.empty)
 }
 
 // Keeps no more than a fixed amount of memory for each entry that isn't empty.
@@ -81,7 +81,7 @@ internal fn Column.trim(edit self) {
     if entry != T.empty { @packed[Index(@entries.size)] = entry }
   }
 
-  @entries.shrink_to_fit()
+  room.shrink_to(edit @entries, size)
   @packed.shrink_to_fit()
 }
 
@@ -90,8 +90,8 @@ fn Column.cheapest_size(self) -> Size {
   var size = @entries.size, least = Int(@entries.size), packed = 0
   for index, entry in reverse @entries {
     if entry != T.empty { packed += 1 }
-    room = index + packed * packing_cost
-    if room < least { (size, least) = (index, room) }
+    cost = index + packed * packing_cost
+    if cost < least { (size, least) = (index, cost) }
   }
 
   size

@@ -5,7 +5,7 @@ part orders
 
 import ./arena { Index }
 import ./refusal { Refusal }
-import ./room { make_room }
+import ./room
 
 // Forward is from a list's front to its back.
 pub type Direction = forward | backward
@@ -29,7 +29,7 @@ pub data Range { list: Index, first: Index, last: Index, size: Size }
 // `orders` has each list's nodes from front to back. It's only there for the proofs, and the terms
 // that the claims use are defined in orders.stet.
 pub type Links {
-  nodes: List<Node>,
+  nodes: List<Node>,  // A trim shrinks this, so it only grows through room.stet.
   lists: List<Header>,
   list_of_tag: List<Index>,
   pub readonly orders: ProofOnly<List<List<Index>>>,
@@ -166,8 +166,7 @@ internal fn Links.insert(edit self, node: Index, place: Place) {
   }
 
   gap = @gap(place)
-  make_room(edit @nodes, Size(node) + 1)
-  if node == @nodes.size { @nodes.push(Node {}) }
+  if node == @nodes.size { room.push(edit @nodes, Node {}) }
   @nodes[node].tag = @lists[gap.list].tag
   range = Range { list: gap.list, first: node, last: node, size: 1 }
   paste(
@@ -206,8 +205,7 @@ internal fn Links.trim(edit self, count: Size) {
     @is_linked(node) == (old self).is_linked(node) and @owner(node) == (old self).owner(node)
   }
 
-  @nodes.truncate(count)
-  @nodes.shrink_to_fit()
+  room.shrink_to(edit @nodes, count)
 }
 
 // ## Moving ranges

@@ -1,8 +1,25 @@
-// How the lists that a trim shrinks grow again.
+// How the store's large lists shrink in a trim, and grow again. A list that's shrunk here must only
+// grow here. Its own `push` or `grow_to` would double whatever room a trim had left it, and could
+// leave it nearly twice as large as with no trim. These round its room up to a power of two.
 
-// Makes room for `size` items, rounded up to a power of two. Left to itself, a list would double
-// whatever room a trim had left it, and could end up nearly twice as large as with no trim.
-internal inline fn make_room<T: Owned>(edit list: List<T>, size: Size) {
+internal inline fn push<T: Owned>(edit list: List<T>, take value: T) {
+  make_room(edit list, list.size + 1)
+  list.push(value)
+}
+
+// Adds copies of `filler`, until the list has at least `size` items.
+internal inline fn grow_to<T: Owned + Copy>(edit list: List<T>, size: Size, filler: T) {
+  make_room(edit list, size)
+  list.grow_to(size, filler)
+}
+
+// Keeps the first `size` items, and frees the room for any more.
+internal fn shrink_to<T: Owned>(edit list: List<T>, size: Size) {
+  list.truncate(size)
+  list.shrink_to_fit()
+}
+
+inline fn make_room<T: Owned>(edit list: List<T>, size: Size) {
   claim identical(list, old list)
 
   if size > list.size {

@@ -25,6 +25,9 @@ NodeChains is Entry { empty = NodeChains {} }
 
 // The chains of one kind of cursor, by node or by list. Each of these only grows as far as a cursor
 // has gone, so a kind that isn't used takes no room.
+//
+// Those by node are columns, so that a trim can give back what a burst of items took. Those by list
+// are plain lists, since a trim doesn't give back the memory of lists.
 type Table {
   unstarted: List<Chains> = [],
   by_node: Column<NodeChains> = Column(),
@@ -57,18 +60,18 @@ inline fn Cursors.first_at(self, stand: Stand) -> Index? {
 fn Cursors.chain(edit self, stand: Stand) -> edit Chain {
   edit of_kind = if stand.kind is :lane { @lane } else { @ordinary }
   match stand.position {
-    :unstarted(list) => chains_at(edit of_kind.unstarted, list).facing(stand.direction)
+    :unstarted(list) => chains_of_list(edit of_kind.unstarted, list).facing(stand.direction)
     :on(node) => of_kind.by_node.at(node).on.facing(stand.direction)
     :just_past(node) => of_kind.just_past.at(node).facing(stand.direction)
     :due(node) => of_kind.by_node.at(node).due.facing(stand.direction)
-    :waiting(list) => chains_at(edit of_kind.waiting, list).facing(stand.direction)
+    :waiting(list) => chains_of_list(edit of_kind.waiting, list).facing(stand.direction)
     :stranded => of_kind.stranded.facing(stand.direction)
   }
 }
 
-fn chains_at(edit column: List<Chains>, index: Index) -> edit Chains {
-  column.grow_to(Int(index) + 1, Chains {})
-  column[index]
+fn chains_of_list(edit by_list: List<Chains>, list: Index) -> edit Chains {
+  by_list.grow_to(Int(list) + 1, Chains {})
+  by_list[list]
 }
 
 // If this is false, no cursor of the table's kind names the node.
