@@ -4,15 +4,9 @@
 # take over a minute. Run this from the package's folder.
 set -eu
 
-package=$PWD
-work=$(mktemp -d)
-trap 'rm -rf "$work"' EXIT
+. test/support/user_project.sh
+enter_user_project
 
-cd "$work"
-stet new user tool empty > /dev/null
-cd user
-stet add "$package" local/splicelist > /dev/null
-rm -f src/*.tests
 cat > src/main.stet <<'END'
 must not panic
 must terminate
@@ -56,5 +50,5 @@ fn main() {
 }
 END
 
-stet release > release.txt 2>&1 || { cat release.txt; exit 1; }
+release
 test "$(out/main)" = true

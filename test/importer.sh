@@ -3,22 +3,12 @@
 # involve proving the package's claims again.
 set -eu
 
-package=$PWD
-work=$(mktemp -d)
-trap 'rm -rf "$work"' EXIT
+. test/support/user_project.sh
+enter_user_project
 
-cd "$work"
-stet new user tool empty > /dev/null
-cd user
-stet add "$package" local/splicelist > /dev/null
-rm -f src/*.tests
-
-for example in 1 2 3; do
-  awk -v wanted="$example" '
-    /^```/ { inside = ($0 == "```stet" && ++seen == wanted); next }
-    inside
-  ' "$package/README.md" > src/main.stet
-  stet release > release.txt 2>&1 || { cat release.txt; exit 1; }
+for heading in "splicelist" "Lane cursors" "Retrying jobs"; do
+  use_example "$heading"
+  release
 
   if grep -E '^Proved +[0-9]+ claim' release.txt; then
     echo "a user's release had to prove some of the package's claims"

@@ -2,20 +2,9 @@
 # Tests the README's retry loop, just as it's written there, with jobs that arrive while it runs.
 set -eu
 
-package=$PWD
-work=$(mktemp -d)
-trap 'rm -rf "$work"' EXIT
-
-cd "$work"
-stet new user tool empty > /dev/null
-cd user
-stet add "$package" local/splicelist > /dev/null
-
-awk '
-  /^### Retrying jobs/ { found = 1 }
-  found && /^```/ { if (inside) exit; inside = 1; next }
-  inside
-' "$package/README.md" > src/main.stet
+. test/support/user_project.sh
+enter_user_project
+use_example "Retrying jobs"
 
 cat > src/main.tests <<'EOF'
 fn job(name: Str) -> Job { Job { name, failures_left: 0 } }
