@@ -1,69 +1,42 @@
-// Puts stores through bursts of up to a million items, and checks what trims leave them with
-// against the README's promises and limits. It counts the heap's bytes, since the runtime takes its
-// own time to return freed pages to the system.
+// Checks README.md's three promises about what trims leave a store with.
 
 import random
-import runtime
-import splicelist { CursorId, Direction, ItemId, ListId, Place, Store }
+import splicelist { CursorId, ItemId, ListId, Place, Store }
 import tasks
+import ./support/heap { bytes_in_use, bytes_per_cursor_or_list, bytes_per_item, in_this_build }
+import ./support/stores { add_items, add_list, cursors_of_every_kind, holds }
 
 const burst = 1_000_000
-const allowance = 16_000
 
-// These are a release's sizes.
-const bytes_per_item = 32
-const bytes_per_cursor_or_list = 100
-
-// The runtime only keeps an exact count for work that has a limit.
-const memory_limit = 1 << 30
-
-fn bytes_in_use() -> Int {
-  memory_limit - (runtime.read(:memory_left) else panic("the memory isn't being counted"))
+fn main() {
+  tasks.isolated(limits: heap.counted, () => {
+    var rng = random.new(1)
+    check_finished_bursts()
+    check_busy_lanes(edit rng)
+    check_growing_stores(edit rng)
+  })
 }
 
-// What a release's bytes come to in this build. One for development packs its values less tightly.
-fn in_this_build(bytes: Int) -> Int {
-  var store = Store<Int>.new()
-  before = bytes_in_use()
-  list = add_list(edit store, 4096)
-  item_size = (bytes_in_use() - before) / store.size(list)
-  bytes * item_size / bytes_per_item
+// ## Once a burst has gone, a trim gives its memory back
+
+// All that it may keep is a fixed amount for each cursor and list.
+fn check_finished_bursts() {
+  burst_under_cursors()
+  removed_list()
+  older_items_removed()
+  for crowd in [0, burst / 3, burst] { cursors_left_among_older_items(crowd) }
+  cursors_on_new_items(burst, spacing: 0)
+  for spacing in 2..=6 { cursors_on_new_items(100_000, spacing) }
+  cursor_through_lists(burst)
 }
 
 // Does the work, trims the store, and panics if that leaves it with more memory than it had.
 fn gives_back<E>(name: Str, edit store: Store<Int>, work: fn(edit Store<Int>) fails E) fails E {
   before = bytes_in_use()
   work(edit store)
-  untrimmed = bytes_in_use()
+  if bytes_in_use() - before < burst { panic("the count missed the burst") }
   store.trim()
-  trimmed = bytes_in_use()
-  Console.print("{name}: {before} bytes before, {untrimmed} after, and {trimmed} once trimmed")
-  if untrimmed - before < burst { panic("the count missed the burst") }
-  if trimmed - before > allowance { panic("a trim kept too much") }
-}
-
-fn add_items(edit store: Store<Int>, list: ListId<Int>, count: Int) {
-  for value in 0..count { _ = store.insert(value, :back(list)) }
-}
-
-fn add_list(edit store: Store<Int>, count: Int) -> ListId<Int> {
-  list = store.new_list()
-  add_items(edit store, list, count)
-  list
-}
-
-// The first is a forward lane cursor.
-fn cursors_of_every_kind(edit store: Store<Int>, list: ListId<Int>) -> List<CursorId<Int>> {
-  var cursors = List<CursorId<Int>>()
-  for direction in Direction.all {
-    cursors += [store.open_lane_cursor(list, direction), store.open_cursor(list, direction)]
-  }
-
-  cursors
-}
-
-fn holds(store: Store<Int>, list: ListId<Int>, values: [Int]) -> Bool {
-  store.values(list).map(value => Int(value)) == values
+  heap.check(name, bytes_in_use() - before, promised: 0)
 }
 
 fn burst_under_cursors() {
@@ -152,7 +125,8 @@ fn cursors_on_new_items(count: Int, spacing: Int) {
   }
 
   store.trim()
-  keeps_little_for_each(count, "cursors", bytes_in_use() - before)
+  kept = bytes_in_use() - before
+  heap.check("{count} cursors", kept, promised: in_this_build(count * bytes_per_cursor_or_list))
 
   for at, cursor in cursors {
     if store.step(cursor) != older.get(at * spacing + 1) { panic("a cursor lost its place") }
@@ -174,15 +148,18 @@ fn cursor_through_lists(count: Int) {
   }
 
   store.trim()
-  keeps_little_for_each(count, "lists", bytes_in_use() - before)
+  kept = bytes_in_use() - before
+  heap.check("{count} lists", kept, promised: in_this_build(count * bytes_per_cursor_or_list))
   if store.list_of_cursor(player) != lists.last() { panic("a cursor lost its place") }
 }
 
-fn keeps_little_for_each(count: Int, name: Str, extra: Int) {
-  Console.print("{count} {name}: {extra} bytes more than before")
-  if extra > in_this_build(count * bytes_per_cursor_or_list) + allowance {
-    panic("a trim kept too much")
-  }
+// ## A lane that's never empty gets its memory back at a second trim
+
+// All that it may keep is room for the most jobs that have waited since the first.
+fn check_busy_lanes(edit rng: random.Rng) {
+  busy_lane(during: 0, after: 1)
+  busy_lane(during: 200, after: 0)
+  for _ in 0..60 { drawn_bursts(edit rng) }
 }
 
 // Some jobs arrive during a burst, and some after it, so the lane isn't empty at any trim.
@@ -205,8 +182,9 @@ fn busy_lane(during: Int, after: Int) {
 
   store.trim()
   extra = bytes_in_use() - before
-  Console.print("a busy lane with {during + after} waiting: {extra} bytes more than before")
-  if extra >= 100_000 { panic("a trim kept too much") }
+  most_waiting = during + after + 1
+  room = in_this_build(most_waiting * bytes_per_item)
+  heap.check("a busy lane of {most_waiting}", extra, promised: room)
 
   last_jobs = List.filled_by(during + after, at => 1000 - during - after + at)
   if not holds(store, kept, [0, 1, 2]) or not holds(store, lane, last_jobs) {
@@ -285,12 +263,26 @@ fn drawn_bursts(edit rng: random.Rng) {
 
     traffic.store.trim()
     extra = bytes_in_use() - before
-    if extra > in_this_build(traffic.most_waiting * bytes_per_item) + allowance {
-      Console.print(
-        "a drawn burst: {extra} bytes more than before, for {traffic.most_waiting} jobs"
-      )
-      panic("a trim kept too much")
-    }
+    room = in_this_build(traffic.most_waiting * bytes_per_item)
+    heap.check("a drawn burst", extra, promised: room)
+  }
+}
+
+// ## Trims leave a growing store at most a quarter larger than it would be without them
+
+fn check_growing_stores(edit rng: random.Rng) {
+  for count in [burst, 600_000] {
+    trims_cost_little([
+      :insert_at_back(count),
+      :walk(0, count),
+      :trim,
+      :insert_at_back(1),
+      :walk(0, 1),
+    ])
+  }
+
+  for _ in 0..300 {
+    trims_cost_little(List.filled_by(30, _ => drawn_stage(edit rng)))
   }
 }
 
@@ -322,10 +314,7 @@ fn sizes_after(stages: [Stage], skips_trims: Bool) -> List<Int> {
 fn trims_cost_little(stages: [Stage]) {
   untrimmed = sizes_after(stages, skips_trims: true)
   for at, size in sizes_after(stages, skips_trims: false) {
-    if size > untrimmed[at] + untrimmed[at] / 4 + allowance {
-      Console.print("after {stages[..=at]}: {size} bytes, and {untrimmed[at]} with no trims")
-      panic("trims made a store much larger")
-    }
+    heap.check("after {stages[..=at]}", size, promised: untrimmed[at] + untrimmed[at] / 4)
   }
 }
 
@@ -337,33 +326,4 @@ fn drawn_stage(edit rng: random.Rng) -> Stage {
     3..=5 => :walk(rng.below(4), count * 2)
     else => :trim
   }
-}
-
-fn main() {
-  tasks.isolated(limits: tasks.Limits { memory: memory_limit }, () => {
-    burst_under_cursors()
-    removed_list()
-    older_items_removed()
-    for crowd in [0, burst / 3, burst] { cursors_left_among_older_items(crowd) }
-    cursors_on_new_items(burst, spacing: 0)
-    for spacing in 2..=6 { cursors_on_new_items(100_000, spacing) }
-    cursor_through_lists(burst)
-    busy_lane(during: 0, after: 1)
-    busy_lane(during: 200, after: 0)
-    for count in [burst, 600_000] {
-      trims_cost_little([
-        :insert_at_back(count),
-        :walk(0, count),
-        :trim,
-        :insert_at_back(1),
-        :walk(0, 1),
-      ])
-    }
-
-    var rng = random.new(1)
-    for _ in 0..60 { drawn_bursts(edit rng) }
-    for _ in 0..300 {
-      trims_cost_little(List.filled_by(30, _ => drawn_stage(edit rng)))
-    }
-  })
 }
