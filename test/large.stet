@@ -2,7 +2,8 @@
 // that walked a whole list, or every cursor, where it shouldn't would take hours here.
 
 import random
-import splicelist { CursorId, ItemId, ListId, Store }
+import splicelist { ItemId, ListId, Store }
+import ./support/stores { add_list, cursors_on }
 
 const count = 1_000_000
 
@@ -67,21 +68,22 @@ fn edit_beside_idle_cursors(edit store: Store<Int>) {
 
 // Gives every item a cursor, removes the even items, and checks where each cursor resumes.
 fn remove_under_cursors(edit store: Store<Int>, list: ListId<Int>, items: [ItemId<Int>]) {
-  cursors = items.map(_ => store.open_cursor(list))
-  for at, item in items { store.seek(cursors[at], item) }
+  cursors = cursors_on(edit store, list, items, :ordinary)
   for at in 0..count by 2 { _ = store.remove(items[at]) }
   for at, cursor in cursors {
     if store.step(cursor) != items.get(at + 1 + at % 2) { panic("a cursor lost its place") }
     _ = store.close_cursor(cursor)
   }
+
+  if store.size(list) != count / 2 { panic("the wrong items were left") }
 }
 
 // Gives every item a cursor, removes the whole list, and checks that no cursor finds anything.
-fn remove_list_under_cursors(edit store: Store<Int>, list: ListId<Int>) {
+fn remove_list_under_cursors(edit store: Store<Int>) {
+  list = add_list(edit store, count)
   items = store.items(list).list()
-  cursors = items.map(_ => store.open_cursor(list))
-  for at, item in items { store.seek(cursors[at], item) }
-  if store.remove_list(list).size != count / 2 { panic("the wrong items were left") }
+  cursors = cursors_on(edit store, list, items, :ordinary)
+  if store.remove_list(list).size != count { panic("the wrong values came back") }
   for cursor in cursors {
     if store.step(cursor) is not none { panic("a cursor outlived its list") }
   }
@@ -92,7 +94,7 @@ fn remove_list_under_cursors(edit store: Store<Int>, list: ListId<Int>) {
 fn work_under_lane_cursors(edit store: Store<Int>) {
   (lane, done) = (store.new_list(), store.new_list())
   jobs = List.filled_by(count, value => store.insert(value, :back(lane)))
-  cursors = lane_cursors_on(edit store, lane, jobs)
+  cursors = cursors_on(edit store, lane, jobs, :lane)
   worker = store.open_lane_cursor(lane)
   while store.step(worker) is some(job) { store.splice(job, job, :back(done)) }
   check_counts_up(store, done)
@@ -107,7 +109,7 @@ fn work_under_lane_cursors(edit store: Store<Int>) {
 fn rearrange_under_lane_cursors(edit store: Store<Int>) {
   lane = store.new_list()
   items = List.filled_by(count, value => store.insert(value, :front(lane)))
-  cursors = lane_cursors_on(edit store, lane, items.reversed())
+  cursors = cursors_on(edit store, lane, items.reversed(), :lane)
   store.sort(lane, (a, b) => a < b)
   rest = store.split(:before(items[count / 4]))
   for at, cursor in cursors {
@@ -126,7 +128,7 @@ fn rearrange_under_lane_cursors(edit store: Store<Int>) {
 fn edit_beside_idle_lane_cursors(edit store: Store<Int>) {
   lane = store.new_list()
   items = List.filled_by(3, value => store.insert(value, :back(lane)))
-  cursors = lane_cursors_on(edit store, lane, List.filled(count, items[1]))
+  cursors = cursors_on(edit store, lane, List.filled(count, items[1]), :lane)
   _ = store.remove(items[1])
   for _ in 0..count {
     store.sort(lane, (a, b) => a > b)
@@ -161,16 +163,6 @@ fn trim_and_refill(edit store: Store<Int>) {
       panic("a trim moved a cursor")
     }
   }
-}
-
-fn lane_cursors_on(
-  edit store: Store<Int>,
-  lane: ListId<Int>,
-  items: [ItemId<Int>],
-) -> List<CursorId<Int>> {
-  cursors = items.map(_ => store.open_lane_cursor(lane))
-  for at, item in items { store.seek(cursors[at], item) }
-  cursors
 }
 
 fn main() {
@@ -217,10 +209,7 @@ fn main() {
     "remove half, with a cursor on every item",
     () => remove_under_cursors(edit store, list, items),
   )
-  timed(
-    "remove the list, with a cursor on every item",
-    () => remove_list_under_cursors(edit store, list),
-  )
+  timed("remove the list, with a cursor on every item", () => remove_list_under_cursors(edit store))
   timed("edit beside two million idle cursors", () => edit_beside_idle_cursors(edit store))
   timed("work a lane, with a lane cursor on every job", () => work_under_lane_cursors(edit store))
   timed("sort, split and join under lane cursors", () => rearrange_under_lane_cursors(edit store))

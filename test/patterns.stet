@@ -4,13 +4,12 @@
 
 import random
 import splicelist { CursorId, Direction, ItemId, ListId, Place, Store }
+import ./support/stores { Kind, open }
 
 const crowd = 30_000
 const rounds = 30_000
 const patterns = 600
 const time_limit = 2s
-
-type Kind = ordinary | lane
 
 type End = front | back
 
@@ -56,18 +55,6 @@ type Scene {
   cursors: List<CursorId<Int>>,
   kind: Kind,
   turns: Int = 0,
-}
-
-fn open(
-  edit store: Store<Int>,
-  list: ListId<Int>,
-  direction: Direction,
-  kind: Kind,
-) -> CursorId<Int> {
-  match kind {
-    :ordinary => store.open_cursor(list, direction)
-    :lane => store.open_lane_cursor(list, direction)
-  }
 }
 
 // Facing each way, there's a cursor on every item, and as many again at each end.
