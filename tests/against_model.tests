@@ -183,58 +183,66 @@ test "a store agrees with the model" (steps: List<Step>) {
   for step in steps { pair.apply(step) }
 }
 
-// Puts a lane cursor on every item and in every gap, facing each way.
-fn Pair.fill_with_lane_cursors(edit self) {
-  for list in @model.lists.keys() {
-    for direction in Direction.all {
-      @apply(:open_lane_cursor(Pick(list), direction))
-      for item in copy @model.lists[list] {
-        @open_lane_cursor_on(item, list, direction)
+type Kind = lane | ordinary
 
-        // A cursor gets into a gap by losing its item.
-        @apply(
-          :insert(if direction is :forward { :after(Pick(item)) } else { :before(Pick(item)) })
-        )
-        @open_lane_cursor_on(@items.size - 1, list, direction)
-        @apply(:remove(Pick(@items.size - 1)))
-      }
+// Puts a cursor of each kind on every item and in every gap, facing each way.
+fn Pair.fill_with_cursors(edit self) {
+  for kind in Kind.all {
+    for list in @model.lists.keys() {
+      for direction in Direction.all { @fill_list(list, direction, kind) }
     }
   }
 }
 
-fn Pair.open_lane_cursor_on(edit self, item: Int, list: Int, direction: Direction) {
-  @apply(:open_lane_cursor(Pick(list), direction))
+fn Pair.fill_list(edit self, list: Int, direction: Direction, kind: Kind) {
+  @open_cursor(list, direction, kind)
+  for item in copy @model.lists[list] {
+    @open_cursor_on(item, list, direction, kind)
+
+    // A cursor gets to each side of an item by losing an item there.
+    for place in [PickedPlace.before(Pick(item)), :after(Pick(item))] {
+      @apply(:insert(place))
+      @open_cursor_on(@items.size - 1, list, direction, kind)
+      @apply(:remove(Pick(@items.size - 1)))
+    }
+  }
+}
+
+fn Pair.open_cursor(edit self, list: Int, direction: Direction, kind: Kind) {
+  match kind {
+    :ordinary => @apply(:open_cursor(Pick(list), direction))
+    :lane => @apply(:open_lane_cursor(Pick(list), direction))
+  }
+}
+
+fn Pair.open_cursor_on(edit self, item: Int, list: Int, direction: Direction, kind: Kind) {
+  @open_cursor(list, direction, kind)
   @apply(:seek(Pick(@cursors.size - 1), Pick(item)))
 }
 
-// The same for ordinary cursors. One gets to each side of an item by losing an item there.
-fn Pair.fill_with_ordinary_cursors(edit self) {
-  for list in @model.lists.keys() {
-    for direction in Direction.all {
-      @apply(:open_cursor(Pick(list), direction))
-      for item in copy @model.lists[list] {
-        @open_cursor_on(item, list, direction)
-        for place in [PickedPlace.before(Pick(item)), :after(Pick(item))] {
-          @apply(:insert(place))
-          @open_cursor_on(@items.size - 1, list, direction)
-          @apply(:remove(Pick(@items.size - 1)))
+test "every splice among a few items agrees with the model" {
+  var pair = Pair()
+  pair.apply(:insert(:back(0)))
+  pair.apply(:new_list)
+  pair.fill_with_cursors()
+  for first in 0..7 {
+    for last in 0..7 {
+      for at in 0..7 {
+        pick = Pick(at)
+        for place in [PickedPlace.before(pick), :after(pick), :front(pick), :back(pick)] {
+          var trial = copy pair
+          trial.apply(:splice(Pick(first), Pick(last), place))
         }
       }
     }
   }
 }
 
-fn Pair.open_cursor_on(edit self, item: Int, list: Int, direction: Direction) {
-  @apply(:open_cursor(Pick(list), direction))
-  @apply(:seek(Pick(@cursors.size - 1), Pick(item)))
-}
-
 test "every other edit agrees with the model, with cursors everywhere" {
   var pair = Pair()
   for _ in 0..3 { pair.apply(:insert(:back(0))) }
   pair.apply(:new_list)
-  pair.fill_with_lane_cursors()
-  pair.fill_with_ordinary_cursors()
+  pair.fill_with_cursors()
 
   var steps = List<Step>()
   for at in 0..9 {
@@ -252,33 +260,13 @@ test "every other edit agrees with the model, with cursors everywhere" {
   }
 }
 
-test "every splice among a few items agrees with the model" {
-  var pair = Pair()
-  pair.apply(:insert(:back(0)))
-  pair.apply(:new_list)
-  pair.fill_with_lane_cursors()
-  pair.fill_with_ordinary_cursors()
-  for first in 0..7 {
-    for last in 0..7 {
-      for at in 0..7 {
-        pick = Pick(at)
-        for place in [PickedPlace.before(pick), :after(pick), :front(pick), :back(pick)] {
-          var trial = copy pair
-          trial.apply(:splice(Pick(first), Pick(last), place))
-        }
-      }
-    }
-  }
-}
-
 // With so few cursors among so many items, a trim packs their chains away.
 test "every edit after a trim agrees with the model, with cursors far along a list" {
   var pair = Pair()
   for _ in 0..60 { pair.apply(:insert(:back(0))) }
   for direction in Direction.all {
     for item in [60, 62, 65] {
-      pair.open_lane_cursor_on(item, 0, direction)
-      pair.open_cursor_on(item, 0, direction)
+      for kind in Kind.all { pair.open_cursor_on(item, 0, direction, kind) }
     }
   }
 
