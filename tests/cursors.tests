@@ -195,7 +195,7 @@ test "a cursor that has finished stays in its list through a split, and sees wha
   expect rest_of_walk(edit store, player) == "BC"
 }
 
-// The next three show how far an ordinary cursor belongs to its survivor or its arrival.
+// ## How far an ordinary cursor belongs to its survivor or its arrival
 
 test "a worker that had caught up stays in its lane, if the job that arrived is moved to another" {
   var store = Store<Char>.new()

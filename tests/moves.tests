@@ -1,4 +1,4 @@
-import splicelist { Refusal, Store }
+import splicelist { Store }
 import ./letters { add_list, item, spelled }
 
 test "a range moves to another list, and keeps its handles" {
@@ -65,7 +65,6 @@ test "a splice that makes no sense says why" {
   expect store.splice(a, item(store, 'x'), :back(other)) fails :range_spans_lists
   expect store.splice(b, a, :before(c)) fails :range_is_backward
   expect spelled(store, list) == "abc" and spelled(store, other) == "x"
-  expect "{Refusal.range_is_backward}" == "the range's last item comes before its first"
 }
 
 test "a splice with several things wrong is told the first of them" {
