@@ -1,9 +1,16 @@
 # splicelist
-A family of doubly linked lists in one store, for playlists, work lanes and instruction streams. Each
-item has a handle that finds it wherever it's moved. Ranges move between lists without their items
-being copied, and cursors keep their place while the lists are edited.
+This Stet package is for playlists, work lanes, instruction streams and other lists whose items are moved
+around while they're in use. It keeps any number of doubly linked lists in one *store*. Each item has a
+*handle*, which finds it wherever it's moved. A *splice* moves a range of items, within a list or to another,
+without copying them. A *cursor* walks a list, and keeps its place while the lists are edited.
 
-Add it to a Stet program with `stet add PATH/TO/THIS/FOLDER local/splicelist`.
+It's proved that no edit loses or repeats an item, and that no call panics. How long the calls take, and how
+much memory they use, is only tested. The last section says just what's proved, and where the proofs stop.
+
+## A first program
+Add the package to a Stet program with `stet add PATH/TO/THIS/FOLDER local/splicelist`. Then put this in
+src/main.stet, and start it with `stet run`. It makes two lists, walks one with a cursor, and splices two
+jobs to the other.
 
 ```stet
 import local/splicelist { Store }
@@ -31,11 +38,12 @@ fn main() {
   _ = jobs.close_cursor(worker)
 }
 ```
-demo/main.stet is a longer example, with a playlist that's rearranged while it plays.
+A call that makes no sense fails with a reason, as the first splice does. Here, any other failure would end
+the program. demo/main.stet is a longer example, with a playlist that's rearranged while it plays.
 
 ## The calls
 A *place* is `:before(item)`, `:after(item)`, `:front(list)` or `:back(list)`. A *direction* is
-`:forward`, which is the default, or `:backward`.
+`:forward`, which is the default, or `:backward`. "Speed", below, says more about the times.
 
 | Call | What it does | Time |
 |-|-|-|
@@ -61,40 +69,9 @@ A *place* is `:before(item)`, `:after(item)`, `:front(list)` or `:back(list)`. A
 | `seek(cursor, item)`, `turn(cursor)` | Puts it on an item, or turns it around | constant |
 | `trim()` | Gives back the memory that removed items took | the items that there's room for |
 
-Those times are amortized. Cursors that are at the same spot are moved together, so even a crowd of
-them only adds the logarithm of its size to a call. The exception is a split or a join, which also takes
-a step for each lane cursor of the list that loses items. On a million items, test/large.stet measured
-about 20 ns for an insert or a cursor's step, 100 ns to splice one item at random, and a quarter of a
-second for a sort.
-
-## Giving memory back
-A store reuses its memory, but only shrinks when you call `trim()`, which is never refused. Pick any
-earlier moment. If every item inserted since then has been removed, singly or with its list, a trim
-leaves the store with no more memory for items than it had then, apart from a small fixed amount. That
-holds even if cursors walked those items and are still open. No handle, list or cursor changes.
-
-A lane that's never empty gets its memory back too, but that takes two trims. The first one after a burst
-may keep the burst's memory. Once every item that arrived between the burst's start and that trim has been
-removed, any later trim gives it back, apart from room for the most items held since that first trim. So
-trim when a burst is over, and again when the jobs that were then waiting have gone. Trimming on a timer
-does both.
-
-There are three limits.
-- An item that arrived between a burst's start and the first trim after it may keep that burst's memory
-  for as long as it's in the store.
-- The memory of removed lists and closed cursors themselves isn't given back.
-- A trim may keep a fixed amount for each open cursor, and for each list, to say where cursors are. That's
-  up to about 100 bytes each in a release, beyond what they took when they were new. A million cursors
-  that had each been on a different item kept 16 MB, after those items had gone.
-
-The store grows again as needed. That's part of the amortized times, but the first insert or step after
-a trim may take about as long as the trim did, so trim after a burst and not after every removal. Where
-items are only inserted and walked, trims never leave a store more than a quarter larger than it would be
-without them, apart from a small fixed amount.
-
-The memory goes back to Stet's allocator, which may keep some for the program to use again. So after a
-burst of a million, the store is back to a few KB, but the system may still count tens of MB against the
-process.
+Use a handle only with the store that gave it out, or with a copy that was made afterward. In any
+other store of the same type, it may name some unrelated item. That includes an earlier copy, so if you
+undo by going back to one, throw away the handles that were given out since.
 
 ## Refusals
 `get` and `remove` return none for an item that's been removed. A request that makes no sense fails
@@ -115,10 +92,6 @@ of these that applies.
 A refused `insert` drops its value. If that can't be copied, check the place first with `has` or
 `has_list`.
 
-Use a handle only with the store that gave it out, or with a copy that was made afterward. In any
-other store of the same type, it may name some unrelated item. That includes an earlier copy, so if you
-undo by going back to one, throw away the handles that were given out since.
-
 If a sort's comparison can itself fail with a `Refusal`, as one that reads a store can, then only
 `catch _` can follow the call. To see the reason, put the sort in a function of your own and catch that.
 
@@ -129,7 +102,8 @@ There are two kinds. Every call that takes a cursor takes either, and they can s
 - Choose a **lane cursor** to work through a *list* whose items are moved away, retried or put in front
   of others. It keeps its place in that list.
 
-A new cursor is before its list's first item in its direction, so begin with a `step`.
+A new cursor is before its list's first item in its direction, so begin with a `step`. A `turn` leaves a
+cursor where it is, so one whose item was removed then resumes on the other side of the gap.
 
 ### Ordinary cursors
 - If its item is removed, its next step is to the nearest survivor in its direction.
@@ -216,6 +190,42 @@ fn main() {
 }
 ```
 
+## Speed
+The times in the table of calls are amortized. Cursors that are at the same spot are moved together, so
+even a crowd of them only adds the logarithm of its size to a call. The exception is a split or a join,
+which also takes a step for each lane cursor of the list that loses items. On a million items,
+test/large.stet measured about 20 ns for an insert or a cursor's step, 100 ns to splice one item at random,
+and a quarter of a second for a sort.
+
+## Giving memory back
+A store reuses its memory, but only shrinks when you call `trim()`, which is never refused. Pick any
+earlier moment. If every item inserted since then has been removed, singly or with its list, a trim
+leaves the store with no more memory for items than it had then, apart from a small fixed amount. That
+holds even if cursors walked those items and are still open. No handle, list or cursor changes.
+
+A lane that's never empty gets its memory back too, but that takes two trims. The first one after a burst
+may keep the burst's memory. Once every item that arrived between the burst's start and that trim has been
+removed, any later trim gives it back, apart from room for the most items held since that first trim. So
+trim when a burst is over, and again when the jobs that were then waiting have gone. Trimming on a timer
+does both.
+
+There are three limits.
+- An item that arrived between a burst's start and the first trim after it may keep that burst's memory
+  for as long as it's in the store.
+- The memory of removed lists and closed cursors themselves isn't given back.
+- A trim may keep a fixed amount for each open cursor, and for each list, to say where cursors are. That's
+  up to about 100 bytes each in a release, beyond what they took when they were new. A million cursors
+  that had each been on a different item kept 16 MB, after those items had gone.
+
+The store grows again as needed. That's part of the amortized times, but the first insert or step after
+a trim may take about as long as the trim did, so trim after a burst and not after every removal. Where
+items are only inserted and walked, trims never leave a store more than a quarter larger than it would be
+without them, apart from a small fixed amount.
+
+The memory goes back to Stet's allocator, which may keep some for the program to use again. So after a
+burst of a million, the store is back to a few KB, but the system may still count tens of MB against the
+process.
+
 ## What's proved, and what's tested
 These are proved for every state of the store, within the limits under "Where the proofs stop". The
 claims are on the calls in splicelist.stet, and proved.stet has those about several calls.
@@ -279,25 +289,27 @@ claims are on the calls in splicelist.stet, and proved.stet has those about seve
 - Your build doesn't prove any of this again, so it still checks some indexes at run time. If it says
   `must not panic`, it does prove what that needs, for your types, which takes a minute or two at first.
 - Nothing stops a handle from being used with the wrong store, or with an earlier copy of its own.
-- The claims are written in the terms of terms.stet, orders.stet, chains.stet and ahead.stet, and of
-  `has`, `has_list` and `get`. A mistake there would change what they say. So the tests also compare a
-  store with a plain model, which shares none of that, after every step of random runs.
+- The claims are written in the terms of terms.stet, orders.stet, cursors/stands.stet, cursors/rules.stet
+  and cursors/ahead.stet, and of `has`, `has_list` and `get`. A mistake there would change what they say.
+  So the tests also compare a store with a plain model, which shares none of that, after every step of
+  random runs.
 
 ### Only tested
-- Values of other types, including those that can't be copied.
-- That a comparison which could fail, but doesn't, gives a stable sort, and that one whose answers
-  change from call to call loses nothing.
-- That what arrives in a lane cursor's gap lands ahead of it. The tests try every insert, splice and
-  join among a few items, with a lane cursor facing each way in every gap.
-- That a trim gives memory back. test/memory.stet counts the heap's bytes around bursts of a million, and
+- The store works for values of other types, including those that can't be copied.
+- A comparison that could fail, but doesn't, gives a stable sort. One whose answers change from call to
+  call loses nothing.
+- What arrives in a lane cursor's gap lands ahead of it. The tests try every insert, splice and join among
+  a few items, with a lane cursor facing each way in every gap.
+- A trim gives memory back. test/memory.stet counts the heap's bytes around bursts of a million, and
   around drawn bursts in a lane that's never empty.
-- That trims don't make a growing store much larger. That script compares drawn runs with and without them.
-- That the retry loop ends with its lane empty and every job done once. test/retry_loop.sh runs that
-  example with drawn failures, and with jobs that arrive at either end or beside the one being worked.
-- The sentence that each refusal prints.
-- The times. test/large.stet runs the edits and walks on a million items, where one that took a step
-  for every item or every cursor wouldn't finish. test/patterns.stet repeats drawn patterns of calls,
-  even refused ones, among crowds of either kind of cursor. Neither would notice a call that was a few
-  times slower.
+- Trims don't make a growing store much larger. That script compares drawn runs with and without them.
+- The retry loop ends with its lane empty and every job done once. test/retry_loop.sh runs that example
+  with drawn failures, and with jobs that arrive at either end or beside the one being worked.
+- Each refusal prints as its own sentence.
+- The calls take the times in the table. test/large.stet runs the edits and walks on a million items, where
+  one that took a step for every item or every cursor wouldn't finish. test/patterns.stet repeats drawn
+  patterns of calls, even refused ones, among crowds of either kind of cursor. Neither would notice a call
+  that was a few times slower.
+- The three programs on this page run as shown. test/importer.sh releases each in a project of its own.
 
 `:full` is too large to test, so it's only proved.

@@ -6,7 +6,7 @@ set -eu
 . test/support/user_project.sh
 enter_user_project
 
-for heading in "splicelist" "Lane cursors" "Retrying jobs"; do
+for heading in "A first program" "Lane cursors" "Retrying jobs"; do
   use_example "$heading"
   release
 
