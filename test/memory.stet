@@ -271,8 +271,9 @@ fn drawn_bursts(edit rng: random.Rng) {
 // ## Trims leave a growing store at most a quarter larger than it would be without them
 
 fn check_growing_stores(edit rng: random.Rng) {
+  // A trim that's followed by just one more item costs nothing at all.
   for count in [burst, 600_000] {
-    trims_cost_little([
+    trims_cost_at_most(percent: 0, stages: [
       :insert_at_back(count),
       :walk(0, count),
       :trim,
@@ -282,7 +283,7 @@ fn check_growing_stores(edit rng: random.Rng) {
   }
 
   for _ in 0..300 {
-    trims_cost_little(List.filled_by(30, _ => drawn_stage(edit rng)))
+    trims_cost_at_most(percent: 25, stages: List.filled_by(30, _ => drawn_stage(edit rng)))
   }
 }
 
@@ -311,10 +312,10 @@ fn sizes_after(stages: [Stage], skips_trims: Bool) -> List<Int> {
   sizes
 }
 
-fn trims_cost_little(stages: [Stage]) {
+fn trims_cost_at_most(percent: Int, stages: [Stage]) {
   untrimmed = sizes_after(stages, skips_trims: true)
   for at, size in sizes_after(stages, skips_trims: false) {
-    heap.check("after {stages[..=at]}", size, promised: untrimmed[at] + untrimmed[at] / 4)
+    heap.check("after {stages[..=at]}", size, promised: untrimmed[at] * (100 + percent) / 100)
   }
 }
 

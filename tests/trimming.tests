@@ -64,6 +64,17 @@ test "a lane cursor that had walked its list steps to what's inserted after a tr
   expect store.step(worker) == x
 }
 
+test "an ordinary cursor that had walked its list steps to what's inserted after a trim" {
+  var store = Store<Char>.new()
+  list = add_list(edit store, "ABC")
+  player = store.open_cursor(list)
+  expect rest_of_walk(edit store, player) == "ABC"
+
+  store.trim()
+  for letter in "XY".chars { _ = store.insert(letter, :back(list)) }
+  expect rest_of_walk(edit store, player) == "XY"
+}
+
 test "a copy of a store keeps its items and cursors when the original is trimmed" {
   var store = Store<Char>.new()
   lane = add_list(edit store, "ABC")
