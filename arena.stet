@@ -79,7 +79,7 @@ internal fn Arena.add(edit self, take value: T) -> Key? {
   if index < @slots.size {
     @slots[index].value = value
   } else {
-    room.push(edit @slots, Slot { generation: @first_generation, value })
+    room.push(edit @slots, index, Slot { generation: @first_generation, value })
   }
 
   @searched = Size(index) + 1

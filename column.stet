@@ -42,7 +42,7 @@ internal inline fn Column.at(edit self, index: Index) -> edit T {
   if index >= @entries.size {
     // A cursor that walks new items needs one more at a time, which is quicker to do here.
     if index == @entries.size and @packed.is_empty() {
-      room.push(edit @entries, T.empty)
+      room.push(edit @entries, index, T.empty)
     } else {
       @grow(index)
     }

@@ -166,7 +166,7 @@ internal fn Links.insert(edit self, node: Index, place: Place) {
   }
 
   gap = @gap(place)
-  if node == @nodes.size { room.push(edit @nodes, Node {}) }
+  if node == @nodes.size { room.push(edit @nodes, node, Node {}) }
   @nodes[node].tag = @lists[gap.list].tag
   range = Range { list: gap.list, first: node, last: node, size: 1 }
   paste(
